@@ -1,0 +1,19 @@
+# Notes
+
+## Open questions
+- The spec traces a case "wherever the two structures disagree". This is read as one case for each
+  direction: one that passes only the first version, and one that passes only the second, where
+  such a case exists. Two separate slips that both widen the same version give one case, and the
+  second shows once the first is mended. Structures that differ but always agree get no case.
+- The spec asks for a stated limit, and gives no number. It's 20 different labels across both
+  versions. A provision with more is refused, and isn't drawn.
+- Conditions are taken to be independent. If one implies another ("over 70" and "over 65"), a
+  traced case may be one that can't occur in life.
+
+## Rules that must always hold
+1. The versions are called equivalent only if every combination of conditions gives the same result.
+2. A traced case passes exactly one version, and it's the one that the picture names.
+3. A drawn pathway lets through exactly the cases that its version does, however it was rearranged.
+4. Every condition is drawn once for each time that it's marked, in the drafter's own words.
+5. Versions that differ only in the order of their branches are drawn alike.
+6. Markup that's unclear or over the limit is refused with its line, and never guessed at.
