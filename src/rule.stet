@@ -1,0 +1,43 @@
+// The logic of one version of a provision, and the cases that it can be applied to.
+
+// The stated limit. Comparing two versions tries every combination of this many conditions.
+pub const max_labels = 20
+
+// Labels are numbered in the order that they first appear. Both versions share the numbers.
+pub type Label = Int where 0 <= it < max_labels
+pub type LabelCount = Int where 0 <= it <= max_labels
+
+pub data Condition { label: Label, wording: Text }
+
+pub type Rule = condition(Condition) | all_of(List<Rule>) | any_of(List<Rule>) | exception(Rule)
+
+// A case: bit n is set if the condition with label n holds.
+pub type Facts = u32
+
+pub fn holds(facts: Facts, label: Label) -> Bool { (facts >> label) & 1 == 1 }
+
+// Any one condition can be changed without the others, so Facts covers every combination.
+pub proof fn conditions_are_independent(facts: Facts, changed: Label, label: Label) {
+  claim holds(facts ^ (u32(1) << changed), label) == (holds(facts, label) != (label == changed))
+}
+
+// What a rule means. All the claims about verdicts and pathways are in terms of this.
+pub spec fn is_met(rule: Rule, facts: Facts) -> Bool {
+  match rule {
+    :condition(condition) => holds(facts, condition.label)
+    :all_of(parts) => every part in parts { is_met(part, facts) }
+    :any_of(parts) => any part in parts { is_met(part, facts) }
+    :exception(part) => not is_met(part, facts)
+  }
+}
+
+pub fn Rule.passes(self, facts: Facts) -> Bool {
+  claim result == is_met(self, facts)
+
+  match self {
+    :condition(condition) => holds(facts, condition.label)
+    :all_of(parts) => parts.all(part => part.passes(facts))
+    :any_of(parts) => parts.any(part => part.passes(facts))
+    :exception(part) => not part.passes(facts)
+  }
+}

@@ -1,0 +1,32 @@
+// Rules for the tests of several modules.
+import ./rule { Condition, Label, Rule }
+
+pub fn leaf(label: Label) -> Rule {
+  :condition(Condition { label, wording: "condition {label}" })
+}
+
+// There are only five labels, so that two generated rules often share them or repeat them.
+pub type Sketch = leaf(FewLabels) | all_of(Sketches) | any_of(Sketches) | exception(Sketch)
+pub type FewLabels = Int where 0 <= it < 5
+pub type Sketches = List<Sketch> where it.size > 0
+
+pub const sketch_cases: u32 = 32
+
+pub fn Sketch.rule(self) -> Rule {
+  match self {
+    :leaf(label) => leaf(label)
+    :all_of(parts) => :all_of(parts.map(part => part.rule()))
+    :any_of(parts) => :any_of(parts.map(part => part.rule()))
+    :exception(part) => :exception(part.rule())
+  }
+}
+
+// A plain model of what a rule means, which calls none of the program's code.
+pub fn Sketch.is_true(self, facts: u32) -> Bool {
+  match self {
+    :leaf(label) => Int(facts) / Int(2).pow(label) % 2 == 1
+    :all_of(parts) => parts.count(part => part.is_true(facts)) == parts.size
+    :any_of(parts) => parts.count(part => part.is_true(facts)) > 0
+    :exception(part) => not part.is_true(facts)
+  }
+}
