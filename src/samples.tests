@@ -30,3 +30,12 @@ pub fn Sketch.is_true(self, facts: u32) -> Bool {
     :exception(part) => not part.is_true(facts)
   }
 }
+
+pub fn Sketch.markup(self) -> Text {
+  match self {
+    :leaf(label) => "[c{label}: condition {label}]"
+    :all_of(parts) => "\{all: {parts.map(part => part.markup()).join(" and ")}}"
+    :any_of(parts) => "\{any: {parts.map(part => part.markup()).join(" or ")}}"
+    :exception(part) => "unless \{not: {part.markup()}}"
+  }
+}

@@ -1,0 +1,208 @@
+// Reads a marked-up provision:
+//
+//     # Title
+//     ## English
+//     A person qualifies if {all: [resident: they live here] and {not: [paid: were not paid]}}.
+//     ## Français
+//     …
+//
+// Only brackets and braces carry logic. The words between them are kept for display, so the reader
+// doesn't need to know either language.
+import scan
+import unicode
+import ./rule { Condition, Label, Rule, max_labels }
+
+pub data Provision { title: Text?, labels: List<Text>, first: Version, second: Version }
+
+// `paragraphs` is the version's whole text, without the markup.
+pub data Version { name: Text, paragraphs: List<Text>, rule: Rule }
+
+// Keeps the recursion over rules well within the stack.
+const max_nesting = 100
+
+const special = ascii_set("[]\{}#\\")
+const spaces = ascii_set(" \t\r\n")
+
+type GroupKind = all | any | not
+
+type Reader { input: scan.Scanner, labels: List<Text> = [], prose: Text = "" }
+
+pub fn parse(text: Str) -> Provision {
+  var reader = Reader { input: scan.new(text.trim_prefix("\u{feff}")) }
+  reader.refuse_unprintable()
+  title = reader.title()
+  first = reader.version()
+  second_start = reader.input.offset()
+  second = reader.version()
+  if unicode.name_key(first.name) == unicode.name_key(second.name) {
+    fail reader.input.error_at(second_start, "the two versions need different names")
+  }
+
+  if not reader.input.is_at_end() {
+    fail reader.input.error("a provision has just two versions, so nothing can follow the second")
+  }
+
+  Provision { title, labels: reader.labels, first, second }
+}
+
+// An SVG file can't hold these, so the wording would have to be changed to draw it.
+fn Reader.refuse_unprintable(self) {
+  var ahead = copy @input
+  loop {
+    at = ahead.offset()
+    char = ahead.next() else return
+    is_control = unicode.category(char) is :control and char is not '\t' | '\r' | '\n'
+    if is_control or char is '\u{fffe}' | '\u{ffff}' {
+      fail ahead.error_at(at, "the character U+{Int(char).hex(4).upper_ascii()} can't be drawn")
+    }
+  }
+}
+
+fn Reader.title(edit self) -> Text? {
+  @input.skip_while(spaces)
+  if not @input.eat("# ") { return none }
+  @heading()
+}
+
+fn Reader.heading(edit self) -> Text {
+  start = @input.offset()
+  heading = single_spaced(@input.eat_until('\n'))
+  if heading.is_empty() { fail @input.error_at(start, "this heading is empty") }
+  heading
+}
+
+fn Reader.version(edit self) -> Version {
+  @input.skip_while(spaces)
+  start = @input.offset()
+  if not @input.eat("## ") {
+    fail @input.error("expected a heading such as \"## English\" for each of two versions")
+  }
+
+  name = @heading()
+  @prose.clear()
+  parts = @parts(0)
+  if @input.peek_byte() == '}' { fail @input.error("this } closes no group") }
+  if parts.is_empty() {
+    fail @input.error_at(start, "this version has no marked conditions")
+  }
+
+  [rule] = parts
+    else fail @input.error_at(start, "put this version's conditions in one \{all: …} or \{any: …}")
+
+  Version { name, paragraphs: paragraphs(@prose), rule }
+}
+
+// Reads conditions, groups and the words between them, as far as a }, a heading or the end.
+fn Reader.parts(edit self, depth: Int) -> List<Rule> {
+  var parts = List<Rule>()
+  loop {
+    @prose.add(@words())
+    match @input.peek_byte() {
+      some('[') => parts.push(:condition(@condition()))
+      some('{') => parts.push(@group(depth + 1))
+      some(']') => fail @input.error("this ] closes no condition")
+      else => return parts
+    }
+  }
+}
+
+fn Reader.group(edit self, depth: Int) -> Rule {
+  start = @input.offset()
+  if depth > max_nesting {
+    fail @input.error("groups can only be nested {max_nesting} deep")
+  }
+
+  _ = @input.eat("\{")
+  kind = GroupKind.from_name(@name_before_colon() else "")
+    else fail @input.error_at(start, "a group begins with \{all:, \{any: or \{not:")
+
+  parts = @parts(depth)
+  if not @input.eat("}") { fail @input.error_at(start, "this group has no closing }") }
+  if parts.is_empty() {
+    fail @input.error_at(start, "this group has no marked conditions")
+  }
+
+  match (kind, parts[..]) {
+    (:all, _) => :all_of(parts)
+    (:any, _) => :any_of(parts)
+    (:not, [part]) => :exception(part)
+    (:not, _) =>
+      fail @input.error_at(start, "put this exception's conditions in one \{all: …} or \{any: …}")
+  }
+}
+
+fn Reader.condition(edit self) -> Condition {
+  start = @input.offset()
+  _ = @input.eat("[")
+  name = @name_before_colon()
+    else fail @input.error_at(start, "a condition begins with a one-word label, as in [adult: …]")
+
+  label = @label_named(name) else fail @input.error_at(
+    start,
+    "the limit is {max_labels} different labels, and this is one more",
+  )
+
+  words = @words()
+  if not @input.eat("]") {
+    fail @input.error_at(start, "this condition has no closing ]")
+  }
+
+  wording = single_spaced(words)
+  if wording.is_empty() { fail @input.error_at(start, "this condition has no wording") }
+  @prose.add(words)
+  Condition { label, wording }
+}
+
+// Numbers a label when it's first seen. Returns none if that would pass the limit.
+fn Reader.label_named(edit self, name: Str) -> Label? {
+  key = unicode.name_key(name)
+  if @labels.find_where(known => unicode.name_key(known) == key) is some(at) { return Label(at) }
+  label = try Label.of(@labels.size)
+  @labels.push(name)
+  label
+}
+
+// French typography puts a space before a colon, so one is allowed there.
+fn Reader.name_before_colon(edit self) -> Text? {
+  _ = @input.eat_chars_while(char => char.is_space())
+  name: Text = @input.eat_chars_while(is_name_char)
+  _ = @input.eat_chars_while(char => char.is_space())
+  if name.is_empty() or not @input.eat(":") { return none }
+  _ = @input.eat(" ")
+  name
+}
+
+fn is_name_char(char: Char) -> Bool {
+  is_mark = unicode.category(char) is :nonspacing_mark | :spacing_mark
+  unicode.is_letter(char) or is_mark or unicode.is_digit(char) or char is '-' | '_' | '.'
+}
+
+// Reads plain words, as far as a bracket, a brace, a # that begins a line, or the end.
+fn Reader.words(edit self) -> Text {
+  var words = ""
+  loop {
+    words.add(@input.eat_until_one_of(special))
+    start = @input.offset()
+    if @input.eat("\\") {
+      if @input.next() is some(char) and u8.of(Int(char)) is some(byte) and special.has(byte) {
+        words.push_char(char)
+      } else {
+        fail @input.error_at(start, "a \\ has to be followed by one of [ ] \{ } # \\")
+      }
+    } else if not @input.text_since(0).ends_with("\n") and @input.eat("#") {
+      words.add("#")
+    } else {
+      return words
+    }
+  }
+}
+
+// Leaves no-break spaces alone, since they're part of the wording.
+fn single_spaced(text: Str) -> Text { text.words().list().join(" ") }
+
+fn paragraphs(prose: Str) -> List<Text> {
+  prose.lines()
+    .split_where(line => line.is_blank())
+    .map(lines => single_spaced(lines.join(" ")))
+    .filter(paragraph => not paragraph.is_empty())
+}

@@ -1,0 +1,93 @@
+import ./samples { Sketch }
+
+fn with_first(body: Str) -> Text { "## A\n{body}\n## B\n[a: x]" }
+
+fn condition(label: Label, wording: Str) -> Rule { :condition(Condition { label, wording }) }
+
+fn refusal(text: Str) -> Text {
+  _ = parse(text) catch e { return "{e.line}:{e.column} {e.message}" }
+  "accepted"
+}
+
+test "a provision with every part of the format" {
+  text = """
+    \u{feff}# Grant  #4
+    ## English
+    Paid if \{all: [Âgé: one is
+      over 65] and \{any: [b: owns \\[a\\] #1 home] or [c: rents]},
+
+    unless \{not: [d: in prison]}}.
+    ## Français
+    Si [a\u{302}ge\u{301}\u{a0}: on a 65\u{a0}ans].
+    """
+  expected = Provision {
+    title: "Grant #4",
+    labels: ["Âgé", "b", "c", "d"],
+    first: Version {
+      name: "English",
+      paragraphs: ["Paid if one is over 65 and owns [a] #1 home or rents,", "unless in prison."],
+      rule: :all_of([
+        condition(0, "one is over 65"),
+        :any_of([condition(1, "owns [a] #1 home"), condition(2, "rents")]),
+        :exception(condition(3, "in prison")),
+      ]),
+    },
+    second: Version {
+      name: "Français",
+      paragraphs: ["Si on a 65\u{a0}ans."],
+      rule: condition(0, "on a 65\u{a0}ans"),
+    },
+  }
+
+  expect parse(text) == expected
+  expect parse(text.replace("\n", "\r\n")) == expected
+}
+
+test "unclear markup is refused, with its place" {
+  for (body, message) in [
+    ("just words", "1:1 this version has no marked conditions"),
+    ("[a: x] or [b: y]", "1:1 put this version's conditions in one \{all: …} or \{any: …}"),
+    ("\{not: [a: x] [b: y]}", "2:1 put this exception's conditions in one \{all: …} or \{any: …}"),
+    ("\{and: [a: x]}", "2:1 a group begins with \{all:, \{any: or \{not:"),
+    ("\{all: words}", "2:1 this group has no marked conditions"),
+    ("\{all: [a: x]", "2:1 this group has no closing }"),
+    ("[a: x]}", "2:7 this } closes no group"),
+    ("[a: x]]", "2:7 this ] closes no condition"),
+    ("[a: x", "2:1 this condition has no closing ]"),
+    ("[a: x [b: y]]", "2:1 this condition has no closing ]"),
+    ("[two words: x]", "2:1 a condition begins with a one-word label, as in [adult: …]"),
+    ("[a: ]", "2:1 this condition has no wording"),
+    ("[a: \\x]", "2:5 a \\ has to be followed by one of [ ] \{ } # \\"),
+    ("[a: \u{1b}]", "2:5 the character U+001B can't be drawn"),
+  ] {
+    expect refusal(with_first(body)) == message
+  }
+}
+
+test "there have to be two versions, with different names" {
+  no_heading = "expected a heading such as \"## English\" for each of two versions"
+  expect refusal("") == "1:1 {no_heading}"
+  expect refusal("## A\n[a: x]\n") == "3:1 {no_heading}"
+  expect refusal("## \n[a: x]\n") == "1:4 this heading is empty"
+  expect refusal("## A\n[a: x]\n## a\n[a: x]") == "3:1 the two versions need different names"
+  expect refusal(with_first("[a: x]") + "\n## C\n[a: x]")
+    == "5:1 a provision has just two versions, so nothing can follow the second"
+}
+
+test "the limit on labels counts both versions" {
+  twenty = List.filled_by(20, n => "[c{n}: x]").join(" ")
+  expect parse("## A\n\{all: {twenty}}\n## B\n\{any: {twenty}}").labels.size == 20
+  expect refusal(with_first("\{all: {twenty}}"))
+    == "4:1 the limit is 20 different labels, and this is one more"
+}
+
+test "the limit on nesting" {
+  expect refusal(with_first("\{not:".repeat(100) + "[a: x]" + "}".repeat(100))) == "accepted"
+  expect refusal(with_first("\{not:".repeat(101))) == "2:501 groups can only be nested 100 deep"
+}
+
+test "a rule reads back as it was written" (sketch: Sketch) {
+  // The first version numbers the labels in order.
+  text = "## A\n\{all: [c0: x] [c1: x] [c2: x] [c3: x] [c4: x]}\n## B\n{sketch.markup()}"
+  expect parse(text).second.rule == sketch.rule()
+}
