@@ -41,3 +41,11 @@ pub fn Rule.passes(self, facts: Facts) -> Bool {
     :exception(part) => not part.passes(facts)
   }
 }
+
+pub fn Rule.mentions(self, label: Label) -> Bool {
+  match self {
+    :condition(condition) => condition.label == label
+    :all_of(parts) | :any_of(parts) => parts.any(part => part.mentions(label))
+    :exception(part) => part.mentions(label)
+  }
+}

@@ -1,0 +1,58 @@
+// The findings in words.
+import ./compare { Difference }
+import ./provision { Provision }
+import ./rule { Label, holds }
+
+pub fn verdict(provision: Provision, differences: [Difference]) -> Text {
+  if not differences.is_empty() { return "The versions differ." }
+  conditions = provision.labels.size.with_noun("condition", "conditions")
+  combinations = Int(2).pow(provision.labels.size).with_commas()
+  "The versions are equivalent: all {combinations} combinations of {conditions} give the same result."
+}
+
+pub fn outcome(provision: Provision, difference: Difference) -> Text {
+  (passed, failed) = match difference.passed {
+    :first => (provision.first.name[..], provision.second.name[..])
+    :second => (provision.second.name[..], provision.first.name[..])
+  }
+
+  "This case passes {passed} but fails {failed}"
+}
+
+// Says of every label whether it holds, as in "Holds: a, c. Doesn't hold: b."
+pub fn facts(provision: Provision, difference: Difference) -> Text {
+  var holding = List<Str>(), others = List<Str>()
+  for label, name in provision.labels {
+    if holds(difference.facts, Label(label)) { holding.push(name) } else { others.push(name) }
+  }
+
+  var sentences = List<Text>()
+  if not holding.is_empty() { sentences.push("Holds: {holding.join(", ")}.") }
+  if not others.is_empty() { sentences.push("Doesn't hold: {others.join(", ")}.") }
+  sentences.join(" ")
+}
+
+// A label that's in just one version is either a missing condition or a typing mistake.
+pub fn unmatched_labels(provision: Provision) -> List<Text> {
+  var warnings = List<Text>()
+  for (version, other) in [
+    (provision.first, provision.second),
+    (provision.second, provision.first),
+  ] {
+    var names = List<Str>()
+    for label, name in provision.labels {
+      if not other.rule.mentions(Label(label)) { names.push(name) }
+    }
+
+    if not names.is_empty() {
+      warnings.push("Marked only in {version.name}: {names.join(", ")}.")
+    }
+  }
+
+  warnings
+}
+
+pub fn summary(provision: Provision, differences: [Difference]) -> Text {
+  cases = differences.map(found => "{outcome(provision, found)}. {facts(provision, found)}")
+  ([verdict(provision, differences)] + unmatched_labels(provision) + cases).join("\n")
+}
