@@ -1,10 +1,10 @@
 # Notes
 
 ## Open questions
-- The spec traces a case "wherever the two structures disagree". This is read as one case for each
-  direction: one that passes only the first version, and one that passes only the second, where
-  such a case exists. Two separate slips that both widen the same version give one case, and the
-  second shows once the first is mended. Structures that differ but always agree get no case.
+- The spec traces a case "wherever the two structures disagree", which may mean one case or one for
+  each place. The program shows each place: every condition that helps to stop some case in just
+  one version does so in a traced case. Cases in which fewer conditions hold are chosen first. One
+  slip can give more than one case. Structures that differ but always agree get no case.
 - The spec asks for a stated limit, and gives no number. It's 20 different labels across both
   versions. A provision with more is refused, and isn't drawn.
 - Conditions are taken to be independent. If one implies another ("over 70" and "over 65"), a

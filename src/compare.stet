@@ -1,5 +1,5 @@
 // Decides whether two versions agree, by trying every combination of their conditions.
-import ./rule { Facts, LabelCount, Rule, holds, is_met }
+import ./rule { Facts, LabelCount, LabelSet, Rule, holds, is_met, only }
 
 pub type Side = first | second
 
@@ -10,7 +10,7 @@ pub spec fn passes_only(passed: Rule, failed: Rule, facts: Facts) -> Bool {
   is_met(passed, facts) and not is_met(failed, facts)
 }
 
-// Returns a case for each direction in which the versions differ, so none if they're equivalent.
+// Returns cases that show where the versions differ, so none if they're equivalent.
 pub fn differences(first: Rule, second: Rule) -> List<Difference> {
   claim result.is_empty() == every facts: Facts { is_met(first, facts) == is_met(second, facts) }
   claim every difference in result {
@@ -29,41 +29,78 @@ pub fn differences(first: Rule, second: Rule) -> List<Difference> {
     if passes_only(second, first, facts) { result.any(found => found.passed == :second) }
   }
 
-  var found = List<Difference>()
-  if simplest_case(first, second) is some(facts) {
-    found.push(Difference { passed: :first, facts })
-  }
-
-  if simplest_case(second, first) is some(facts) {
-    found.push(Difference { passed: :second, facts })
-  }
-
-  found
+  only_first = telling_cases(first, second).map(facts => Difference { passed: :first, facts })
+  only_second = telling_cases(second, first).map(facts => Difference { passed: :second, facts })
+  only_first + only_second
 }
 
-// Of the cases that pass one rule and fail the other, finds one in which the fewest conditions
-// hold.
-fn simplest_case(passed: Rule, failed: Rule) -> Facts? {
-  claim if result is some(facts) { passes_only(passed, failed, facts) }
-  claim if result is none {
+// Chooses a few of the cases that pass one rule and fail the other. It starts with the simplest,
+// and adds each case that's stopped by a condition that stopped none of those before it.
+fn telling_cases(passed: Rule, failed: Rule) -> List<Facts> {
+  claim every facts in result { passes_only(passed, failed, facts) }
+  claim if result.is_empty() {
+    every facts: Facts { not passes_only(passed, failed, facts) }
+  }
+
+  cases = cases_passing_only(passed, failed).sorted_by(facts => facts.count_ones())
+  var chosen = List<Facts>(), shown: LabelSet = 0
+  for at, facts in cases {
+    invariant every kept in chosen { passes_only(passed, failed, kept) }
+    invariant at == 0 or not chosen.is_empty()
+
+    stopped_by = obstacles(failed, facts, is_negated: false)
+    if chosen.is_empty() or stopped_by & ~shown != 0 {
+      chosen.push(facts)
+      shown |= stopped_by
+    }
+  }
+
+  chosen
+}
+
+// The labels of the conditions that keep a case from passing. It's empty if the case passes.
+fn obstacles(rule: Rule, facts: Facts, is_negated: Bool) -> LabelSet {
+  match rule {
+    :condition(condition) => if holds(facts, condition.label) == is_negated {
+      only(condition.label)
+    } else {
+      0
+    }
+    :exception(part) => obstacles(part, facts, not is_negated)
+    :all_of(parts) | :any_of(parts) => {
+      one_is_enough = (rule is :any_of(_)) != is_negated
+      var labels: LabelSet = 0
+      for part in parts {
+        in_part = obstacles(part, facts, is_negated)
+        if in_part == 0 and one_is_enough { return 0 }
+        labels |= in_part
+      }
+
+      labels
+    }
+  }
+}
+
+fn cases_passing_only(passed: Rule, failed: Rule) -> List<Facts> {
+  claim every facts in result { passes_only(passed, failed, facts) }
+  claim if result.is_empty() {
     every facts: Facts { not passes_only(passed, failed, facts) }
   }
 
   count = max(label_count(passed), label_count(failed))
   end = u32(1) << count
-  var simplest: Facts? = none
+  var cases = List<Facts>()
   for facts in 0..end {
-    invariant if simplest is some(found) { passes_only(passed, failed, found) }
-    invariant if simplest is none {
+    invariant every found in cases { passes_only(passed, failed, found) }
+    invariant if cases.is_empty() {
       every tried in 0..facts { not passes_only(passed, failed, tried) }
     }
 
-    if simplest is some(found) and found.count_ones() <= facts.count_ones() { continue }
-    if passed.passes(facts) and not failed.passes(facts) { simplest = facts }
+    if passed.passes(facts) and not failed.passes(facts) { cases.push(facts) }
   }
 
   // A case that wasn't tried only adds conditions that neither rule mentions.
-  prove if simplest is none {
+  prove if cases.is_empty() {
     every facts: Facts { not passes_only(passed, failed, facts) }
   } by {
     prove every facts: Facts { not passes_only(passed, failed, facts) } by {
@@ -73,7 +110,7 @@ fn simplest_case(passed: Rule, failed: Rule) -> Facts? {
     }
   }
 
-  simplest
+  cases
 }
 
 // One more than the highest label that the rule mentions.

@@ -19,20 +19,39 @@ test "at the limit, a difference in the very last combination is found" {
   expect differences(all_hold, impossible) == [Difference { passed: :first, facts: 0xfffff }]
 }
 
-test "each direction has the simplest case that a plain model finds" (
-  first: Sketch,
-  second: Sketch,
-) {
-  cases =
-    List.filled_by(Int(sketch_cases), facts => u32(facts)).sorted_by(facts => facts.count_ones())
-  var expected = List<Difference>()
-  if cases.first_where(facts => first.is_true(facts) and not second.is_true(facts)) is some(facts) {
-    expected.push(Difference { passed: :first, facts })
+test "two slips that widen the same version get a case each" {
+  first: Rule = :all_of([leaf(0), :any_of([leaf(1), leaf(2)]), :exception(leaf(3))])
+  second: Rule = :any_of([:all_of([leaf(0), leaf(1)]), :all_of([leaf(2), :exception(leaf(3))])])
+  expect differences(first, second).map(found => found.facts) == [0b0100, 0b1011]
+}
+
+// A condition stands in the way if it and all the groups around it have the wrong value.
+fn Sketch.in_the_way(self, facts: u32, wanted: Bool) -> List<Int> {
+  if @is_true(facts) == wanted { return [] }
+  match self {
+    :leaf(label) => [label]
+    :all_of(parts) | :any_of(parts) => parts.flat_map(part => part.in_the_way(facts, wanted))
+    :exception(part) => part.in_the_way(facts, not wanted)
+  }
+}
+
+fn model(passed: Sketch, failed: Sketch, side: Side) -> List<Difference> {
+  var expected = List<Difference>(), shown = List<Int>()
+  for size in 0..=5 {
+    for facts in 0..sketch_cases {
+      if facts.count_ones() != size or not passed.is_true(facts) { continue }
+      labels = failed.in_the_way(facts, true)
+      if labels.any(label => not shown.has(label)) {
+        expected.push(Difference { passed: side, facts })
+        shown.extend(labels)
+      }
+    }
   }
 
-  if cases.first_where(facts => second.is_true(facts) and not first.is_true(facts)) is some(facts) {
-    expected.push(Difference { passed: :second, facts })
-  }
+  expected
+}
 
-  expect differences(first.rule(), second.rule()) == expected
+test "the cases are those that a plain model chooses" (first: Sketch, second: Sketch) {
+  expect differences(first.rule(), second.rule())
+    == model(first, second, :first) + model(second, first, :second)
 }

@@ -7,6 +7,7 @@ const appeal: Str = embed "../examples/late-appeal.txt"
 const grant_summary = """
   The versions differ.
   This case passes Français but fails English. Holds: disability. Doesn't hold: resident, senior, subsidy.
+  This case passes Français but fails English. Holds: resident, senior, subsidy. Doesn't hold: disability.
 
   """
 

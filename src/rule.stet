@@ -11,14 +11,19 @@ pub data Condition { label: Label, wording: Text }
 
 pub type Rule = condition(Condition) | all_of(List<Rule>) | any_of(List<Rule>) | exception(Rule)
 
-// A case: bit n is set if the condition with label n holds.
-pub type Facts = u32
+// Bit n stands for label n.
+pub type LabelSet = u32
+
+pub fn only(label: Label) -> LabelSet { u32(1) << label }
+
+// A case is the set of conditions that hold.
+pub type Facts = LabelSet
 
 pub fn holds(facts: Facts, label: Label) -> Bool { (facts >> label) & 1 == 1 }
 
 // Any one condition can be changed without the others, so Facts covers every combination.
 pub proof fn conditions_are_independent(facts: Facts, changed: Label, label: Label) {
-  claim holds(facts ^ (u32(1) << changed), label) == (holds(facts, label) != (label == changed))
+  claim holds(facts ^ only(changed), label) == (holds(facts, label) != (label == changed))
 }
 
 // What a rule means. All the claims about verdicts and pathways are in terms of this.
