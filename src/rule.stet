@@ -54,3 +54,12 @@ pub fn Rule.mentions(self, label: Label) -> Bool {
     :exception(part) => part.mentions(label)
   }
 }
+
+// A rule's conditions, in the order that they were written.
+pub spec fn written(rule: Rule) -> [Condition] {
+  match rule {
+    :condition(condition) => [condition]
+    :all_of(parts) | :any_of(parts) => parts.flat_map(part => written(part))
+    :exception(part) => written(part)
+  }
+}

@@ -1,4 +1,5 @@
 // Rules for the tests of several modules.
+import ./pathway { Pathway }
 import ./rule { Condition, Label, Rule }
 
 pub fn leaf(label: Label) -> Rule {
@@ -37,5 +38,14 @@ pub fn Sketch.markup(self) -> Text {
     :all_of(parts) => "\{all: {parts.map(part => part.markup()).join(" and ")}}"
     :any_of(parts) => "\{any: {parts.map(part => part.markup()).join(" or ")}}"
     :exception(part) => "unless \{not: {part.markup()}}"
+  }
+}
+
+// Writes a pathway briefly, as in "(0 & (1 | -2))", where 2 is an exception.
+pub fn outline(pathway: Pathway) -> Text {
+  match pathway {
+    :gate(gate) => "{if gate.is_exception { "-" } else { "" }}{gate.condition.label}"
+    :sequence(steps) => "({steps.map(outline).join(" & ")})"
+    :choice(branches) => "({branches.map(outline).join(" | ")})"
   }
 }
