@@ -109,3 +109,10 @@ fn side_by_side(parts: [Pathway]) -> Pathway {
 
   :choice(branches)
 }
+
+pub fn Pathway.gates(self) -> List<Gate> {
+  match self {
+    :gate(gate) => [gate]
+    :sequence(parts) | :choice(parts) => parts.flat_map(part => part.gates())
+  }
+}

@@ -1,0 +1,72 @@
+// Reorders the steps and branches of two pathways, so that they correspond.
+import ./order
+import ./pathway { Pathway, drawn, lets_through }
+import ./rule { Condition, Facts, Label }
+
+// The same cases get through, and the same wordings are there under the same labels.
+pub spec fn is_rearrangement(after: Pathway, before: Pathway) -> Bool {
+  is_permutation(drawn(after), drawn(before))
+    and every facts: Facts { lets_through(after, facts) == lets_through(before, facts) }
+}
+
+pub fn to_match(first: Pathway, second: Pathway) -> (Pathway, Pathway) {
+  claim is_rearrangement(result.0, first) and is_rearrangement(result.1, second)
+
+  labels = order.shared(first, second)
+  (in_order(first, labels), in_order(second, labels))
+}
+
+fn in_order(pathway: Pathway, labels: [Label]) -> Pathway {
+  claim is_rearrangement(result, pathway)
+
+  :sequence(parts) | :choice(parts) = pathway else return pathway
+  var arranged = List<Pathway>()
+  for at, part in parts {
+    invariant arranged.size == at
+    invariant every i in 0..at { is_rearrangement(arranged[i], parts[i]) }
+
+    arranged.push(in_order(part, labels))
+  }
+
+  spec unsorted = arranged
+  arranged.sort_by(part => (mean_position(part, labels), shape(part)))
+  proof permutation_flat_map(unsorted, parts, part => drawn(part))
+  proof reordering_keeps_wording(arranged, unsorted)
+  proof permutation_has_same_items(arranged, unsorted)
+  if pathway is :sequence(_) { :sequence(arranged) } else { :choice(arranged) }
+}
+
+proof fn reordering_keeps_wording(after: [Pathway], before: [Pathway]) {
+  require is_permutation(after, before)
+  claim is_permutation(after.flat_map(part => drawn(part)), before.flat_map(part => drawn(part)))
+
+  spec drawn_after = after.flat_map(part => drawn(part))
+  spec drawn_before = before.flat_map(part => drawn(part))
+  prove every condition in drawn_after + drawn_before {
+    drawn_after.count_of(condition) == drawn_before.count_of(condition)
+  } by {
+    counts_add_up(after, condition)
+    counts_add_up(before, condition)
+    permutation_sum(after, before, part => drawn(part).count_of(condition))
+  }
+}
+
+proof fn counts_add_up(parts: [Pathway], condition: Condition) {
+  claim parts.flat_map(part => drawn(part)).count_of(condition)
+    == parts.sum(part => drawn(part).count_of(condition))
+}
+
+fn mean_position(pathway: Pathway, labels: [Label]) -> F64 {
+  gates = pathway.gates()
+  total = gates.sum(gate => labels.find(gate.condition.label) else panic("every label has a place"))
+  F64(total) / F64(gates.size)
+}
+
+// Breaks ties without regard to wording or written order, so both versions break them alike.
+fn shape(pathway: Pathway) -> Text {
+  match pathway {
+    :gate(gate) => "{gate.condition.label} {gate.is_exception}"
+    :sequence(steps) => "({steps.map(shape).join(",")})"
+    :choice(branches) => "[{branches.map(shape).join(",")}]"
+  }
+}
