@@ -1,0 +1,75 @@
+// These tests read a diagram as a person would, by following the lines that touch.
+import ./samples { Sketch, leaf }
+
+const heights: List<Int> = [40, 55, 40, 91, 70]
+
+data Area { left: Int, top: Int, right: Int, bottom: Int }
+
+fn Wire.area(self) -> Area {
+  Area {
+    left: min(@from.x, @to.x),
+    top: min(@from.y, @to.y),
+    right: max(@from.x, @to.x),
+    bottom: max(@from.y, @to.y),
+  }
+}
+
+fn GateBox.area(self) -> Area {
+  half = box_width / 2
+  Area { left: @top.x - half, top: @top.y, right: @top.x + half, bottom: @top.y + @height }
+}
+
+fn Area.touches(self, other: Area) -> Bool {
+  @left <= other.right and other.left <= @right and @top <= other.bottom and other.top <= @bottom
+}
+
+fn spot(y: Int) -> Area { Area { left: 0, top: y, right: 0, bottom: y } }
+
+fn connects(take areas: List<Area>, start: Int, end: Int) -> Bool {
+  var frontier: List<Area> = [spot(start)]
+  while frontier.pop() is some(here) {
+    if here.touches(spot(end)) { return true }
+    frontier.extend(areas.filter(area => area.touches(here)))
+    areas.retain(area => not area.touches(here))
+  }
+
+  false
+}
+
+fn ends(sketch: Sketch) -> (Int, Int) {
+  whole = extent(pathway.of_rule(sketch.rule()), heights)
+  (-whole.above - 10, whole.height + whole.below + 10)
+}
+
+test "steps go down, and branches go side by side" {
+  route = pathway.of_rule(:all_of([leaf(0), :any_of([leaf(1), leaf(2)])]))
+  expect extent(route, heights) == Extent { width: 456, height: 140, below: 15 }
+  expect diagram(route, heights, -10, 170).boxes.map(box => (box.top.x, box.top.y))
+    == [(0, 0), (-120, 85), (120, 85)]
+}
+
+type FewFacts = u32 where it < 32
+
+test "the lines lead through exactly when the rule is met" (sketch: Sketch, facts: FewFacts) {
+  (start, end) = ends(sketch)
+  drawing = diagram(pathway.of_rule(sketch.rule()), heights, start, end)
+  open = drawing.boxes.filter(box => box.gate.is_open(facts)).map(box => box.area())
+  expect connects(drawing.wires.map(wire => wire.area()) + open, start, end)
+    == sketch.is_true(facts)
+}
+
+test "each gate has a box of its own, which nothing crosses" (sketch: Sketch) {
+  (start, end) = ends(sketch)
+  route = pathway.of_rule(sketch.rule())
+  drawing = diagram(route, heights, start, end)
+  expect drawing.boxes.map(box => box.gate) == route.gates()
+
+  half = extent(route, heights).width / 2
+  for box in drawing.boxes {
+    area = box.area()
+    inside = Area { ..area, top: area.top + 1, bottom: area.bottom - 1 }
+    expect -half <= area.left and area.right <= half and start < area.top and area.bottom < end
+    expect drawing.boxes.count(other => other.area().touches(area)) == 1
+    expect not drawing.wires.any(wire => wire.area().touches(inside))
+  }
+}
