@@ -1,0 +1,52 @@
+// Wraps text for the picture. An SVG file can't measure its own text, so widths are estimated from
+// the metrics that Helvetica, Arial and Liberation Sans share, and generously for other letters.
+import unicode
+import extra/ucd/breaks
+
+pub table Style | size: Int | line_height: Int | is_bold: Bool {
+  title         | 22        | 28               | true
+  heading       | 16        | 22               | true
+  prose         | 14        | 20               | false
+  wording       | 14        | 18               | false
+  label         | 12        | 15               | true
+}
+
+// The printable ASCII characters, from the space on, in thousandths of the font's size.
+const ascii_widths: [Int; 95] = [
+  278, 278, 355, 556, 556, 889, 667, 191, 333, 333, 389, 584, 278, 333, 278, 278,
+  556, 556, 556, 556, 556, 556, 556, 556, 556, 556, 278, 278, 584, 584, 584, 556,
+  1015, 667, 667, 722, 722, 667, 611, 778, 722, 278, 500, 667, 556, 833, 722, 778,
+  667, 778, 722, 667, 611, 722, 667, 944, 667, 667, 611, 278, 278, 278, 469, 556,
+  333, 556, 556, 500, 556, 556, 278, 556, 556, 222, 222, 500, 222, 833, 556, 556,
+  556, 556, 333, 500, 278, 556, 500, 722, 500, 500, 500, 334, 260, 334, 584,
+]
+
+fn char_width(char: Char) -> Int {
+  if char is ' '..='~' { return ascii_widths[Int(char) - Int(' ')] }
+  if char is '\u{a0}' | '\u{202f}' | '‘' | '’' | '·' { return 280 }
+  if unicode.char_width(char) == 0 { return 0 }
+  is_narrow_script = unicode.script(char) is :latin | :greek | :cyrillic | :hebrew | :arabic
+  if is_narrow_script and not unicode.is_upper(char) { 680 } else { 1000 }
+}
+
+pub fn width(text: Str, style: Style) -> F64 {
+  // An accented letter is as wide as the plain one.
+  var thousandths = 0
+  for char in unicode.nfd(text).chars { thousandths += char_width(char) }
+  F64(thousandths * style.size) / 1000.0 * if style.is_bold { 1.12 } else { 1.0 }
+}
+
+// A word that's too wide for a line is split, with no hyphen added.
+pub fn wrap(text: Str, style: Style, max_width: Int) -> List<Text> {
+  breaks
+    .wrap_with_measure(text, F64(max_width), part => width(part, style))
+    .map(row => row.to_text())
+}
+
+// Goes by most of the letters, since a version may begin with "(a)" or a foreign name.
+pub fn is_right_to_left(text: Str) -> Bool {
+  letters = text.char_list().filter(unicode.is_letter)
+  reversed =
+    letters.count(char => unicode.script(char) is :arabic | :hebrew | :syriac | :thaana | :nko)
+  2 * reversed > letters.size
+}

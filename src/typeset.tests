@@ -1,0 +1,31 @@
+test "text is wrapped at its spaces, but not at a no-break space" {
+  expect wrap("is 65 years of age or older", :wording, 100) == ["is 65 years of", "age or older"]
+  expect wrap("au moins 65\u{a0}ans", :wording, 90) == ["au moins", "65\u{a0}ans"]
+}
+
+test "an accent takes no room" { expect width("âgée", :prose) == width("agee", :prose) }
+
+table Piece | text: Str {
+  space     | " "
+  short     | "if"
+  wide      | "WWW"
+  compound  | "Rindfleischetikettierungsüberwachungsaufgabenübertragungsgesetz"
+  accent    | "e\u{301}"
+  hyphen    | "-"
+  chinese   | "凡年滿六十五歲，"
+  hangul    | "법률"
+  arabic    | "المقيم"
+}
+
+test "lines fit, and together they have the whole text" (pieces: List<Piece>, style: Style) {
+  text = pieces.map(piece => piece.text).join("")
+  lines = wrap(text, style, 190)
+  expect lines.all(line => width(line, style) <= 190.001)
+  expect lines.join("").replace(" ", "") == text.replace(" ", "")
+}
+
+test "the direction is that of most letters" {
+  expect is_right_to_left("(a) إذا كان مقيماً")
+  expect not is_right_to_left("the word שלום")
+  expect not is_right_to_left("")
+}
