@@ -1,29 +1,37 @@
-// provision [FILE]
+// provision [FILE] [-o SVG]
 //
 // Like diff, it exits with 0 if the versions are equivalent, 1 if they differ and 2 for trouble.
 import cli
 import io
 import scan
 import system
-import ./compare
+import ./comparison { Comparison }
+import ./picture
 import ./provision
 import ./report
 
-// Compares two language versions of a provision.
+// Draws two language versions of a provision as matching pathways, in SVG.
 // Exits with 0 if they're equivalent, 1 if they differ, and 2 if there's a problem.
 data Options {
   file: cli.File?,  // the marked-up provision, with up to 20 labels (default: standard input)
+  out: cli.File?,   // where to save the picture (default: standard output)
 }
 
-Options is cli.Cli { file as "FILE" }
+Options is cli.Cli { file as "FILE", out as "-o --out SVG" }
 
 fn run(options: Options) -> u8 {
+  if options.file is some(file)
+      and options.out is some(out)
+      and io.is_same_file(file.path(), out.path()) {
+    return complain("the picture would replace the provision")
+  }
+
   input = io.reader_or_stdin(options.file?.path())
   text = input.read_all().into_text() else return complain("the provision isn't UTF-8 text")
-  parsed = provision.parse(text)
-  differences = compare.differences(parsed.first.rule, parsed.second.rule)
-  io.print_error(report.summary(parsed, differences))
-  if differences.is_empty() { 0 } else { 1 }
+  comparison = Comparison.of(provision.parse(text))
+  io.save_or_print(options.out?.path(), add => add(picture.svg(comparison)))
+  io.print_error(report.summary(comparison))
+  if comparison.differences.is_empty() { 0 } else { 1 }
 }
 
 fn complain(message: Str) -> u8 { io.report(2, "provision: {system.unquoted_line(message)}") }

@@ -1,5 +1,5 @@
 // These tests run the real main on a simulated machine.
-import server/scenarios { CommandResult, run_command, write_file }
+import server/scenarios { CommandResult, read_file, run_command, write_file }
 
 const grant: Str = embed "../examples/heating-grant.txt"
 const appeal: Str = embed "../examples/late-appeal.txt"
@@ -17,11 +17,11 @@ fn with_tool(scene: fn()) {
 
 test "versions that differ exit with 1, and equivalent ones with 0" with scenarios {
   with_tool(() => {
-    expect run_command("appeal") == CommandResult {
+    expect run_command("appeal -o a.svg") == CommandResult {
       stderr: "The versions are equivalent: all 64 combinations of 6 conditions give the same result.\n",
     }
 
-    expect run_command("grant") == CommandResult { exit_code: 1, stderr: grant_summary }
+    expect run_command("grant -o g.svg") == CommandResult { exit_code: 1, stderr: grant_summary }
   })
 }
 
@@ -36,6 +36,23 @@ test "a case is given for each direction, and unmatched labels are named" with s
       "This case passes A but fails B. Holds: adult. Doesn't hold: adlut.",
       "This case passes B but fails A. Holds: adlut. Doesn't hold: adult.",
     ]
+  })
+}
+
+test "the picture is printed, or saved with -o" with scenarios {
+  with_tool(() => {
+    printed = run_command("grant").stdout
+    expect printed.starts_with("<svg ") and printed.ends_with("</svg>\n")
+    expect run_command("grant --out g.svg").stdout == ""
+    expect read_file("g.svg") == printed
+  })
+}
+
+test "a run that's refused replaces no file" with scenarios {
+  with_tool(() => {
+    expect run_command("grant -o ./grant") == refused("the picture would replace the provision")
+    expect run_command("-o grant", input: "no markup").exit_code == 2
+    expect read_file("grant") == grant
   })
 }
 

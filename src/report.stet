@@ -1,12 +1,14 @@
 // The findings in words.
 import ./compare { Difference }
+import ./comparison { Comparison }
 import ./provision { Provision }
 import ./rule { Label, holds }
 
-pub fn verdict(provision: Provision, differences: [Difference]) -> Text {
-  if not differences.is_empty() { return "The versions differ." }
-  conditions = provision.labels.size.with_noun("condition", "conditions")
-  combinations = Int(2).pow(provision.labels.size).with_commas()
+pub fn verdict(comparison: Comparison) -> Text {
+  if not comparison.differences.is_empty() { return "The versions differ." }
+  count = comparison.provision.labels.size
+  conditions = count.with_noun("condition", "conditions")
+  combinations = Int(2).pow(count).with_commas()
   "The versions are equivalent: all {combinations} combinations of {conditions} give the same result."
 }
 
@@ -52,7 +54,9 @@ pub fn unmatched_labels(provision: Provision) -> List<Text> {
   warnings
 }
 
-pub fn summary(provision: Provision, differences: [Difference]) -> Text {
-  cases = differences.map(found => "{outcome(provision, found)}. {facts(provision, found)}")
-  ([verdict(provision, differences)] + unmatched_labels(provision) + cases).join("\n")
+pub fn summary(comparison: Comparison) -> Text {
+  provision = comparison.provision
+  cases =
+    comparison.differences.map(found => "{outcome(provision, found)}. {facts(provision, found)}")
+  ([verdict(comparison)] + unmatched_labels(provision) + cases).join("\n")
 }

@@ -20,11 +20,13 @@ expect_text() {
   grep -qF -- "$2" "$1" || { echo "expected '$2' in $1, but got: $(cat "$1")"; exit 1; }
 }
 
-expect_exit 1 "$PROGRAM" "$examples/heating-grant.txt"
+expect_exit 1 "$PROGRAM" "$examples/heating-grant.txt" -o grant.svg
+expect_text grant.svg '</svg>'
 expect_text err 'passes Français but fails English'
 
 expect_exit 0 "$PROGRAM" < "$examples/late-appeal.txt"
 expect_text err 'The versions are equivalent'
+expect_text out '</svg>'
 
 expect_exit 2 "$PROGRAM" missing
 expect_text err 'no such file or folder'

@@ -1,0 +1,40 @@
+// All that's found out about a provision. The report and the picture are both made from this.
+import ./arrange
+import ./compare { Difference }
+import ./pathway { Pathway, drawn, lets_through }
+import ./provision { Provision }
+import ./rule { Facts, Rule, is_met, written }
+
+pub type Comparison {
+  pub readonly provision: Provision,
+  pub readonly first: Pathway,
+  pub readonly second: Pathway,
+  pub readonly differences: List<Difference>,
+}
+  // Rearranging changed neither version's meaning or wording.
+  claim stands_for(@first, @provision.first.rule) and stands_for(@second, @provision.second.rule)
+
+  // There's no case to trace exactly when every combination gives the same result.
+  claim @differences.is_empty() == every facts: Facts {
+    is_met(@provision.first.rule, facts) == is_met(@provision.second.rule, facts)
+  }
+
+  // A traced case gets through the pathway that it names, and not through the other.
+  claim every case in @differences {
+    lets_through(@first, case.facts) == (case.passed == :first)
+      and lets_through(@second, case.facts) == (case.passed == :second)
+  }
+
+spec fn stands_for(pathway: Pathway, rule: Rule) -> Bool {
+  is_permutation(drawn(pathway), written(rule))
+    and every facts: Facts { lets_through(pathway, facts) == is_met(rule, facts) }
+}
+
+pub fn Comparison.of(provision: Provision) -> Comparison {
+  claim result.provision == provision
+
+  (first, second) =
+    arrange.to_match(pathway.of_rule(provision.first.rule), pathway.of_rule(provision.second.rule))
+  differences = compare.differences(provision.first.rule, provision.second.rule)
+  Comparison { provision, first, second, differences }
+}

@@ -1,0 +1,56 @@
+// These tests read the SVG itself.
+import ./samples { Sketch }
+
+fn picture_of(text: Str) -> Text { svg(Comparison.of(provision.parse(text))) }
+
+// The lines of text in `source` whose classes begin with `class`.
+fn texts(source: Str, class: Str) -> List<Str> {
+  source.lines().filter(line => line.starts_with("<text class=\"{class} ")).map(line => {
+    (_, content) = line.cut('>')
+    (content else panic("a tag is closed")).trim_suffix("</text>")
+  })
+}
+
+// The source of each pathway, from left to right and then down the page.
+fn pathways(source: Str) -> List<Str> {
+  source.split_text("<g class=\"pathway").list()[1..].map(rest => rest.cut_text("</g>\n</g>\n").0)
+}
+
+// Each box as "label: wording".
+fn boxes(source: Str) -> List<Text> {
+  source.split_text("<g class=\"gate").list()[1..].map(box => {
+    "{texts(box, "label").join("")}: {texts(box, "wording").join(" ")}"
+  })
+}
+
+test "boxes correspond, and the text above them keeps its order" {
+  source = picture_of("""
+    ## English
+    If \{all: [a: the person is ordinarily resident in the province] and not \{not: [b: paid]}}.
+    ## Français
+    Sauf \{all: \{not: [b: paiement]}, si [a: elle réside]}.
+    """)
+  expect pathways(source).map(boxes) == [
+    ["a: the person is ordinarily resident in the province", "b: paid"],
+    ["a: elle réside", "b: paiement"],
+  ]
+  expect texts(source, "wording")[..2] == ["the person is ordinarily resident", "in the province"]
+  expect texts(source, "prose").last() == "Sauf paiement, si elle réside."
+  expect texts(source, "warning") == ["MUST NOT HOLD", "MUST NOT HOLD"]
+}
+
+test "wording can't become markup" {
+  source = picture_of("# <i>\n## <b>\n[a: <script> & co]\n## B\n[a: x]")
+  expect boxes(source)[0] == "a: &lt;script&gt; &amp; co"
+  expect ["<i>", "<b>", "<script>"].all(tag => not source.contains(tag))
+}
+
+test "every marked condition has one box in each drawing" (first: Sketch, second: Sketch) {
+  marked = [first.markup(), second.markup()]
+  drawings = pathways(picture_of("## A\n{marked[0]}\n## B\n{marked[1]}"))
+  expect drawings.size >= 2
+  for at, drawing in drawings {
+    conditions = marked[at % 2].split('[').list()[1..].map(rest => Text(rest.cut(']').0))
+    expect boxes(drawing).sorted() == conditions.sorted()
+  }
+}
