@@ -25,10 +25,10 @@ fn Area.touches(self, other: Area) -> Bool {
 
 fn spot(y: Int) -> Area { Area { left: 0, top: y, right: 0, bottom: y } }
 
-fn connects(take areas: List<Area>, start: Int, end: Int) -> Bool {
-  var frontier: List<Area> = [spot(start)]
+fn connects(take areas: List<Area>, start: Area, end: Area) -> Bool {
+  var frontier: List<Area> = [start]
   while frontier.pop() is some(here) {
-    if here.touches(spot(end)) { return true }
+    if here.touches(end) { return true }
     frontier.extend(areas.filter(area => area.touches(here)))
     areas.retain(area => not area.touches(here))
   }
@@ -54,7 +54,7 @@ test "the lines lead through exactly when the rule is met" (sketch: Sketch, fact
   (start, end) = ends(sketch)
   drawing = diagram(pathway.of_rule(sketch.rule()), heights, start, end)
   open = drawing.boxes.filter(box => box.gate.is_open(facts)).map(box => box.area())
-  expect connects(drawing.wires.map(wire => wire.area()) + open, start, end)
+  expect connects(drawing.wires.map(wire => wire.area()) + open, spot(start), spot(end))
     == sketch.is_true(facts)
 }
 
@@ -72,4 +72,24 @@ test "each gate has a box of its own, which nothing crosses" (sketch: Sketch) {
     expect drawing.boxes.count(other => other.area().touches(area)) == 1
     expect not drawing.wires.any(wire => wire.area().touches(inside))
   }
+}
+
+test "a trace is unbroken, and reaches the end exactly when the case passes" (
+  sketch: Sketch,
+  facts: FewFacts,
+) {
+  (start, end) = ends(sketch)
+  drawing = diagram(pathway.of_rule(sketch.rule()), heights, start, end, facts)
+  wires = drawing.wires.filter(wire => wire.is_traced).map(wire => wire.area())
+  passed = drawing.boxes.filter(box => box.is_reached and box.gate.is_open(facts))
+  route = wires + passed.map(box => box.area())
+  expect connects(route, spot(start), spot(end)) == sketch.is_true(facts)
+  expect wires.all(wire => connects(route, spot(start), wire))
+  for box in drawing.boxes {
+    expect box.is_reached == wires.any(wire => wire.touches(box.area()))
+  }
+
+  // A case that passes takes one route, with no dead ends.
+  stops = drawing.boxes.count(box => box.is_reached and not box.gate.is_open(facts))
+  expect (stops == 0) == sketch.is_true(facts)
 }

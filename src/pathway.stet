@@ -17,6 +17,16 @@ pub spec fn lets_through(pathway: Pathway, facts: Facts) -> Bool {
   }
 }
 
+pub fn Pathway.is_open(self, facts: Facts) -> Bool {
+  claim result == lets_through(self, facts)
+
+  match self {
+    :gate(gate) => gate.is_open(facts)
+    :sequence(steps) => steps.all(step => step.is_open(facts))
+    :choice(branches) => branches.any(branch => branch.is_open(facts))
+  }
+}
+
 // A pathway's conditions, in the order that they're drawn.
 pub spec fn drawn(pathway: Pathway) -> [Condition] {
   match pathway {

@@ -5,6 +5,7 @@ import ./comparison { Comparison }
 import ./panel { Frame }
 import ./provision { Version }
 import ./report
+import ./rule { Facts }
 
 const margin = 32
 const gutter = 20
@@ -15,6 +16,11 @@ const legend = """
   Read each pathway from the top. Boxes in sequence are all required, and branches side by side are
   alternatives. A dashed box is an exception, which lets a case by only if its condition doesn't
   hold. Boxes may have been reordered so that the versions correspond.
+  """
+
+const trace_legend = """
+  The thick line follows the case. A green box lets it by and a red one doesn't, and a cross marks
+  each place where it's stopped.
   """
 
 // `y` is where the next thing goes.
@@ -35,8 +41,16 @@ pub fn svg(comparison: Comparison) -> Text {
   }
 
   page.add_texts(provision.first, provision.second)
-  page.add_pathways(comparison)
-  page.write(legend.replace("\n", " "), Pen { style: :prose, class: "note" })
+  if comparison.differences.is_empty() { page.add_pathways(comparison, none) }
+  for difference in comparison.differences {
+    page.write(report.outcome(provision, difference), Pen { style: :heading, class: "case" })
+    page.write(report.facts(provision, difference), Pen { style: :prose, class: "facts" })
+    page.add_pathways(comparison, difference.facts)
+  }
+
+  note_pen = Pen { style: :prose, class: "note" }
+  page.write(legend.replace("\n", " "), note_pen)
+  if not comparison.differences.is_empty() { page.write(trace_legend.replace("\n", " "), note_pen) }
   page.canvas.svg(title, 2 * (margin + column_width) + gutter, page.y + margin)
 }
 
@@ -82,11 +96,11 @@ fn Page.add_texts(edit self, first: Version, second: Version) {
   @add_cards(cards, height)
 }
 
-fn Page.add_pathways(edit self, comparison: Comparison) {
+fn Page.add_pathways(edit self, comparison: Comparison, case: Facts?) {
   var cards = [Canvas(), Canvas()]
   below_first = @write_name(edit cards[0], comparison.provision.first)
   top = max(below_first, @write_name(edit cards[1], comparison.provision.second)) + 4
-  @frame.draw(edit cards[0], comparison.first, @inner_width() / 2, top)
-  @frame.draw(edit cards[1], comparison.second, @inner_width() / 2, top)
+  @frame.draw(edit cards[0], comparison.first, case, @inner_width() / 2, top)
+  @frame.draw(edit cards[1], comparison.second, case, @inner_width() / 2, top)
   @add_cards(cards, top + @frame.height())
 }

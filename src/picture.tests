@@ -54,3 +54,48 @@ test "every marked condition has one box in each drawing" (first: Sketch, second
     expect boxes(drawing).sorted() == conditions.sorted()
   }
 }
+
+// Reads the facts from the boxes of a pair of pathways, and the labels from their names, c0 to c4.
+fn facts_shown(pair: Str) -> u32 {
+  var holding: u32 = 0, not_holding: u32 = 0
+  for box in pair.split_text("<g class=\"gate").list()[1..] {
+    label = texts(box, "label")[0].trim_prefix("c").to_int() else panic("a label has a number")
+    if texts(box, "fact") == ["holds"] {
+      holding |= u32(1) << label
+    } else {
+      not_holding |= u32(1) << label
+    }
+  }
+
+  expect holding & not_holding == 0
+  holding
+}
+
+test "each case in the picture passes just the version that it says" (
+  first: Sketch,
+  second: Sketch,
+) {
+  source = picture_of("## A\n{first.markup()}\n## B\n{second.markup()}")
+  headings = texts(source, "case")
+  drawings = pathways(source)
+  agree = List
+    .filled_by(32, facts => u32(facts))
+    .all(facts => first.is_true(facts) == second.is_true(facts))
+  expect source.contains("The versions are equivalent") == agree
+  expect headings.is_empty() == agree
+  expect drawings.size == 2 * max(1, headings.size)
+
+  for at, heading in headings {
+    (left, right) = (drawings[2 * at], drawings[2 * at + 1])
+    facts = facts_shown(left + "\n" + right)
+    endings = [texts(left, "on-terminal")[1], texts(right, "on-terminal")[1]]
+    expect first.is_true(facts) != second.is_true(facts)
+    expect left.contains("\"stop\"") != first.is_true(facts)
+    expect right.contains("\"stop\"") != second.is_true(facts)
+    if first.is_true(facts) {
+      expect heading == "This case passes A but fails B" and endings == ["Passes", "Fails"]
+    } else {
+      expect heading == "This case passes B but fails A" and endings == ["Fails", "Passes"]
+    }
+  }
+}

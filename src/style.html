@@ -16,4 +16,15 @@ text { font-family: Arial, "Liberation Sans", Helvetica, sans-serif; fill: #1d27
 .exception { stroke-dasharray: 7 4 }
 .terminal { fill: #3c4856 }
 .on-terminal { fill: #ffffff }
+.traced { stroke-width: 6 }
+.passes .traced { stroke: #1c8a53 }
+.fails .traced { stroke: #c9372c }
+.open { fill: #e9f6ee }
+.closed { fill: #fdeeec }
+.open.reached { stroke: #1c8a53; stroke-width: 2.5 }
+.closed.reached { stroke: #c9372c; stroke-width: 2.5 }
+.stop { fill: #c9372c }
+.cross { stroke: #ffffff; stroke-width: 2; stroke-linecap: round }
+.passes .ending { fill: #14693f }
+.fails .ending { fill: #b3261e }
 </style>
