@@ -8,7 +8,14 @@ pub data Rect { x: Int, y: Int, width: Int, height: Int }
 
 pub type Anchor = start | middle | end
 
-pub data Pen { style: Style, class: Str, anchor: Anchor = :start }
+// If the pen is reversed, it writes from right to left, and its start is on the right.
+pub data Pen { style: Style, class: Str, anchor: Anchor = :start, is_reversed: Bool = false }
+
+// For the drafter's own words. The program's sentences run left to right whatever names they hold,
+// or "passes A but fails B" could be read the wrong way round.
+pub fn Pen.directed_by(self, text: Str) -> Pen {
+  Pen { ..self, is_reversed: typeset.is_right_to_left(text) }
+}
 
 pub type Canvas { shapes: List<Html> }
 
@@ -28,12 +35,12 @@ pub fn Canvas.line(edit self, from: (Int, Int), to: (Int, Int), class: Str) {
     """)
 }
 
-// Writes one line below `top`. If it runs right to left, its start is on the right.
-pub fn Canvas.text(edit self, text: Str, x: Int, top: Int, pen: Pen, is_reversed: Bool = false) {
+// Writes one line below `top`.
+pub fn Canvas.text(edit self, text: Str, x: Int, top: Int, pen: Pen) {
   baseline = top + (pen.style.line_height + pen.style.size * 7 / 10) / 2
   var class = "{pen.class} {pen.anchor.name}"
   if pen.style.is_bold { class.add(" bold") }
-  if is_reversed { class.add(" reversed") }
+  if pen.is_reversed { class.add(" reversed") }
   @shapes.push("""
     <text class="{class}" x="{x}" y="{baseline}" font-size="{pen.style.size}">{text}</text>
 
@@ -42,15 +49,14 @@ pub fn Canvas.text(edit self, text: Str, x: Int, top: Int, pen: Pen, is_reversed
 
 // Wraps `text` into the column that starts at `left`, and returns the y below its last line.
 pub fn Canvas.paragraph(edit self, text: Str, left: Int, top: Int, width: Int, pen: Pen) -> Int {
-  is_reversed = typeset.is_right_to_left(text)
   x = match pen.anchor {
     :middle => left + width / 2
-    :start | :end => if is_reversed == (pen.anchor is :start) { left + width } else { left }
+    :start | :end => if pen.is_reversed == (pen.anchor is :start) { left + width } else { left }
   }
 
   var y = top
   for line in typeset.wrap(text, pen.style, width) {
-    @text(line, x, y, pen, is_reversed)
+    @text(line, x, y, pen)
     y += pen.style.line_height
   }
 

@@ -125,5 +125,6 @@ fn write_gate(edit group: Canvas, gate: Gate, label: Str) -> Int {
   }
 
   wording_pen = Pen { style: :wording, class: "wording", anchor: :middle }
-  group.paragraph(gate.condition.wording, padding, y, text_width, wording_pen) + padding
+  wording = gate.condition.wording
+  group.paragraph(wording, padding, y, text_width, wording_pen.directed_by(wording)) + padding
 }

@@ -33,7 +33,7 @@ pub fn svg(comparison: Comparison) -> Text {
   var page = Page { canvas: Canvas(), frame, column_width, y: margin }
 
   title = provision.title else "{provision.first.name} · {provision.second.name}"
-  page.write(title, Pen { style: :title, class: "title" })
+  page.write(title, Pen { style: :title, class: "title" }.directed_by(title))
   verdict_class = if comparison.differences.is_empty() { "good" } else { "bad" }
   page.write(report.verdict(comparison), Pen { style: :heading, class: verdict_class })
   for warning in report.unmatched_labels(provision) {
@@ -76,7 +76,8 @@ fn Page.inner_width(self) -> Int { @column_width - 2 * card_padding }
 
 // Returns the y below the name.
 fn Page.write_name(self, edit card: Canvas, version: Version) -> Int {
-  card.paragraph(version.name, 0, 0, @inner_width(), Pen { style: :heading, class: "name" })
+  pen = Pen { style: :heading, class: "name" }.directed_by(version.name)
+  card.paragraph(version.name, 0, 0, @inner_width(), pen)
 }
 
 fn Page.add_texts(edit self, first: Version, second: Version) {
@@ -84,10 +85,8 @@ fn Page.add_texts(edit self, first: Version, second: Version) {
   for column, version in [first, second] {
     var y = @write_name(edit cards[column], version)
     for text in version.paragraphs {
-      y = cards[column].paragraph(text, 0, y + 8, @inner_width(), Pen {
-        style: :prose,
-        class: "prose",
-      })
+      pen = Pen { style: :prose, class: "prose" }.directed_by(text)
+      y = cards[column].paragraph(text, 0, y + 8, @inner_width(), pen)
     }
 
     height = max(height, y)

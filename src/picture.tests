@@ -39,6 +39,15 @@ test "boxes correspond, and the text above them keeps its order" {
   expect texts(source, "warning") == ["MUST NOT HOLD", "MUST NOT HOLD"]
 }
 
+test "wording follows its script's direction, and the findings don't" {
+  source = picture_of("## النص العربي الرسمي المعتمد للقانون\n[a: مقيم]\n## הנוסח העברי\n[b: תושב]")
+  expect texts(source, "case").size == 2
+  for line in source.lines() {
+    if line.contains("class=\"wording") { expect line.contains("reversed") }
+    if line.contains("class=\"case") { expect not line.contains("reversed") }
+  }
+}
+
 test "wording can't become markup" {
   source = picture_of("# <i>\n## <b>\n[a: <script> & co]\n## B\n[a: x]")
   expect boxes(source)[0] == "a: &lt;script&gt; &amp; co"

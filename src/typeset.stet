@@ -24,6 +24,7 @@ const ascii_widths: [Int; 95] = [
 fn char_width(char: Char) -> Int {
   if char is ' '..='~' { return ascii_widths[Int(char) - Int(' ')] }
   if char is '\u{a0}' | '\u{202f}' | '‘' | '’' | '·' { return 280 }
+  if char is 'æ' | 'œ' | 'ж' | 'ф' | 'ш' | 'щ' | 'ы' | 'ю' | 'љ' | 'њ' | 'ω' { return 950 }
   if unicode.char_width(char) == 0 { return 0 }
   is_narrow_script = unicode.script(char) is :latin | :greek | :cyrillic | :hebrew | :arabic
   if is_narrow_script and not unicode.is_upper(char) { 680 } else { 1000 }

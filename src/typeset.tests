@@ -3,6 +3,8 @@ test "text is wrapped at its spaces, but not at a no-break space" {
   expect wrap("au moins 65\u{a0}ans", :wording, 90) == ["au moins", "65\u{a0}ans"]
 }
 
+test "wide Cyrillic letters are given room" { expect width("шщю", :prose) >= width("mmm", :prose) }
+
 test "an accent takes no room" { expect width("âgée", :prose) == width("agee", :prose) }
 
 table Piece | text: Str {
