@@ -1,0 +1,38 @@
+#!/usr/bin/env python3
+"""Runs the built program on provisions at its limits, and reads each picture as XML."""
+import os
+import subprocess
+import xml.etree.ElementTree as xml
+
+LABELS = [f"[c{n}: condition <{n}> & so on]" for n in range(20)]
+
+
+def group(kind, *parts):
+    return "{" + kind + ": " + " ".join(parts) + "}"
+
+
+def check(first, second, exit_code, cases):
+    text = f"## A\n{first}\n## B\n{second}\n"
+    run = subprocess.run([os.environ["PROGRAM"]], input=text.encode(), capture_output=True, timeout=50)
+    assert run.returncode == exit_code, run.stderr
+    classes = [element.get("class", "") for element in xml.fromstring(run.stdout).iter()]
+    assert classes.count("pathway passes") == classes.count("pathway fails") == cases, run.stderr
+    assert classes.count("gate") == max(1, cases) * text.count("[")
+
+
+# All 1,048,576 combinations agree.
+check(group("all", *LABELS), group("all", *reversed(LABELS)), 0, 0)
+
+# All but two of them differ.
+check(group("all", *LABELS), group("any", *LABELS), 1, 2)
+
+# The groups of the last six labels cross, so the search for a shared order meets many dead ends.
+pairs = [group("all", LABELS[n], LABELS[n + 1]) for n in (14, 16, 18)]
+threes = [group("all", *LABELS[n::2]) for n in (14, 15)]
+check(group("any", *LABELS[:14], *pairs), group("any", *LABELS[:14], *threes), 1, 4)
+
+# Groups are nested as deep as they may be, and use each label several times.
+deep = LABELS[0]
+for depth in range(100):
+    deep = group("all" if depth % 2 else "any", deep, LABELS[depth % 20])
+check(deep, deep, 0, 0)
