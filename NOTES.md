@@ -17,3 +17,18 @@
 4. Every condition is drawn once for each time that it's marked, in the drafter's own words.
 5. Versions that differ only in the order of their branches are drawn alike.
 6. Markup that's unclear or over the limit is refused with its line, and never guessed at.
+
+## Other rules
+- Labels, and the versions' names, are compared without regard to case or to how an accent was
+  typed. A label is shown as it was first spelled. It may have letters, digits, `-`, `_` and `.`.
+- A label that only one version has is named in a warning, and is compared like any other.
+- Runs of spaces and line breaks in wording become one space. No-break spaces are kept. A control
+  character is refused, since SVG can't hold it.
+- An exception with several conditions is drawn as the ways to escape it: "unless a and b" is "not
+  a" beside "not b".
+- Either version may be reordered, and steps in a sequence move as well as alternatives. The first
+  version's order is preferred. The full text above the pathways is never reordered.
+- A traced case takes the first branch that lets it through. If none does, it's stopped in each.
+- Wording that's mostly in a right-to-left script is set right to left. The program's own words
+  are in English.
+- A provision that's refused writes no picture, and `-o` may not name the input file.
