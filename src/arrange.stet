@@ -45,6 +45,7 @@ proof fn reordering_keeps_wording(after: [Pathway], before: [Pathway]) {
   prove every condition in drawn_after + drawn_before {
     drawn_after.count_of(condition) == drawn_before.count_of(condition)
   } by {
+    // Each count is a sum over the parts, and a sum doesn't depend on their order.
     counts_add_up(after, condition)
     counts_add_up(before, condition)
     permutation_sum(after, before, part => drawn(part).count_of(condition))

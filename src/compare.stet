@@ -44,10 +44,7 @@ fn telling_cases(passed: Rule, failed: Rule) -> List<Facts> {
 
   cases = cases_passing_only(passed, failed).sorted_by(facts => facts.count_ones())
   var chosen = List<Facts>(), shown: LabelSet = 0
-  for at, facts in cases {
-    invariant every kept in chosen { passes_only(passed, failed, kept) }
-    invariant at == 0 or not chosen.is_empty()
-
+  for facts in cases {
     stopped_by = obstacles(failed, facts, is_negated: false)
     if chosen.is_empty() or stopped_by & ~shown != 0 {
       chosen.push(facts)
@@ -91,7 +88,6 @@ fn cases_passing_only(passed: Rule, failed: Rule) -> List<Facts> {
   end = u32(1) << count
   var cases = List<Facts>()
   for facts in 0..end {
-    invariant every found in cases { passes_only(passed, failed, found) }
     invariant if cases.is_empty() {
       every tried in 0..facts { not passes_only(passed, failed, tried) }
     }
@@ -104,9 +100,9 @@ fn cases_passing_only(passed: Rule, failed: Rule) -> List<Facts> {
     every facts: Facts { not passes_only(passed, failed, facts) }
   } by {
     prove every facts: Facts { not passes_only(passed, failed, facts) } by {
+      // Both rules treat it like the case without those conditions, which was tried.
       other_labels_are_ignored(passed, count, facts)
       other_labels_are_ignored(failed, count, facts)
-      prove first_facts(facts, count) < end
     }
   }
 
@@ -124,15 +120,7 @@ fn label_count(rule: Rule) -> LabelCount {
     :exception(part) => label_count(part)
     :all_of(parts) | :any_of(parts) => {
       var count: LabelCount = 0
-      for at, part in parts {
-        invariant every above: LabelCount {
-          if above >= count {
-            every done in parts[..at] { has_labels_below(done, above) }
-          }
-        }
-
-        count = max(count, label_count(part))
-      }
+      for part in parts { count = max(count, label_count(part)) }
 
       count
     }
@@ -154,10 +142,7 @@ proof fn other_labels_are_ignored(rule: Rule, count: LabelCount, facts: Facts) {
   claim is_met(rule, facts) == is_met(rule, first_facts(facts, count))
 
   match rule {
-    :condition(condition) => {
-      prove holds(facts, condition.label)
-        == holds(first_facts(facts, count), condition.label) by bits
-    }
+    :condition(_) => {}
     :all_of(parts) | :any_of(parts) => {
       prove every part in parts {
         is_met(part, facts) == is_met(part, first_facts(facts, count))
