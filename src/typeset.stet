@@ -1,7 +1,6 @@
 // Wraps text for the picture. An SVG file can't measure its own text, so widths are estimated from
 // the metrics that Helvetica, Arial and Liberation Sans share, and generously for other letters.
 import unicode
-import extra/ucd/breaks
 
 pub table Style | size: Int | line_height: Int | is_bold: Bool {
   title         | 22        | 28               | true
@@ -39,9 +38,49 @@ pub fn width(text: Str, style: Style) -> F64 {
 
 // A word that's too wide for a line is split, with no hyphen added.
 pub fn wrap(text: Str, style: Style, max_width: Int) -> List<Text> {
-  breaks
-    .wrap_with_measure(text, F64(max_width), part => width(part, style))
-    .map(row => row.to_text())
+  var lines = List<Text>(), line = "", used = 0.0
+  for word in words(text) {
+    fits = width(word.trim_end(), style) <= F64(max_width)
+    pieces: List<Str> = if fits { [word[..]] } else { unicode.graphemes(word).list() }
+    for piece in pieces {
+      if not line.is_blank() and used + width(piece.trim_end(), style) > F64(max_width) {
+        lines.push(line.trim())
+        line.clear()
+        used = 0.0
+      }
+
+      line.add(piece)
+      used += width(piece, style)
+    }
+  }
+
+  if not line.is_blank() { lines.push(line.trim()) }
+  lines
+}
+
+// Splits `text` wherever a line may end. A word keeps the spaces that follow it.
+fn words(text: Str) -> List<Text> {
+  var found = List<Text>(), word = "", previous = ' '
+  for grapheme in unicode.graphemes(text) {
+    next = grapheme.chars.first() else panic("a grapheme has a character")
+    if not word.is_empty() and may_break(previous, next) { found.push(replace(edit word, "")) }
+    word.add(grapheme)
+    previous = next
+  }
+
+  if not word.is_empty() { found.push(word) }
+  found
+}
+
+// Chinese and Japanese have no spaces, and break between characters. Punctuation stays with the
+// word that it belongs to, even across the space that French puts there.
+fn may_break(previous: Char, next: Char) -> Bool {
+  opens = unicode.category(previous) is :open_punctuation | :initial_punctuation
+  closes = unicode.category(next) is :close_punctuation
+    or next is ',' | '.' | ';' | ':' | '，' | '。' | '、' | '；' | '：'
+  if next == ' ' or opens or closes { return false }
+  is_wide = unicode.char_width(previous) == 2 or unicode.char_width(next) == 2
+  previous == ' ' or is_wide or (previous == '-' and unicode.is_letter(next))
 }
 
 // Goes by most of the letters, since a version may begin with "(a)" or a foreign name.

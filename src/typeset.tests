@@ -3,6 +3,12 @@ test "text is wrapped at its spaces, but not at a no-break space" {
   expect wrap("au moins 65\u{a0}ans", :wording, 90) == ["au moins", "65\u{a0}ans"]
 }
 
+test "a line may end after a hyphen or a Chinese character, but not before punctuation" {
+  expect wrap("a non-resident", :wording, 60) == ["a non-", "resident"]
+  expect wrap("年滿六十，並居住", :wording, 56) == ["年滿六", "十，並居", "住"]
+  expect wrap("il y réside ;", :wording, 64) == ["il y", "réside ;"]
+}
+
 test "wide Cyrillic letters are given room" { expect width("шщю", :prose) >= width("mmm", :prose) }
 
 test "an accent takes no room" { expect width("âgée", :prose) == width("agee", :prose) }
