@@ -69,3 +69,25 @@ test "input that can't be used exits with 2" with scenarios {
       == refused("line 2, column 3: this condition has no closing ]")
   })
 }
+
+// The lines of the findings that give a case.
+fn cases_of(english: Str, french: Str) -> List<Text> {
+  result = run_command("-o p.svg", input: "## English\n{english}\n## Français\n{french}\n")
+  expect result.stdout == ""
+  cases = result.stderr.lines().filter(line => line.starts_with("This case "))
+  expect result.exit_code == if cases.is_empty() { 0 } else { 1 }
+  cases.map(line => Text(line.trim_prefix("This case ")))
+}
+
+test "a condition that the thick lines never reach gives no second case" with scenarios {
+  with_tool(() => {
+    damage = `{all: [damage: there is damage] not {not: [repaired: repaired]}}`
+    expect cases_of(
+      "\{any: \{all: [landlord: moves in] [goodfaith: in good faith]}, or {damage}}",
+      "\{any: [landlord: emménage], ou {damage}}",
+    )
+      == [
+        "passes Français but fails English. Holds: landlord. Doesn't hold: goodfaith, damage, repaired.",
+      ]
+  })
+}
