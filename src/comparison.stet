@@ -4,6 +4,7 @@ import ./compare { Difference }
 import ./pathway { Pathway, drawn, lets_through }
 import ./provision { Provision }
 import ./rule { Facts, Rule, is_met, written }
+import ./trace { Trace }
 
 pub type Comparison {
   pub readonly provision: Provision,
@@ -24,6 +25,11 @@ pub type Comparison {
     lets_through(@first, case.facts) == (case.passed == :first)
       and lets_through(@second, case.facts) == (case.passed == :second)
   }
+
+  // No two cases take the same routes through both pathways.
+  claim @differences.all_distinct(case => {
+    (Trace.of(@first, case.facts), Trace.of(@second, case.facts))
+  })
 
 spec fn stands_for(pathway: Pathway, rule: Rule) -> Bool {
   is_permutation(drawn(pathway), written(rule))

@@ -1,5 +1,6 @@
 // These tests read a diagram as a person would, by following the lines that touch.
-import ./samples { Sketch, leaf }
+import ./samples { Sketch, leaf, sketch_cases }
+import ./trace { Trace }
 
 const heights: List<Int> = [40, 55, 40, 91, 70]
 
@@ -92,4 +93,15 @@ test "a trace is unbroken, and reaches the end exactly when the case passes" (
   // A case that passes takes one route, with no dead ends.
   stops = drawing.boxes.count(box => box.is_reached and not box.gate.is_open(facts))
   expect (stops == 0) == sketch.is_true(facts)
+}
+
+test "two cases draw the same thick lines exactly when they have the same Trace" (sketch: Sketch) {
+  (start, end) = ends(sketch)
+  route = pathway.of_rule(sketch.rule())
+  traces = List.filled_by(sketch_cases, facts => Trace.of(route, u32(facts)))
+  lines = List.filled_by(sketch_cases, facts => {
+    diagram(route, heights, start, end, u32(facts)).wires.filter(wire => wire.is_traced)
+  })
+
+  expect traces.map(each_trace => traces.find(each_trace)) == lines.map(wires => lines.find(wires))
 }

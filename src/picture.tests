@@ -108,3 +108,13 @@ test "each case in the picture passes just the version that it says" (
     }
   }
 }
+
+fn thick_lines(drawing: Str) -> List<Str> {
+  drawing.lines().filter(line => line.contains("\"wire traced\"")).sorted()
+}
+
+test "no two cases draw the same thick lines" (first: Sketch, second: Sketch) {
+  drawings = pathways(picture_of("## A\n{first.markup()}\n## B\n{second.markup()}"))
+  cases = drawings.map(thick_lines).chunks(2).list()
+  expect cases.all(case => cases.count(other => other == case) == 1)
+}
