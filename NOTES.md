@@ -17,6 +17,7 @@
 4. Every condition is drawn once for each time that it's marked, in the drafter's own words.
 5. Versions that differ only in the order of their branches are drawn alike.
 6. Markup that's unclear or over the limit is refused with its line, and never guessed at.
+7. No two cases draw the same thick lines in both pathways.
 
 ## Other rules
 - Labels, and the versions' names, are compared without regard to case or to how an accent was

@@ -1,5 +1,7 @@
 // Decides whether two versions agree, by trying every combination of their conditions.
+import ./pathway { Pathway }
 import ./rule { Facts, LabelCount, LabelSet, Rule, holds, is_met, only }
+import ./trace { Trace }
 
 pub type Side = first | second
 
@@ -10,8 +12,9 @@ pub spec fn passes_only(passed: Rule, failed: Rule, facts: Facts) -> Bool {
   is_met(passed, facts) and not is_met(failed, facts)
 }
 
-// Returns cases that show where the versions differ, so none if they're equivalent.
-pub fn differences(first: Rule, second: Rule) -> List<Difference> {
+// Returns cases that show where the versions differ, so none if they're equivalent. They'll be
+// traced through `pathways`.
+pub fn differences(first: Rule, second: Rule, pathways: (Pathway, Pathway)) -> List<Difference> {
   claim result.is_empty() == every facts: Facts { is_met(first, facts) == is_met(second, facts) }
   claim every difference in result {
     match difference.passed {
@@ -29,14 +32,28 @@ pub fn differences(first: Rule, second: Rule) -> List<Difference> {
     if passes_only(second, first, facts) { result.any(found => found.passed == :second) }
   }
 
-  only_first = telling_cases(first, second).map(facts => Difference { passed: :first, facts })
-  only_second = telling_cases(second, first).map(facts => Difference { passed: :second, facts })
-  only_first + only_second
+  claim result.all_distinct(found => (found.passed, traces(pathways, found.facts)))
+
+  only_first = telling_cases(first, second, pathways)
+  only_second = telling_cases(second, first, pathways)
+  only_first.map(facts => Difference { passed: :first, facts })
+    + only_second.map(facts => Difference { passed: :second, facts })
+}
+
+pub fn traces(pathways: (Pathway, Pathway), facts: Facts) -> (Trace, Trace) {
+  (Trace.of(pathways.0, facts), Trace.of(pathways.1, facts))
+}
+
+fn has_new_trace(facts: Facts, chosen: [Facts], pathways: (Pathway, Pathway)) -> Bool {
+  wanted = traces(pathways, facts)
+  chosen.all(other => traces(pathways, other) != wanted)
 }
 
 // Chooses a few of the cases that pass one rule and fail the other. It starts with the simplest,
-// and adds each case that's stopped by a condition that stopped none of those before it.
-fn telling_cases(passed: Rule, failed: Rule) -> List<Facts> {
+// and adds each case that's stopped by a condition that stopped none of those before it, unless
+// it would be drawn like one of them.
+fn telling_cases(passed: Rule, failed: Rule, pathways: (Pathway, Pathway)) -> List<Facts> {
+  claim result.all_distinct(facts => traces(pathways, facts))
   claim every facts in result { passes_only(passed, failed, facts) }
   claim if result.is_empty() {
     every facts: Facts { not passes_only(passed, failed, facts) }
@@ -47,7 +64,7 @@ fn telling_cases(passed: Rule, failed: Rule) -> List<Facts> {
   for facts in cases {
     stopped_by = obstacles(failed, facts, is_negated: false)
     if chosen.is_empty() or stopped_by & ~shown != 0 {
-      chosen.push(facts)
+      if has_new_trace(facts, chosen, pathways) { chosen.push(facts) }
       shown |= stopped_by
     }
   }

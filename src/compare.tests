@@ -1,28 +1,36 @@
 import ./rule { Label, max_labels }
 import ./samples { Sketch, leaf, sketch_cases }
 
+fn pathways_of(first: Rule, second: Rule) -> (Pathway, Pathway) {
+  (pathway.of_rule(first), pathway.of_rule(second))
+}
+
+fn differences_of(first: Rule, second: Rule) -> List<Difference> {
+  differences(first, second, pathways_of(first, second))
+}
+
 test "an and that reaches further in one version" {
   first: Rule = :all_of([leaf(0), :any_of([leaf(1), leaf(2)])])
   second: Rule = :any_of([:all_of([leaf(0), leaf(1)]), leaf(2)])
-  expect differences(first, second) == [Difference { passed: :second, facts: 0b100 }]
+  expect differences_of(first, second) == [Difference { passed: :second, facts: 0b100 }]
 }
 
 test "different structures can be equivalent" {
   first: Rule = :exception(:any_of([leaf(0), leaf(1)]))
   second: Rule = :all_of([:exception(leaf(1)), :exception(leaf(0))])
-  expect differences(first, second).is_empty()
+  expect differences_of(first, second).is_empty()
 }
 
 test "at the limit, a difference in the very last combination is found" {
   all_hold: Rule = :all_of(List.filled_by(max_labels, label => leaf(Label(label))))
   impossible: Rule = :all_of([leaf(0), :exception(leaf(0))])
-  expect differences(all_hold, impossible) == [Difference { passed: :first, facts: 0xfffff }]
+  expect differences_of(all_hold, impossible) == [Difference { passed: :first, facts: 0xfffff }]
 }
 
 test "two slips that widen the same version get a case each" {
   first: Rule = :all_of([leaf(0), :any_of([leaf(1), leaf(2)]), :exception(leaf(3))])
   second: Rule = :any_of([:all_of([leaf(0), leaf(1)]), :all_of([leaf(2), :exception(leaf(3))])])
-  expect differences(first, second).map(found => found.facts) == [0b0100, 0b1011]
+  expect differences_of(first, second).map(found => found.facts) == [0b0100, 0b1011]
 }
 
 // A condition stands in the way if it and all the groups around it have the wrong value.
@@ -52,6 +60,13 @@ fn model(passed: Sketch, failed: Sketch, side: Side) -> List<Difference> {
 }
 
 test "the cases are those that a plain model chooses" (first: Sketch, second: Sketch) {
-  expect differences(first.rule(), second.rule())
-    == model(first, second, :first) + model(second, first, :second)
+  (left, right) = pathways_of(first.rule(), second.rule())
+  var expected = List<Difference>(), seen = List<(Trace, Trace)>()
+  for case in model(first, second, :first) + model(second, first, :second) {
+    lines = (Trace.of(left, case.facts), Trace.of(right, case.facts))
+    if not seen.has(lines) { expected.push(case) }
+    seen.push(lines)
+  }
+
+  expect differences_of(first.rule(), second.rule()) == expected
 }

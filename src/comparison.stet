@@ -4,7 +4,6 @@ import ./compare { Difference }
 import ./pathway { Pathway, drawn, lets_through }
 import ./provision { Provision }
 import ./rule { Facts, Rule, is_met, written }
-import ./trace { Trace }
 
 pub type Comparison {
   pub readonly provision: Provision,
@@ -26,11 +25,6 @@ pub type Comparison {
       and lets_through(@second, case.facts) == (case.passed == :second)
   }
 
-  // No two cases take the same routes through both pathways.
-  claim @differences.all_distinct(case => {
-    (Trace.of(@first, case.facts), Trace.of(@second, case.facts))
-  })
-
 spec fn stands_for(pathway: Pathway, rule: Rule) -> Bool {
   is_permutation(drawn(pathway), written(rule))
     and every facts: Facts { lets_through(pathway, facts) == is_met(rule, facts) }
@@ -39,8 +33,14 @@ spec fn stands_for(pathway: Pathway, rule: Rule) -> Bool {
 pub fn Comparison.of(provision: Provision) -> Comparison {
   claim result.provision == provision
 
+  // No two cases take the same routes through both pathways. Cases that pass different versions
+  // can't, since each gets through just the pathway that it names.
+  claim result.differences.all_distinct(case => {
+    (case.passed, compare.traces((result.first, result.second), case.facts))
+  })
+
   (first, second) =
     arrange.to_match(pathway.of_rule(provision.first.rule), pathway.of_rule(provision.second.rule))
-  differences = compare.differences(provision.first.rule, provision.second.rule)
+  differences = compare.differences(provision.first.rule, provision.second.rule, (first, second))
   Comparison { provision, first, second, differences }
 }

@@ -1,16 +1,14 @@
 // Says where a case's thick lines go, without laying anything out.
-import ./pathway { Pathway, lets_through }
+import ./pathway { Pathway }
 import ./rule { Facts }
 
 type Visit = not_reached | let_by | stopped
 
 // Two cases draw the same thick lines in a pathway exactly when they have the same Trace.
-pub type Trace { pub readonly gets_through: Bool, visits: List<Visit> }
+pub type Trace { visits: List<Visit> }
 
 pub fn Trace.of(pathway: Pathway, facts: Facts) -> Trace {
-  claim result.gets_through == lets_through(pathway, facts)
-
-  Trace { gets_through: pathway.is_open(facts), visits: visits(pathway, facts, is_reached: true) }
+  Trace { visits: visits(pathway, facts, is_reached: true) }
 }
 
 // What happens at each gate, in the order that they're drawn.
