@@ -91,3 +91,62 @@ test "a condition that the thick lines never reach gives no second case" with sc
       ]
   })
 }
+
+const en_a: Str = `{all: [senior: is 65] and [resident: lives here]}`
+const en_b: Str = `{all: [student: studies] and [parent: has a child]}`
+const fr_a: Str = `{any: [senior: a 65 ans] ou [resident: réside ici]}`
+const fr_b: Str = `{any: [student: étudie] ou [parent: a un enfant]}`
+
+test "each paragraph that disagrees gets one case" with scenarios {
+  with_tool(() => {
+    expect cases_of("\{any: (a) {en_a}; or (b) {en_b}}", "\{any: a) {fr_a}; b) {fr_b}}") == [
+      "passes Français but fails English. Holds: senior. Doesn't hold: resident, student, parent.",
+      "passes Français but fails English. Holds: student. Doesn't hold: senior, resident, parent.",
+    ]
+  })
+}
+
+test "in a paragraph's case, the other required paragraphs are met" with scenarios {
+  with_tool(() => {
+    expect cases_of("\{all: {en_a} and {en_b}}", "\{all: {fr_a} et {fr_b}}") == [
+      "passes Français but fails English. Holds: senior, resident, student. Doesn't hold: parent.",
+      "passes Français but fails English. Holds: senior, student, parent. Doesn't hold: resident.",
+    ]
+  })
+}
+
+test "paragraphs pair off in any order, and inside another list" with scenarios {
+  with_tool(() => {
+    en_c = `{all: [veteran: is a veteran] and [wounded: was wounded]}`
+    french = `{any: [veteran: est ancien combattant] ou [senior: a 65 ans] ou [student: étudie]}`
+    expect cases_of(
+      "\{all: [applied: has applied] and \{any: {en_a} or {en_b} or {en_c}}}",
+      "\{all: {french} et [applied: a fait une demande]}",
+    ).map(case => Text(case.cut_text(" Doesn't").0))
+      == [
+        "passes Français but fails English. Holds: applied, senior.",
+        "passes Français but fails English. Holds: applied, student.",
+        "passes Français but fails English. Holds: applied, veteran.",
+      ]
+  })
+}
+
+test "paragraphs pair off inside an exception" with scenarios {
+  with_tool(() => {
+    expect cases_of(
+      "\{all: [applied: has applied] and unless \{not: \{all: {en_a} and {en_b}}}}",
+      "\{all: [applied: a fait une demande] et sauf \{not: \{all: {fr_b} et {fr_a}}}}",
+    )
+      == [
+        "passes English but fails Français. Holds: applied, senior, resident, student. Doesn't hold: parent.",
+        "passes English but fails Français. Holds: applied, senior, student, parent. Doesn't hold: resident.",
+      ]
+  })
+}
+
+test "a paragraph whose slip can't change the result gets no case" with scenarios {
+  with_tool(() => {
+    anyone = `{any: [applied: has applied] or unless {not: [applied: has applied]}}`
+    expect cases_of("\{any: {en_a} or {anyone}}", "\{any: {fr_a} ou {anyone}}").is_empty()
+  })
+}
