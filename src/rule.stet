@@ -55,6 +55,18 @@ pub fn Rule.mentions(self, label: Label) -> Bool {
   }
 }
 
+pub fn Rule.labels(self) -> LabelSet {
+  match self {
+    :condition(condition) => only(condition.label)
+    :all_of(parts) | :any_of(parts) => {
+      var labels: LabelSet = 0
+      for part in parts { labels |= part.labels() }
+      labels
+    }
+    :exception(part) => part.labels()
+  }
+}
+
 // A rule's conditions, in the order that they were written.
 pub spec fn written(rule: Rule) -> [Condition] {
   match rule {

@@ -1,0 +1,79 @@
+// Finds the lists that both versions join in the same way, and pairs off their items.
+import ./rule { LabelSet, Rule }
+
+// One version's half of a pair. `path` has the position that leads to it in each list around it.
+pub data Item { version: read Rule, path: List<Int>, rule: read Rule, labels: LabelSet }
+
+// Its labels are found nowhere else in the provision. `list_labels` are those of its whole list.
+pub data Pair { first: Item, second: Item, list_labels: LabelSet }
+
+// A list in one version, each of whose items has its labels to itself.
+data Listing { is_all: Bool, items: List<Item>, labels: LabelSet }
+
+// A pair comes before those around it.
+pub fn pairs(first: Rule, second: Rule) -> List<Pair> {
+  (whole_first, whole_second) = (Item.whole(first), Item.whole(second))
+  in_both = whole_first.labels & whole_second.labels
+  seconds = listings(whole_second, in_both)
+  var found = List<Pair>()
+  for left in listings(whole_first, in_both) {
+    right = seconds.first_where(other => {
+      left.pairs_off_with(other, in_both) and found.all(pair => pair.is_alike_to(left, other))
+    }) else continue
+
+    list_labels = left.labels | right.labels
+    for at, item in left.items {
+      found.push(Pair { first: item, second: right.items[at], list_labels })
+    }
+  }
+
+  // A provision that's all one such list is a pair too, in case its slips only matter together.
+  all_labels = whole_first.labels | whole_second.labels
+  if found.any(pair => pair.list_labels == all_labels) {
+    found.push(Pair { first: whole_first, second: whole_second, list_labels: all_labels })
+  }
+
+  found.sorted_by(pair => pair.labels().count_ones())
+}
+
+fn Item.whole(version: Rule) -> Item {
+  Item { version, path: [], rule: version, labels: version.labels() }
+}
+
+// Outer lists come first. Items are sorted by the labels that both versions have, so that they line
+// up with the other version's. `repeated` has the labels that are also used outside `within`.
+fn listings(take within: Item, in_both: LabelSet, repeated: LabelSet = 0) -> List<Listing> {
+  if within.labels & ~repeated == 0 { return [] }
+  match within.rule {
+    :condition(_) => []
+    :exception(part) => listings(Item { ..within, rule: part }, in_both, repeated)
+    :all_of(parts) | :any_of(parts) => {
+      var items = List<Item>(), seen: LabelSet = 0, shared = repeated
+      for at, part in parts {
+        labels = part.labels()
+        items.push(Item { version: within.version, path: within.path + [at], rule: part, labels })
+        shared |= seen & labels
+        seen |= labels
+      }
+
+      var inner = List<Listing>()
+      for item in items { inner.append(listings(item, in_both, shared)) }
+      if items.size == 1 or seen & shared != 0 { return inner }
+      items.sort_by(item => item.labels & in_both)
+      [Listing { is_all: within.rule is :all_of(_), items, labels: seen }] + inner
+    }
+  }
+}
+
+fn Listing.pairs_off_with(self, other: Listing, in_both: LabelSet) -> Bool {
+  @is_all == other.is_all
+    and @items.map(item => item.labels & in_both) == other.items.map(item => item.labels & in_both)
+}
+
+// Lists that share few labels could be matched in several ways. This keeps two that are matched
+// both inside the pair, or both clear of it.
+fn Pair.is_alike_to(self, left: Listing, right: Listing) -> Bool {
+  (@first.labels & left.labels == 0) == (@second.labels & right.labels == 0)
+}
+
+pub fn Pair.labels(self) -> LabelSet { @first.labels | @second.labels }
