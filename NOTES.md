@@ -1,14 +1,10 @@
 # Notes
 
 ## Open questions
-- The spec traces a case "wherever the two structures disagree", which may mean one case or one for
-  each place. The program shows each place: every condition that helps to stop some case in just
-  one version does so in a traced case. Cases in which fewer conditions hold are chosen first. One
-  slip can give more than one case. Structures that differ but always agree get no case.
-- The spec asks for a stated limit, and gives no number. It's 20 different labels across both
-  versions. A provision with more is refused, and isn't drawn.
-- Conditions are taken to be independent. If one implies another ("over 70" and "over 65"), a
-  traced case may be one that can't occur in life.
+- When the groups around a list also differ, as in "x and the list" against "x or the list", a pair
+  may settle the result in only one version at a time. Is that "because of that pair"? The program
+  prefers a case that the pair settles in both versions. If there's none, it traces one that the
+  pair settles in one version, so that the slip isn't missed.
 
 ## Rules that must always hold
 1. The versions are called equivalent only if every combination of conditions gives the same result.
@@ -18,8 +14,17 @@
 5. Versions that differ only in the order of their branches are drawn alike.
 6. Markup that's unclear or over the limit is refused with its line, and never guessed at.
 7. No two cases draw the same thick lines in both pathways.
+8. Each paired item whose disagreement can change the result by itself has a traced case of its own.
+9. A version that alone passes some case gets a traced one.
 
 ## Other rules
+- Cases that pass the first version are listed first, and then by how few conditions hold. In a tie,
+  look at the last-written label on which they differ: the case in which it doesn't hold wins.
+- Lists pair off as they're marked, and not as they're drawn. A group of one item isn't a list. Items
+  that share no label with the other version pair off in the order that they're written.
+- If a pair's simplest case would repeat another pair's trace, it gets the next simplest.
+- If a provision is all one paired list, and its slips only change the result together, it gets just
+  the simplest case in each direction.
 - Labels, and the versions' names, are compared without regard to case or to how an accent was
   typed. A label is shown as it was first spelled. It may have letters, digits, `-`, `_` and `.`.
 - A label that only one version has is named in a warning, and is compared like any other.

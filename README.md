@@ -41,7 +41,25 @@ label's sense the same everywhere: `unless {not: [jailed: in prison]}` matches
 `n'est pas {not: [jailed: en prison]}`.
 
 **The limit is 20 different labels** across both versions, which is 1,048,576 combinations. A label
-may be used any number of times, and groups may be nested 100 deep.
+may be used any number of times, and groups may be nested 100 deep. Conditions are taken
+to be independent, so if one implies another ("over 70" and "over 65"), a traced case may be one
+that can't occur in life.
+
+## Which cases are traced
+
+A list *pairs off* if both versions join it in the same way, and its items match one to one, in any
+order, with each pair using labels found nowhere else. It may be at any depth, or in an exception.
+
+Each pair that disagrees gets the case with the fewest conditions holding that passes just one
+version because of that pair, while the list's other pairs agree. It gets one in each direction that
+has such a case. An inner pair's case also serves the pairs around it.
+
+Slips that don't pair off have one rule. The cases that aren't stopped by a slip that a pair has
+already shown are taken simplest first, and one is traced if a condition stops it that stopped none
+before it. **Such slips can't always be told apart.** Two may share a case, even inside one pair,
+and one may get several, so run the command again after mending them.
+
+A version that alone passes some case always gets a traced one, and no trace is drawn twice.
 
 ## What's proved
 
@@ -51,13 +69,16 @@ These hold for every pair of rules that the markup is read into.
   result.
 - Each case chosen for tracing gets through the pathway that it names, and not through the other.
   If some case passes only one of the versions, such a case is chosen for that version.
+- No two chosen cases take the same routes through both pathways. That the thick lines follow those
+  routes is only tested.
 - After rearranging, each pathway lets through exactly the cases that its version does. It has the
   same wordings under the same labels, each as many times as it was marked.
 
 ## What's only tested
 
 - Reading the markup, and refusing what's unclear or over the limit.
-- That the chosen cases are the simplest, and show each place where the versions disagree.
+- Finding the lists that pair off, that each pair gets its simplest case, and the rule for slips that
+  don't pair off.
 - That versions which differ only in order are drawn alike, and that if no label is repeated and
   one order suits both versions, it's found.
 - Turning the findings into words and SVG: that the lines connect as the pathway does, that the

@@ -1,4 +1,5 @@
 // Decides whether two versions agree, by trying every combination of their conditions.
+import ./pairing { Pair, Reach }
 import ./pathway { Pathway }
 import ./rule { Facts, LabelCount, LabelSet, Rule, holds, is_met, only }
 import ./trace { Trace }
@@ -34,8 +35,9 @@ pub fn differences(first: Rule, second: Rule, pathways: (Pathway, Pathway)) -> L
 
   claim result.all_distinct(found => (found.passed, traces(pathways, found.facts)))
 
-  only_first = telling_cases(first, second, pathways)
-  only_second = telling_cases(second, first, pathways)
+  pairs = pairing.pairs(first, second)
+  only_first = telling_cases(first, second, pairs, pathways)
+  only_second = telling_cases(second, first, pairs, pathways)
   only_first.map(facts => Difference { passed: :first, facts })
     + only_second.map(facts => Difference { passed: :second, facts })
 }
@@ -49,10 +51,13 @@ fn has_new_trace(facts: Facts, chosen: [Facts], pathways: (Pathway, Pathway)) ->
   chosen.all(other => traces(pathways, other) != wanted)
 }
 
-// Chooses a few of the cases that pass one rule and fail the other. It starts with the simplest,
-// and adds each case that's stopped by a condition that stopped none of those before it, unless
-// it would be drawn like one of them.
-fn telling_cases(passed: Rule, failed: Rule, pathways: (Pathway, Pathway)) -> List<Facts> {
+// Chooses a few of the cases that pass one rule and fail the other, and lists the simplest first.
+fn telling_cases(
+  passed: Rule,
+  failed: Rule,
+  pairs: [Pair],
+  pathways: (Pathway, Pathway),
+) -> List<Facts> {
   claim result.all_distinct(facts => traces(pathways, facts))
   claim every facts in result { passes_only(passed, failed, facts) }
   claim if result.is_empty() {
@@ -60,16 +65,58 @@ fn telling_cases(passed: Rule, failed: Rule, pathways: (Pathway, Pathway)) -> Li
   }
 
   cases = cases_passing_only(passed, failed).sorted_by(facts => facts.count_ones())
-  var chosen = List<Facts>(), shown: LabelSet = 0
+  if cases.is_empty() { return [] }
+
+  // Leaving out the pairs that always agree saves searching every case for each of them.
+  slips = pairs.filter(pair => pair.ever_disagrees())
+  owned = cases_for_pairs(cases, slips, pathways)
+  var chosen = owned.map(case => case.facts), shown: LabelSet = 0
+
+  // Slips that don't pair off get each case that's stopped by a condition that stopped none before
+  // it. A case that's stopped by the slip in a pair that has its own would only show that again.
   for facts in cases {
     stopped_by = obstacles(failed, facts, is_negated: false)
-    if chosen.is_empty() or stopped_by & ~shown != 0 {
+    is_telling = stopped_by & ~shown != 0 and not owned.any(case => {
+      stopped_by & slips[case.owner].labels() != 0 and slips[case.owner].disagrees(facts)
+    })
+
+    if chosen.is_empty() or is_telling {
       if has_new_trace(facts, chosen, pathways) { chosen.push(facts) }
       shown |= stopped_by
     }
   }
 
-  chosen
+  chosen.sorted_by(facts => (facts.count_ones(), facts))
+}
+
+// `owner` is the position of the pair that the case was chosen for.
+data OwnedCase { owner: Int, facts: Facts }
+
+// Gives each pair the first of `cases` that it causes, unless a case of a pair inside or around it
+// already serves. Cases that a pair settles in both versions show it best, so they're chosen first.
+fn cases_for_pairs(cases: [Facts], pairs: [Pair], pathways: (Pathway, Pathway)) -> List<OwnedCase> {
+  claim result.all_distinct(case => traces(pathways, case.facts))
+  claim every case in result { cases.has(case.facts) }
+
+  var owned = List<OwnedCase>()
+  for reach in Reach.all {
+    for owner, pair in pairs {
+      is_served = owned.any(case => {
+        pairs[case.owner].labels() & pair.labels() != 0 and pair.causes(case.facts, reach, pairs)
+      })
+
+      if is_served { continue }
+      chosen = owned.map(case => case.facts)
+      for facts in cases {
+        if pair.causes(facts, reach, pairs) and has_new_trace(facts, chosen, pathways) {
+          owned.push(OwnedCase { owner, facts })
+          break
+        }
+      }
+    }
+  }
+
+  owned
 }
 
 // The labels of the conditions that keep a case from passing. It's empty if the case passes.

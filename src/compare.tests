@@ -1,5 +1,6 @@
+import random
 import ./rule { Label, max_labels }
-import ./samples { Sketch, leaf, sketch_cases }
+import ./samples { FewLabels, Sketch, leaf, sketch_cases }
 
 fn pathways_of(first: Rule, second: Rule) -> (Pathway, Pathway) {
   (pathway.of_rule(first), pathway.of_rule(second))
@@ -33,6 +34,34 @@ test "two slips that widen the same version get a case each" {
   expect differences_of(first, second).map(found => found.facts) == [0b0100, 0b1011]
 }
 
+fn facts_of(first: Rule, second: Rule) -> List<Facts> {
+  differences_of(first, second).map(found => found.facts)
+}
+
+const tight: Rule = :any_of([:all_of([leaf(1), leaf(2)]), :all_of([leaf(3), leaf(4)])])
+const loose: Rule = :any_of([:any_of([leaf(1), leaf(2)]), :any_of([leaf(3), leaf(4)])])
+
+test "a condition that's dropped beside a list doesn't hide behind the list's slips" {
+  first: Rule = :any_of([:all_of([leaf(0), tight]), leaf(5)])
+  expect facts_of(first, :any_of([loose, leaf(5)])) == [0b00011, 0b00110, 0b01001]
+}
+
+test "pairs get their cases inside a group that's joined differently" {
+  expect facts_of(:all_of([leaf(0), tight]), :any_of([leaf(0), loose]))
+    == [0b00001, 0b00010, 0b01000]
+}
+
+test "a pair that always disagrees doesn't hide a slip elsewhere" {
+  first: Rule = :any_of([:all_of([leaf(0), leaf(1)]), leaf(2), leaf(3)])
+  second: Rule = :any_of([:all_of([leaf(0), :exception(leaf(1))]), leaf(2)])
+  expect facts_of(first, second) == [0b1000, 0b0011, 0b0001]
+}
+
+test "slips that only matter together get one case in each direction" {
+  halves: List<Rule> = [:any_of([leaf(0), leaf(1)]), :any_of([leaf(2), leaf(3)])]
+  expect facts_of(:all_of(halves), :all_of(halves.map(half => :exception(half)))) == [0b0101, 0]
+}
+
 // A condition stands in the way if it and all the groups around it have the wrong value.
 fn Sketch.in_the_way(self, facts: u32, wanted: Bool) -> List<Int> {
   if @is_true(facts) == wanted { return [] }
@@ -43,30 +72,119 @@ fn Sketch.in_the_way(self, facts: u32, wanted: Bool) -> List<Int> {
   }
 }
 
-fn model(passed: Sketch, failed: Sketch, side: Side) -> List<Difference> {
-  var expected = List<Difference>(), shown = List<Int>()
+// The result if the item that `path` leads to is taken to give `answer`.
+fn Sketch.is_true_with(self, path: [Int], answer: Bool, facts: u32) -> Bool {
+  if path.is_empty() { return answer }
+  match self {
+    :leaf(_) => panic("the path is too long")
+    :exception(part) => not part.is_true_with(path, answer, facts)
+    :all_of(parts) | :any_of(parts) => {
+      var answers = parts.map(part => part.is_true(facts))
+      answers[path[0]] = parts[path[0]].is_true_with(path[1..], answer, facts)
+      if self is :all_of(_) { not answers.has(false) } else { answers.has(true) }
+    }
+  }
+}
+
+fn leads_into(outer: [Int], inner: [Int]) -> Bool { inner.first_items(outer.size) == outer }
+
+fn are_nested(one: Pair, other: Pair) -> Bool {
+  leads_into(one.first.path, other.first.path) or leads_into(other.first.path, one.first.path)
+}
+
+// In how many versions the difference would go if this pair alone took the other's wording. It's 0
+// if another pair disagrees, in its list or in one around it.
+fn mends(first: Sketch, second: Sketch, pair: Pair, pairs: [Pair], facts: u32) -> Int {
+  for other in pairs {
+    if are_nested(other, pair) or not other.disagrees(facts) { continue }
+    if leads_into(other.first.path[..other.first.path.size - 1], pair.first.path) { return 0 }
+  }
+
+  [
+    first.is_true_with(pair.first.path, pair.second.rule.passes(facts), facts)
+      == second.is_true(facts),
+    second.is_true_with(pair.second.path, pair.first.rule.passes(facts), facts)
+      == first.is_true(facts),
+  ].count(agree => agree)
+}
+
+fn model(first: Sketch, second: Sketch, side: Side) -> List<Difference> {
+  (first_rule, second_rule) = (first.rule(), second.rule())
+  pairs = pairing.pairs(first_rule, second_rule)
+  (left, right) = pathways_of(first_rule, second_rule)
+  lines = List.filled_by(sketch_cases, n => (Trace.of(left, u32(n)), Trace.of(right, u32(n))))
+  (passed, failed) = if side == :first { (first, second) } else { (second, first) }
+  var cases = List<u32>()
   for size in 0..=5 {
     for facts in 0..sketch_cases {
-      if facts.count_ones() != size or not passed.is_true(facts) { continue }
-      labels = failed.in_the_way(facts, true)
-      if labels.any(label => not shown.has(label)) {
-        expected.push(Difference { passed: side, facts })
-        shown.extend(labels)
+      if facts.count_ones() == size and passed.is_true(facts) and not failed.is_true(facts) {
+        cases.push(facts)
       }
     }
   }
 
-  expected
+  var chosen = List<u32>(), owners = List<Int>()
+  for needed in [2, 1] {
+    for at, pair in pairs {
+      own = cases.filter(facts => mends(first, second, pair, pairs, facts) >= needed)
+      if own.any(facts => chosen.find(facts) is some(n) and are_nested(pairs[owners[n]], pair)) {
+        continue
+      }
+
+      if own.first_where(facts => chosen.all(other => lines[other] != lines[facts]))
+          is some(facts) {
+        chosen.push(facts)
+        owners.push(at)
+      }
+    }
+  }
+
+  var shown = List<Int>()
+  for facts in cases {
+    labels = failed.in_the_way(facts, true)
+    slips = owners.filter(at => pairs[at].disagrees(facts))
+    if slips.any(at => labels.any(label => holds(pairs[at].labels(), Label(label)))) { continue }
+    if labels.all(label => shown.has(label)) { continue }
+    shown.extend(labels)
+    if chosen.all(other => lines[other] != lines[facts]) { chosen.push(facts) }
+  }
+
+  cases.filter(facts => chosen.has(facts)).map(facts => Difference { passed: side, facts })
+}
+
+fn expect_model(first: Sketch, second: Sketch) {
+  expect differences_of(first.rule(), second.rule())
+    == model(first, second, :first) + model(first, second, :second)
 }
 
 test "the cases are those that a plain model chooses" (first: Sketch, second: Sketch) {
-  (left, right) = pathways_of(first.rule(), second.rule())
-  var expected = List<Difference>(), seen = List<(Trace, Trace)>()
-  for case in model(first, second, :first) + model(second, first, :second) {
-    lines = (Trace.of(left, case.facts), Trace.of(right, case.facts))
-    if not seen.has(lines) { expected.push(case) }
-    seen.push(lines)
+  expect_model(first, second)
+}
+
+// Uses each label once, and makes a slip in some groups. Unrelated rules seldom pair off.
+fn with_slips(labels: [FewLabels], edit rng: random.Rng) -> (Sketch, Sketch) {
+  if labels is [label] { return (:leaf(label), :leaf(label)) }
+  cut = rng.between(1, labels.size - 1)
+  (a, other_a) = with_slips(labels[..cut], edit rng)
+  (b, other_b) = with_slips(labels[cut..], edit rng)
+  is_all = rng.chance(0.5)
+  second: Sketch = match rng.below(8) {
+    0 => other_a
+    1 => joined(is_all, other_a, :exception(other_b))
+    2 | 3 => joined(not is_all, other_b, other_a)
+    else => joined(is_all, other_b, other_a)
   }
 
-  expect differences_of(first.rule(), second.rule()) == expected
+  (joined(is_all, a, b), second)
+}
+
+fn joined(is_all: Bool, one: Sketch, other: Sketch) -> Sketch {
+  if is_all { :all_of([one, other]) } else { :any_of([one, other]) }
+}
+
+test "the model agrees where some slips pair off and some don't" (seed: u64) {
+  var rng = random.new(seed), labels: List<FewLabels> = [0, 1, 2, 3, 4]
+  rng.shuffle(edit labels)
+  (first, second) = with_slips(labels, edit rng)
+  expect_model(first, second)
 }

@@ -1,5 +1,5 @@
 // Finds the lists that both versions join in the same way, and pairs off their items.
-import ./rule { LabelSet, Rule }
+import ./rule { Facts, LabelSet, Rule }
 
 // One version's half of a pair. `path` has the position that leads to it in each list around it.
 pub data Item { version: read Rule, path: List<Int>, rule: read Rule, labels: LabelSet }
@@ -77,3 +77,55 @@ fn Pair.is_alike_to(self, left: Listing, right: Listing) -> Bool {
 }
 
 pub fn Pair.labels(self) -> LabelSet { @first.labels | @second.labels }
+
+pub fn Pair.disagrees(self, facts: Facts) -> Bool {
+  @first.rule.passes(facts) != @second.rule.passes(facts)
+}
+
+// Tries each combination of just the pair's own labels.
+pub fn Pair.ever_disagrees(self) -> Bool {
+  var facts = @labels()
+  while not @disagrees(facts) {
+    if facts == 0 { return false }
+    facts = (facts - 1) & @labels()
+  }
+
+  true
+}
+
+// A pair can settle the result in both versions, or in just one if there's also a slip around it.
+pub type Reach = both_versions | either_version
+
+// True if a case that passes just one version does so because of this pair, while the other pairs
+// agree, both in its list and in the lists around it.
+pub fn Pair.causes(self, facts: Facts, reach: Reach, all_pairs: [Pair]) -> Bool {
+  if not @disagrees(facts) { return false }
+  settles = match reach {
+    :both_versions => @first.settles(facts) and @second.settles(facts)
+    :either_version => @first.settles(facts) or @second.settles(facts)
+  }
+
+  settles and all_pairs.all(other => not (other.is_beside(self) and other.disagrees(facts)))
+}
+
+fn Pair.is_beside(self, other: Pair) -> Bool {
+  @list_labels & other.labels() != 0 and @labels() & other.labels() == 0
+}
+
+// True if the version's result would change with this item's.
+fn Item.settles(self, facts: Facts) -> Bool { turns_on(@version, @path, facts) }
+
+fn turns_on(rule: Rule, path: [Int], facts: Facts) -> Bool {
+  next = path.first() else return true
+  match rule {
+    :condition(_) => panic("a path only leads through groups")
+    :exception(part) => turns_on(part, path, facts)
+    :all_of(parts) | :any_of(parts) => {
+      for at, part in parts {
+        if at != next and part.passes(facts) != (rule is :all_of(_)) { return false }
+      }
+
+      turns_on(parts[next], path[1..], facts)
+    }
+  }
+}

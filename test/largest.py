@@ -18,6 +18,7 @@ def check(first, second, exit_code, cases):
     classes = [element.get("class", "") for element in xml.fromstring(run.stdout).iter()]
     assert classes.count("pathway passes") == classes.count("pathway fails") == cases, run.stderr
     assert classes.count("gate") == max(1, cases) * text.count("[")
+    return run.stderr.decode()
 
 
 # All 1,048,576 combinations agree.
@@ -30,6 +31,18 @@ check(group("all", *LABELS), group("any", *LABELS), 1, 2)
 pairs = [group("all", LABELS[n], LABELS[n + 1]) for n in (14, 16, 18)]
 threes = [group("all", *LABELS[n::2]) for n in (14, 15)]
 check(group("any", *LABELS[:14], *pairs), group("any", *LABELS[:14], *threes), 1, 4)
+
+# Each of ten paragraphs has the same slip.
+tight = [group("all", *LABELS[n:n + 2]) for n in range(0, 20, 2)]
+loose = [group("any", *LABELS[n:n + 2]) for n in range(0, 20, 2)]
+findings = check(group("any", *tight), group("any", *loose), 1, 10)
+assert all(f"passes B but fails A. Holds: c{n}." in findings for n in range(0, 20, 2)), findings
+
+# Lists pair off 18 deep, around one slip.
+tight, loose = tight[0], loose[0]
+for n in range(2, 20):
+    tight, loose = (group("any" if n % 2 else "all", inner, LABELS[n]) for inner in (tight, loose))
+check(tight, loose, 1, 1)
 
 # Groups are nested as deep as they may be, and use each label several times.
 deep = LABELS[0]
