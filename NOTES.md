@@ -19,9 +19,9 @@
 
 ## Other rules
 - Cases that pass the first version are listed first, and then by how few conditions hold. In a tie,
-  look at the last-written label on which they differ: the case in which it doesn't hold wins.
-- Lists pair off as they're marked, and not as they're drawn. A group of one item isn't a list. Items
-  that share no label with the other version pair off in the order that they're written.
+  the case that does without the later label comes first, going by where each label first appears.
+- Lists pair off as they're marked, and not as they're drawn. A group of one item isn't a list.
+  Items that share no label with the other version pair off in the order that they're written.
 - If a pair's simplest case would repeat another pair's trace, it gets the next simplest.
 - If a provision is all one paired list, and its slips only change the result together, it gets just
   the simplest case in each direction.

@@ -41,9 +41,9 @@ label's sense the same everywhere: `unless {not: [jailed: in prison]}` matches
 `n'est pas {not: [jailed: en prison]}`.
 
 **The limit is 20 different labels** across both versions, which is 1,048,576 combinations. A label
-may be used any number of times, and groups may be nested 100 deep. Conditions are taken
-to be independent, so if one implies another ("over 70" and "over 65"), a traced case may be one
-that can't occur in life.
+may be used any number of times, and groups may be nested 100 deep. Conditions are
+taken to be independent, so if one implies another ("over 70" and "over 65"), a traced case may be
+one that can't occur in life.
 
 ## Which cases are traced
 
@@ -77,8 +77,8 @@ These hold for every pair of rules that the markup is read into.
 ## What's only tested
 
 - Reading the markup, and refusing what's unclear or over the limit.
-- Finding the lists that pair off, that each pair gets its simplest case, and the rule for slips that
-  don't pair off.
+- Finding the lists that pair off, that each pair gets its simplest case, and the rule for slips
+  that don't pair off.
 - That versions which differ only in order are drawn alike, and that if no label is repeated and
   one order suits both versions, it's found.
 - Turning the findings into words and SVG: that the lines connect as the pathway does, that the
