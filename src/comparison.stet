@@ -1,6 +1,6 @@
 // All that's found out about a provision. The report and the picture are both made from this.
 import ./arrange
-import ./compare { Difference }
+import ./compare { Difference, passes_only }
 import ./pathway { Pathway, drawn, lets_through }
 import ./provision { Provision }
 import ./rule { Facts, Rule, is_met, written }
@@ -23,6 +23,19 @@ pub type Comparison {
   claim every case in @differences {
     lets_through(@first, case.facts) == (case.passed == :first)
       and lets_through(@second, case.facts) == (case.passed == :second)
+  }
+
+  // A version that alone passes some case gets a traced one.
+  claim every facts: Facts {
+    if passes_only(@provision.first.rule, @provision.second.rule, facts) {
+      @differences.any(case => case.passed == :first)
+    }
+  }
+
+  claim every facts: Facts {
+    if passes_only(@provision.second.rule, @provision.first.rule, facts) {
+      @differences.any(case => case.passed == :second)
+    }
   }
 
 spec fn stands_for(pathway: Pathway, rule: Rule) -> Bool {
