@@ -46,11 +46,16 @@ spec fn stands_for(pathway: Pathway, rule: Rule) -> Bool {
 pub fn Comparison.of(provision: Provision) -> Comparison {
   claim result.provision == provision
 
-  // No two cases take the same routes through both pathways. Cases that pass different versions
-  // can't, since each gets through just the pathway that it names.
-  claim result.differences.all_distinct(case => {
-    (case.passed, compare.traces((result.first, result.second), case.facts))
-  })
+  // No two cases take the same routes through both pathways.
+  claim every at, case in result.differences {
+    every earlier in result.differences[..at] {
+      if compare.traces((result.first, result.second), case.facts) returns routes {
+        if compare.traces((result.first, result.second), earlier.facts) returns earlier_routes {
+          routes != earlier_routes
+        }
+      }
+    }
+  }
 
   (first, second) =
     arrange.to_match(pathway.of_rule(provision.first.rule), pathway.of_rule(provision.second.rule))

@@ -1,14 +1,16 @@
 // Says where a case's thick lines go, without laying anything out.
-import ./pathway { Pathway }
+import ./pathway { Pathway, lets_through }
 import ./rule { Facts }
 
 type Visit = not_reached | let_by | stopped
 
 // Two cases draw the same thick lines in a pathway exactly when they have the same Trace.
-pub type Trace { visits: List<Visit> }
+pub type Trace { visits: List<Visit>, pub readonly reaches_end: Bool }
 
 pub fn Trace.of(pathway: Pathway, facts: Facts) -> Trace {
-  Trace { visits: visits(pathway, facts, is_reached: true) }
+  claim result.reaches_end == lets_through(pathway, facts)
+
+  Trace { visits: visits(pathway, facts, is_reached: true), reaches_end: pathway.is_open(facts) }
 }
 
 // What happens at each gate, in the order that they're drawn.
