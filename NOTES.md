@@ -1,6 +1,10 @@
 # Notes
 
 ## Open questions
+- Rules 7 and 8 can't always both be kept by drawing. Every case of a pair may have the same thick
+  lines as one that's already traced, as when they stop at "x" before they reach the pair's list.
+  Which should give way? The program draws those lines once, and gives the pair's case in words
+  after the traced ones, so that the slip isn't missed.
 - When the groups around a list also differ, as in "x and the list" against "x or the list", a pair
   may settle the result in only one version at a time. Is that "because of that pair"? The program
   prefers a case that the pair settles in both versions. If there's none, it traces one that the
@@ -15,6 +19,7 @@
 6. Markup that's unclear or over the limit is refused with its line, and never guessed at.
 7. No two cases draw the same thick lines in both pathways.
 8. Each paired item whose disagreement can change the result by itself has a traced case of its own.
+   Where that would break rule 7, its case is given in words (see the first question).
 9. A version that alone passes some case gets a traced one.
 
 ## Other rules
@@ -22,7 +27,8 @@
   the case that does without the later label comes first, going by where each label first appears.
 - Lists pair off as they're marked, and not as they're drawn. A group of one item isn't a list.
   Items that share no label with the other version pair off in the order that they're written.
-- If a pair's simplest case would repeat another pair's trace, it gets the next simplest.
+- If a pair's simplest case would repeat another pair's trace, it gets the next simplest. If all
+  of them would, its simplest is given in words, unless it also causes a case that's already given.
 - If a provision is all one paired list, and its slips only change the result together, it gets just
   the simplest case in each direction.
 - Labels, and the versions' names, are compared without regard to case or to how an accent was

@@ -54,6 +54,10 @@ Each pair that disagrees gets the case with the fewest conditions holding that p
 version because of that pair, while the list's other pairs agree. It gets one in each direction that
 has such a case. An inner pair's case also serves the pairs around it.
 
+Rarely, all of a pair's cases would draw the same thick lines as one that's already traced. Its case
+is then given in words, after the traced ones, in a line that begins "A slip in". That line is left
+out if a case that's already given is due to this pair too.
+
 Slips that don't pair off have one rule. The cases that aren't stopped by a slip that a pair has
 already shown are taken simplest first, and one is traced if a condition stops it that stopped none
 before it. **Such slips can't always be told apart.** Two may share a case, even inside one pair,

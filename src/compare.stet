@@ -13,33 +13,48 @@ pub spec fn passes_only(passed: Rule, failed: Rule, facts: Facts) -> Bool {
   is_met(passed, facts) and not is_met(failed, facts)
 }
 
+pub spec fn is_real(case: Difference, first: Rule, second: Rule) -> Bool {
+  match case.passed {
+    :first => passes_only(first, second, case.facts)
+    :second => passes_only(second, first, case.facts)
+  }
+}
+
+// A pair's case that can't be drawn, as its trace would repeat another. `slip` has the pair's
+// labels.
+pub data Undrawn { case: Difference, slip: LabelSet }
+
+pub data Differences { traced: List<Difference>, undrawn: List<Undrawn> }
+
 // Returns cases that show where the versions differ, so none if they're equivalent. They'll be
 // traced through `pathways`.
-pub fn differences(first: Rule, second: Rule, pathways: (Pathway, Pathway)) -> List<Difference> {
-  claim result.is_empty() == every facts: Facts { is_met(first, facts) == is_met(second, facts) }
-  claim every difference in result {
-    match difference.passed {
-      :first => passes_only(first, second, difference.facts)
-      :second => passes_only(second, first, difference.facts)
-    }
-  }
+pub fn differences(first: Rule, second: Rule, pathways: (Pathway, Pathway)) -> Differences {
+  claim result.traced.is_empty()
+    == every facts: Facts { is_met(first, facts) == is_met(second, facts) }
+
+  claim every case in result.traced { is_real(case, first, second) }
+  claim every undrawn in result.undrawn { is_real(undrawn.case, first, second) }
 
   // Neither direction is left out.
   claim every facts: Facts {
-    if passes_only(first, second, facts) { result.any(found => found.passed == :first) }
+    if passes_only(first, second, facts) { result.traced.any(found => found.passed == :first) }
   }
 
   claim every facts: Facts {
-    if passes_only(second, first, facts) { result.any(found => found.passed == :second) }
+    if passes_only(second, first, facts) { result.traced.any(found => found.passed == :second) }
   }
 
-  claim result.all_distinct(found => (found.passed, traces(pathways, found.facts)))
+  claim result.traced.all_distinct(found => (found.passed, traces(pathways, found.facts)))
 
   pairs = pairing.pairs(first, second)
   only_first = telling_cases(first, second, pairs, pathways)
   only_second = telling_cases(second, first, pairs, pathways)
-  only_first.map(facts => Difference { passed: :first, facts })
-    + only_second.map(facts => Difference { passed: :second, facts })
+  Differences {
+    traced: only_first.traced.map(facts => Difference { passed: :first, facts })
+      + only_second.traced.map(facts => Difference { passed: :second, facts }),
+    undrawn: only_first.undrawn.map(case => case.passing(:first))
+      + only_second.undrawn.map(case => case.passing(:second)),
+  }
 }
 
 pub fn traces(pathways: (Pathway, Pathway), facts: Facts) -> (Trace, Trace) {
@@ -51,25 +66,35 @@ fn has_new_trace(facts: Facts, chosen: [Facts], pathways: (Pathway, Pathway)) ->
   chosen.all(other => traces(pathways, other) != wanted)
 }
 
+// `slip` has the labels of the pair that the case was chosen for.
+data PairCase { slip: LabelSet, facts: Facts }
+
+fn PairCase.passing(self, passed: Side) -> Undrawn {
+  Undrawn { case: Difference { passed, facts: @facts }, slip: @slip }
+}
+
+data Choice { traced: List<Facts>, undrawn: List<PairCase> }
+
 // Chooses a few of the cases that pass one rule and fail the other, and lists the simplest first.
 fn telling_cases(
   passed: Rule,
   failed: Rule,
   pairs: [Pair],
   pathways: (Pathway, Pathway),
-) -> List<Facts> {
-  claim result.all_distinct(facts => traces(pathways, facts))
-  claim every facts in result { passes_only(passed, failed, facts) }
-  claim if result.is_empty() {
+) -> Choice {
+  claim result.traced.all_distinct(facts => traces(pathways, facts))
+  claim every facts in result.traced { passes_only(passed, failed, facts) }
+  claim every case in result.undrawn { passes_only(passed, failed, case.facts) }
+  claim if result.traced.is_empty() {
     every facts: Facts { not passes_only(passed, failed, facts) }
   }
 
   cases = cases_passing_only(passed, failed).sorted_by(facts => facts.count_ones())
-  if cases.is_empty() { return [] }
+  if cases.is_empty() { return Choice { traced: [], undrawn: [] } }
 
   // Leaving out the pairs that always agree saves searching every case for each of them.
   slips = pairs.filter(pair => pair.ever_disagrees())
-  owned = cases_for_pairs(cases, slips, pathways)
+  (owned, undrawn) = cases_for_pairs(cases, slips, pathways)
   var chosen = owned.map(case => case.facts), shown: LabelSet = 0
 
   // Slips that don't pair off get each case that's stopped by a condition that stopped none before
@@ -86,7 +111,7 @@ fn telling_cases(
     }
   }
 
-  chosen.sorted_by(facts => (facts.count_ones(), facts))
+  Choice { traced: chosen.sorted_by(facts => (facts.count_ones(), facts)), undrawn }
 }
 
 // `owner` is the position of the pair that the case was chosen for.
@@ -94,11 +119,17 @@ data OwnedCase { owner: Int, facts: Facts }
 
 // Gives each pair the first of `cases` that it causes, unless a case of a pair inside or around it
 // already serves. Cases that a pair settles in both versions show it best, so they're chosen first.
-fn cases_for_pairs(cases: [Facts], pairs: [Pair], pathways: (Pathway, Pathway)) -> List<OwnedCase> {
-  claim result.all_distinct(case => traces(pathways, case.facts))
-  claim every case in result { cases.has(case.facts) }
+// Returns the cases to trace, and then those of the pairs that would only repeat a trace.
+fn cases_for_pairs(
+  cases: [Facts],
+  pairs: [Pair],
+  pathways: (Pathway, Pathway),
+) -> (List<OwnedCase>, List<PairCase>) {
+  claim result.0.all_distinct(case => traces(pathways, case.facts))
+  claim every case in result.0 { cases.has(case.facts) }
+  claim every case in result.1 { cases.has(case.facts) }
 
-  var owned = List<OwnedCase>()
+  var owned = List<OwnedCase>(), undrawn = List<PairCase>()
   for reach in Reach.all {
     for owner, pair in pairs {
       is_served = owned.any(case => {
@@ -106,17 +137,22 @@ fn cases_for_pairs(cases: [Facts], pairs: [Pair], pathways: (Pathway, Pathway)) 
       })
 
       if is_served { continue }
+      simplest = cases.find_where(facts => pair.causes(facts, reach, pairs)) else continue
       chosen = owned.map(case => case.facts)
-      for facts in cases {
-        if pair.causes(facts, reach, pairs) and has_new_trace(facts, chosen, pathways) {
-          owned.push(OwnedCase { owner, facts })
-          break
-        }
+      with_new_trace = cases[simplest..].first_where(facts => {
+        pair.causes(facts, reach, pairs) and has_new_trace(facts, chosen, pathways)
+      })
+
+      if with_new_trace is some(facts) {
+        owned.push(OwnedCase { owner, facts })
+      } else if not chosen.any(facts => pair.causes(facts, reach, pairs))
+          and not undrawn.any(case => pair.causes(case.facts, reach, pairs)) {
+        undrawn.push(PairCase { slip: pair.labels(), facts: cases[simplest] })
       }
     }
   }
 
-  owned
+  (owned, undrawn)
 }
 
 // The labels of the conditions that keep a case from passing. It's empty if the case passes.

@@ -7,7 +7,7 @@ fn pathways_of(first: Rule, second: Rule) -> (Pathway, Pathway) {
 }
 
 fn differences_of(first: Rule, second: Rule) -> List<Difference> {
-  differences(first, second, pathways_of(first, second))
+  differences(first, second, pathways_of(first, second)).traced
 }
 
 test "an and that reaches further in one version" {
@@ -187,4 +187,44 @@ test "the model agrees where some slips pair off and some don't" (seed: u64) {
   rng.shuffle(edit labels)
   (first, second) = with_slips(labels, edit rng)
   expect_model(first, second)
+}
+
+// Returns how many cases were only given in words.
+fn expect_no_slip_is_missed(first: Sketch, second: Sketch) -> Int {
+  (first_rule, second_rule) = (first.rule(), second.rule())
+  pairs = pairing.pairs(first_rule, second_rule)
+  found = differences(first_rule, second_rule, pathways_of(first_rule, second_rule))
+  given = found.traced + found.undrawn.map(undrawn => undrawn.case)
+  for facts in 0..sketch_cases {
+    if first.is_true(facts) == second.is_true(facts) { continue }
+    cases = given.filter(case => (case.passed == :first) == first.is_true(facts))
+    for pair in pairs {
+      needed = mends(first, second, pair, pairs, facts)
+      expect cases.any(case => mends(first, second, pair, pairs, case.facts) >= needed)
+    }
+  }
+
+  found.undrawn.size
+}
+
+test "each slip has a case, though the thick lines may never reach its list" {
+  wordings = [(1, 2), (3, 4)].map(((x, y)) => {
+    [Sketch.leaf(x), joined(true, :leaf(x), :leaf(y)), joined(false, :leaf(x), :leaf(y))]
+  })
+
+  var versions = List<Sketch>(), undrawn = 0
+  for at in 0..3 {
+    for is_all in [true, false] {
+      list = joined(is_all, wordings[0][at], wordings[1][at])
+      versions.push(:all_of([:leaf(0), list, :leaf(0)]))
+      versions.push(joined(true, :exception(:leaf(0)), list))
+      versions.push(joined(false, :leaf(0), list))
+    }
+  }
+
+  for first in versions {
+    for second in versions { undrawn += expect_no_slip_is_missed(first, second) }
+  }
+
+  expect undrawn > 0
 }

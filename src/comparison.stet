@@ -1,6 +1,6 @@
 // All that's found out about a provision. The report and the picture are both made from this.
 import ./arrange
-import ./compare { Difference, passes_only }
+import ./compare { Difference, Undrawn, is_real, passes_only }
 import ./pathway { Pathway, drawn, lets_through }
 import ./provision { Provision }
 import ./rule { Facts, Rule, is_met, written }
@@ -10,6 +10,7 @@ pub type Comparison {
   pub readonly first: Pathway,
   pub readonly second: Pathway,
   pub readonly differences: List<Difference>,
+  pub readonly undrawn: List<Undrawn>,
 }
   // Rearranging changed neither version's meaning or wording.
   claim stands_for(@first, @provision.first.rule) and stands_for(@second, @provision.second.rule)
@@ -23,6 +24,11 @@ pub type Comparison {
   claim every case in @differences {
     lets_through(@first, case.facts) == (case.passed == :first)
       and lets_through(@second, case.facts) == (case.passed == :second)
+  }
+
+  // A case that's only given in words also passes just the version that it names.
+  claim every undrawn in @undrawn {
+    is_real(undrawn.case, @provision.first.rule, @provision.second.rule)
   }
 
   // A version that alone passes some case gets a traced one.
@@ -59,6 +65,6 @@ pub fn Comparison.of(provision: Provision) -> Comparison {
 
   (first, second) =
     arrange.to_match(pathway.of_rule(provision.first.rule), pathway.of_rule(provision.second.rule))
-  differences = compare.differences(provision.first.rule, provision.second.rule, (first, second))
-  Comparison { provision, first, second, differences }
+  found = compare.differences(provision.first.rule, provision.second.rule, (first, second))
+  Comparison { provision, first, second, differences: found.traced, undrawn: found.undrawn }
 }

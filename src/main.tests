@@ -150,3 +150,58 @@ test "a paragraph whose slip can't change the result gets no case" with scenario
     expect cases_of("\{any: {en_a} or {anyone}}", "\{any: {fr_a} ou {anyone}}").is_empty()
   })
 }
+
+// The findings after the verdict and any unmatched labels.
+fn findings_of(first: Str, second: Str) -> List<Text> {
+  lines = run_command("-o p.svg", input: "## A\n{first}\n## B\n{second}\n").stderr
+    .lines()
+    .map(line => Text(line))
+  lines[1..].filter(line => not line.starts_with("Marked only"))
+}
+
+const not_drawn: Str = "which isn't drawn because its thick lines would repeat another's"
+
+test "a slip that the thick lines never reach is given in words" with scenarios {
+  with_tool(() => {
+    expect findings_of(
+      `{all: {not: [x: x]} {all: [a: a] [c: c]}}`,
+      `{all: [x: x] {all: {all: [a: a] [b: b]} {all: [c: c] [d: d]}} [y: y]}`,
+    )
+      == [
+        "This case passes A but fails B. Holds: a, c, d. Doesn't hold: x, b, y.",
+        "This case passes B but fails A. Holds: x, a, c, b, d, y.",
+        "A slip in c, d also gives a case that passes A but fails B, {not_drawn}. Holds: a, c, b. Doesn't hold: x, d, y.",
+      ]
+
+    picture = read_file("p.svg") else ""
+    expect picture.contains(">A slip in c, d also gives a case that passes A but fails B")
+    expect picture.contains(">Holds: a, c, b. ")
+  })
+}
+
+test "so is a slip that settles both versions, on another list's thick lines" with scenarios {
+  with_tool(() => {
+    expect findings_of(
+      `{all: {all: [a: a] [b: b]} {all: [c: c] [d: d]}}`,
+      `{any: {all: [a: a] {not: [b: b]}} {all: {all: [c: c] {not: [d: d]}} [y: y] [y: y]}}`,
+    ).filter(line => line.contains("passes A"))
+      == [
+        "This case passes A but fails B. Holds: a, b, c, d. Doesn't hold: y.",
+        "A slip in d also gives a case that passes A but fails B, {not_drawn}. Holds: a, b, c, d, y.",
+      ]
+  })
+}
+
+test "slips in two lists share a case that's the only one for both" with scenarios {
+  with_tool(() => {
+    expect findings_of(
+      `{all: {all: [a: a] [b: b]} {all: [c: c] [d: d]}}`,
+      `{any: {all: [a: a] {not: [b: b]}} {all: [c: c] {not: [d: d]}}}`,
+    )
+      == [
+        "This case passes A but fails B. Holds: a, b, c, d.",
+        "This case passes B but fails A. Holds: a, b, c. Doesn't hold: d.",
+        "This case passes B but fails A. Holds: a, c, d. Doesn't hold: b.",
+      ]
+  })
+}

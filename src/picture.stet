@@ -48,6 +48,15 @@ pub fn svg(comparison: Comparison) -> Text {
     page.add_pathways(comparison, difference.facts)
   }
 
+  for undrawn in comparison.undrawn {
+    page.write(report.undrawn_outcome(provision, undrawn), Pen {
+      style: :heading,
+      class: "undrawn",
+    })
+
+    page.write(report.facts(provision, undrawn.case), Pen { style: :prose, class: "facts" })
+  }
+
   note_pen = Pen { style: :prose, class: "note" }
   page.write(legend.replace("\n", " "), note_pen)
   if not comparison.differences.is_empty() { page.write(trace_legend.replace("\n", " "), note_pen) }

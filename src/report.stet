@@ -1,5 +1,5 @@
 // The findings in words.
-import ./compare { Difference }
+import ./compare { Difference, Undrawn }
 import ./comparison { Comparison }
 import ./provision { Provision }
 import ./rule { Label, holds }
@@ -13,12 +13,26 @@ pub fn verdict(comparison: Comparison) -> Text {
 }
 
 pub fn outcome(provision: Provision, difference: Difference) -> Text {
+  "This case {passes_and_fails(provision, difference)}"
+}
+
+pub fn undrawn_outcome(provision: Provision, undrawn: Undrawn) -> Text {
+  var names = List<Str>()
+  for label, name in provision.labels {
+    if holds(undrawn.slip, Label(label)) { names.push(name) }
+  }
+
+  "A slip in {names.join(", ")} also gives a case that {passes_and_fails(provision, undrawn.case)}"
+    + ", which isn't drawn because its thick lines would repeat another's"
+}
+
+fn passes_and_fails(provision: Provision, difference: Difference) -> Text {
   (passed, failed) = match difference.passed {
     :first => (provision.first.name[..], provision.second.name[..])
     :second => (provision.second.name[..], provision.first.name[..])
   }
 
-  "This case passes {passed} but fails {failed}"
+  "passes {passed} but fails {failed}"
 }
 
 // Says of every label whether it holds, as in "Holds: a, c. Doesn't hold: b."
@@ -58,5 +72,9 @@ pub fn summary(comparison: Comparison) -> Text {
   provision = comparison.provision
   cases =
     comparison.differences.map(found => "{outcome(provision, found)}. {facts(provision, found)}")
-  ([verdict(comparison)] + unmatched_labels(provision) + cases).join("\n")
+  undrawn = comparison.undrawn.map(found => {
+    "{undrawn_outcome(provision, found)}. {facts(provision, found.case)}"
+  })
+
+  ([verdict(comparison)] + unmatched_labels(provision) + cases + undrawn).join("\n")
 }
