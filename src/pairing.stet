@@ -1,5 +1,5 @@
 // Finds the lists that both versions join in the same way, and pairs off their items.
-import ./rule { Facts, LabelSet, Rule }
+import ./rule { Facts, LabelSet, Rule, has_labels_in, is_met, only_its_labels_matter }
 
 // One version's half of a pair. `path` has the position that leads to it in each list around it.
 pub data Item { version: read Rule, path: List<Int>, rule: read Rule, labels: LabelSet }
@@ -78,19 +78,52 @@ fn Pair.is_alike_to(self, left: Listing, right: Listing) -> Bool {
 
 pub fn Pair.labels(self) -> LabelSet { @first.labels | @second.labels }
 
+pub spec fn is_at_odds(pair: Pair, facts: Facts) -> Bool {
+  is_met(pair.first.rule, facts) != is_met(pair.second.rule, facts)
+}
+
 pub fn Pair.disagrees(self, facts: Facts) -> Bool {
+  claim result == is_at_odds(self, facts)
+
   @first.rule.passes(facts) != @second.rule.passes(facts)
 }
 
 // Tries each combination of just the pair's own labels.
 pub fn Pair.ever_disagrees(self) -> Bool {
-  var facts = @labels()
+  claim if not result {
+    every facts: Facts { not is_at_odds(self, facts) }
+  }
+
+  labels = @first.rule.labels() | @second.rule.labels()
+  prove has_labels_in(@first.rule, labels) and has_labels_in(@second.rule, labels)
+  var facts = labels
   while not @disagrees(facts) {
-    if facts == 0 { return false }
-    facts = (facts - 1) & @labels()
+    invariant facts & labels == facts
+    invariant every any_facts: Facts {
+      if any_facts & labels > facts { not is_at_odds(self, any_facts & labels) }
+    }
+
+    if facts == 0 {
+      prove every any_facts: Facts { not is_at_odds(self, any_facts) } by {
+        only_its_labels_matter(@first.rule, labels, any_facts)
+        only_its_labels_matter(@second.rule, labels, any_facts)
+      }
+
+      return false
+    }
+
+    proof no_subset_is_skipped(labels, facts)
+    facts = (facts - 1) & labels
   }
 
   true
+}
+
+proof fn no_subset_is_skipped(labels: LabelSet, subset: LabelSet) {
+  require subset & labels == subset and subset > 0
+  claim every other: LabelSet {
+    if other & labels < subset { other & labels <= (subset - 1) & labels }
+  }
 }
 
 // A pair can settle the result in both versions, or in just one if there's also a slip around it.
@@ -98,7 +131,38 @@ pub type Reach = both_versions | either_version
 
 // True if a case that passes just one version does so because of this pair, while the other pairs
 // agree, both in its list and in the lists around it.
+pub spec fn is_due_to(pair: Pair, facts: Facts, reach: Reach, all_pairs: [Pair]) -> Bool {
+  in_first = is_decisive(pair.first.version, pair.first.path, facts)
+  in_second = is_decisive(pair.second.version, pair.second.path, facts)
+  is_at_odds(pair, facts)
+    and (if reach is :both_versions { in_first and in_second } else { in_first or in_second })
+    and every other in all_pairs {
+      if other.is_beside(pair) { not is_at_odds(other, facts) }
+    }
+}
+
+spec fn is_decisive(rule: Rule, path: [Int], facts: Facts) -> Bool {
+  is_met_with(rule, path, true, facts) != is_met_with(rule, path, false, facts)
+}
+
+// The rule's result if the item that `path` leads to is taken to give `answer`.
+spec fn is_met_with(rule: Rule, path: [Int], answer: Bool, facts: Facts) -> Bool {
+  next = path.first() else return answer
+  match rule {
+    :condition(_) => is_met(rule, facts)
+    :exception(part) => not is_met_with(part, path, answer, facts)
+    :all_of(parts) => every at, part in parts {
+      if at == next { is_met_with(part, path[1..], answer, facts) } else { is_met(part, facts) }
+    }
+    :any_of(parts) => any at, part in parts {
+      if at == next { is_met_with(part, path[1..], answer, facts) } else { is_met(part, facts) }
+    }
+  }
+}
+
 pub fn Pair.causes(self, facts: Facts, reach: Reach, all_pairs: [Pair]) -> Bool {
+  claim result == is_due_to(self, facts, reach, all_pairs)
+
   if not @disagrees(facts) { return false }
   settles = match reach {
     :both_versions => @first.settles(facts) and @second.settles(facts)
@@ -116,6 +180,8 @@ fn Pair.is_beside(self, other: Pair) -> Bool {
 fn Item.settles(self, facts: Facts) -> Bool { turns_on(@version, @path, facts) }
 
 fn turns_on(rule: Rule, path: [Int], facts: Facts) -> Bool {
+  claim result == is_decisive(rule, path, facts)
+
   next = path.first() else return true
   match rule {
     :condition(_) => panic("a path only leads through groups")

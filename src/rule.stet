@@ -55,12 +55,48 @@ pub fn Rule.mentions(self, label: Label) -> Bool {
   }
 }
 
+pub spec fn has_labels_in(rule: Rule, labels: LabelSet) -> Bool {
+  match rule {
+    :condition(condition) => holds(labels, condition.label)
+    :all_of(parts) | :any_of(parts) => every part in parts { has_labels_in(part, labels) }
+    :exception(part) => has_labels_in(part, labels)
+  }
+}
+
+pub proof fn only_its_labels_matter(rule: Rule, labels: LabelSet, facts: Facts) {
+  require has_labels_in(rule, labels)
+  claim is_met(rule, facts) == is_met(rule, facts & labels)
+
+  match rule {
+    :condition(_) => {}
+    :all_of(parts) | :any_of(parts) => {
+      prove every part in parts { is_met(part, facts) == is_met(part, facts & labels) } by {
+        only_its_labels_matter(part, labels, facts)
+      }
+    }
+    :exception(part) => only_its_labels_matter(part, labels, facts)
+  }
+}
+
 pub fn Rule.labels(self) -> LabelSet {
+  claim every wider: LabelSet {
+    if result & ~wider == 0 { has_labels_in(self, wider) }
+  }
+
   match self {
     :condition(condition) => only(condition.label)
     :all_of(parts) | :any_of(parts) => {
       var labels: LabelSet = 0
-      for part in parts { labels |= part.labels() }
+      for at, part in parts {
+        invariant every wider: LabelSet {
+          if labels & ~wider == 0 {
+            every done in parts[..at] { has_labels_in(done, wider) }
+          }
+        }
+
+        labels |= part.labels()
+      }
+
       labels
     }
     :exception(part) => part.labels()
