@@ -1,5 +1,5 @@
 // Decides whether two versions agree, by trying every combination of their conditions.
-import ./pairing { Pair, Reach }
+import ./pairing { Pair, Reach, is_due_to }
 import ./pathway { Pathway }
 import ./rule { Facts, LabelCount, LabelSet, Rule, holds, is_met, only }
 import ./trace { Trace }
@@ -26,6 +26,63 @@ pub data Undrawn { case: Difference, slip: LabelSet }
 
 pub data Differences { traced: List<Difference>, undrawn: List<Undrawn> }
 
+// Covers all the cases that pass just the rule on `side`.
+pub spec fn shows_every_pair(
+  side: Side,
+  passed: Rule,
+  failed: Rule,
+  pairs: [Pair],
+  traced: [Difference],
+  undrawn: [Undrawn],
+  pathways: (Pathway, Pathway),
+) -> Bool {
+  every pair in pairs {
+    every reach: Reach {
+      every facts: Facts {
+        if passes_only(passed, failed, facts) and is_within_labels(facts, passed, failed) {
+          is_shown(
+            Difference { passed: side, facts },
+            pair,
+            reach,
+            pairs,
+            traced,
+            undrawn,
+            pathways,
+          )
+        }
+      }
+    }
+  }
+}
+
+// If `case` is due to the pair, so is a traced one that passes the same version. Failing that, it
+// would only repeat a trace, and one that's due to the pair is given in words.
+spec fn is_shown(
+  case: Difference,
+  pair: Pair,
+  reach: Reach,
+  pairs: [Pair],
+  traced: [Difference],
+  undrawn: [Undrawn],
+  pathways: (Pathway, Pathway),
+) -> Bool {
+  if not is_due_to(pair, case.facts, reach, pairs) { return true }
+  is_traced = any other in traced {
+    other.passed == case.passed and is_due_to(pair, other.facts, reach, pairs)
+  }
+
+  is_in_words = any other in undrawn {
+    other.case.passed == case.passed and is_due_to(pair, other.case.facts, reach, pairs)
+  }
+
+  is_traced
+    or (is_in_words and any other in traced { look_alike(pathways, other.facts, case.facts) })
+}
+
+spec fn look_alike(pathways: (Pathway, Pathway), one: Facts, other: Facts) -> Bool {
+  traces(pathways, one) == traces(pathways, other)
+}
+
 // Returns cases that show where the versions differ, so none if they're equivalent. They'll be
 // traced through `pathways`.
 pub fn differences(first: Rule, second: Rule, pathways: (Pathway, Pathway)) -> Differences {
@@ -46,14 +103,17 @@ pub fn differences(first: Rule, second: Rule, pathways: (Pathway, Pathway)) -> D
 
   claim result.traced.all_distinct(found => (found.passed, traces(pathways, found.facts)))
 
+  claim if pairing.pairs(first, second) returns pairs {
+    shows_every_pair(:first, first, second, pairs, result.traced, result.undrawn, pathways)
+      and shows_every_pair(:second, second, first, pairs, result.traced, result.undrawn, pathways)
+  }
+
   pairs = pairing.pairs(first, second)
-  only_first = telling_cases(first, second, pairs, pathways)
-  only_second = telling_cases(second, first, pairs, pathways)
+  only_first = telling_cases(:first, first, second, pairs, pathways)
+  only_second = telling_cases(:second, second, first, pairs, pathways)
   Differences {
-    traced: only_first.traced.map(facts => Difference { passed: :first, facts })
-      + only_second.traced.map(facts => Difference { passed: :second, facts }),
-    undrawn: only_first.undrawn.map(case => case.passing(:first))
-      + only_second.undrawn.map(case => case.passing(:second)),
+    traced: only_first.traced + only_second.traced,
+    undrawn: only_first.undrawn + only_second.undrawn,
   }
 }
 
@@ -61,98 +121,165 @@ pub fn traces(pathways: (Pathway, Pathway), facts: Facts) -> (Trace, Trace) {
   (Trace.of(pathways.0, facts), Trace.of(pathways.1, facts))
 }
 
-fn has_new_trace(facts: Facts, chosen: [Facts], pathways: (Pathway, Pathway)) -> Bool {
+fn has_new_trace(facts: Facts, chosen: [Difference], pathways: (Pathway, Pathway)) -> Bool {
+  claim result or any other in chosen { look_alike(pathways, other.facts, facts) }
+
   wanted = traces(pathways, facts)
-  chosen.all(other => traces(pathways, other) != wanted)
+  chosen.all(other => traces(pathways, other.facts) != wanted)
 }
-
-// `slip` has the labels of the pair that the case was chosen for.
-data PairCase { slip: LabelSet, facts: Facts }
-
-fn PairCase.passing(self, passed: Side) -> Undrawn {
-  Undrawn { case: Difference { passed, facts: @facts }, slip: @slip }
-}
-
-data Choice { traced: List<Facts>, undrawn: List<PairCase> }
 
 // Chooses a few of the cases that pass one rule and fail the other, and lists the simplest first.
+// `side` is that of the rule that they pass.
 fn telling_cases(
+  side: Side,
   passed: Rule,
   failed: Rule,
   pairs: [Pair],
   pathways: (Pathway, Pathway),
-) -> Choice {
-  claim result.traced.all_distinct(facts => traces(pathways, facts))
-  claim every facts in result.traced { passes_only(passed, failed, facts) }
-  claim every case in result.undrawn { passes_only(passed, failed, case.facts) }
+) -> Differences {
+  claim result.traced.all_distinct(case => traces(pathways, case.facts))
+  claim every case in result.traced {
+    case.passed == side and passes_only(passed, failed, case.facts)
+  }
+
+  claim every undrawn in result.undrawn {
+    undrawn.case.passed == side and passes_only(passed, failed, undrawn.case.facts)
+  }
+
   claim if result.traced.is_empty() {
     every facts: Facts { not passes_only(passed, failed, facts) }
   }
 
+  claim shows_every_pair(side, passed, failed, pairs, result.traced, result.undrawn, pathways)
+
   cases = cases_passing_only(passed, failed).sorted_by(facts => facts.count_ones())
-  if cases.is_empty() { return Choice { traced: [], undrawn: [] } }
+  if cases.is_empty() { return Differences { traced: [], undrawn: [] } }
 
   // Leaving out the pairs that always agree saves searching every case for each of them.
   slips = pairs.filter(pair => pair.ever_disagrees())
-  (owned, undrawn) = cases_for_pairs(cases, slips, pathways)
-  var chosen = owned.map(case => case.facts), shown: LabelSet = 0
-
-  // Slips that don't pair off get each case that's stopped by a condition that stopped none before
-  // it. A case that's stopped by the slip in a pair that has its own would only show that again.
-  for facts in cases {
-    stopped_by = obstacles(failed, facts, is_negated: false)
-    is_telling = stopped_by & ~shown != 0 and not owned.any(case => {
-      stopped_by & slips[case.owner].labels() != 0 and slips[case.owner].disagrees(facts)
-    })
-
-    if chosen.is_empty() or is_telling {
-      if has_new_trace(facts, chosen, pathways) { chosen.push(facts) }
-      shown |= stopped_by
-    }
-  }
-
-  Choice { traced: chosen.sorted_by(facts => (facts.count_ones(), facts)), undrawn }
-}
-
-// `owner` is the position of the pair that the case was chosen for.
-data OwnedCase { owner: Int, facts: Facts }
-
-// Gives each pair the first of `cases` that it causes, unless a case of a pair inside or around it
-// already serves. Cases that a pair settles in both versions show it best, so they're chosen first.
-// Returns the cases to trace, and then those of the pairs that would only repeat a trace.
-fn cases_for_pairs(
-  cases: [Facts],
-  pairs: [Pair],
-  pathways: (Pathway, Pathway),
-) -> (List<OwnedCase>, List<PairCase>) {
-  claim result.0.all_distinct(case => traces(pathways, case.facts))
-  claim every case in result.0 { cases.has(case.facts) }
-  claim every case in result.1 { cases.has(case.facts) }
-
-  var owned = List<OwnedCase>(), undrawn = List<PairCase>()
-  for reach in Reach.all {
-    for owner, pair in pairs {
-      is_served = owned.any(case => {
-        pairs[case.owner].labels() & pair.labels() != 0 and pair.causes(case.facts, reach, pairs)
-      })
-
-      if is_served { continue }
-      simplest = cases.find_where(facts => pair.causes(facts, reach, pairs)) else continue
-      chosen = owned.map(case => case.facts)
-      with_new_trace = cases[simplest..].first_where(facts => {
-        pair.causes(facts, reach, pairs) and has_new_trace(facts, chosen, pathways)
-      })
-
-      if with_new_trace is some(facts) {
-        owned.push(OwnedCase { owner, facts })
-      } else if not chosen.any(facts => pair.causes(facts, reach, pairs))
-          and not undrawn.any(case => pair.causes(case.facts, reach, pairs)) {
-        undrawn.push(PairCase { slip: pair.labels(), facts: cases[simplest] })
+  prove every pair in pairs {
+    every reach: Reach {
+      every facts: Facts {
+        is_due_to(pair, facts, reach, pairs)
+          == (slips.has(pair) and is_due_to(pair, facts, reach, slips))
       }
     }
   }
 
-  (owned, undrawn)
+  PairCases { traced, owners, undrawn } = cases_for_pairs(side, cases, slips, pathways)
+  spec for_pairs = traced
+  var chosen = traced, shown: LabelSet = 0
+
+  // Slips that don't pair off get each case that's stopped by a condition that stopped none before
+  // it. A case that's stopped by the slip in a pair that has its own would only show that again.
+  for facts in cases {
+    invariant every case in for_pairs { chosen.has(case) }
+    invariant chosen.all_distinct(case => traces(pathways, case.facts))
+
+    stopped_by = obstacles(failed, facts, is_negated: false)
+    is_telling = stopped_by & ~shown != 0 and not owners.any(owner => {
+      stopped_by & slips[owner].labels() != 0 and slips[owner].disagrees(facts)
+    })
+
+    if chosen.is_empty() or is_telling {
+      if has_new_trace(facts, chosen, pathways) { chosen.push(Difference { passed: side, facts }) }
+      shown |= stopped_by
+    }
+  }
+
+  spec unsorted = chosen
+  chosen.sort_by(case => (case.facts.count_ones(), case.facts))
+  proof permutation_distinct(chosen, unsorted, case => traces(pathways, case.facts))
+  proof permutation_has_same_items(chosen, unsorted)
+  prove every case in for_pairs { chosen.has(case) }
+  prove every reach: Reach {
+    are_shown(side, cases, slips, reach, slips, chosen, undrawn, pathways)
+  }
+
+  Differences { traced: chosen, undrawn }
+}
+
+// For each traced case, `owners` has the position of the pair that it was chosen for.
+data PairCases { traced: List<Difference>, owners: List<Int>, undrawn: List<Undrawn> }
+
+// Gives each pair the first of `cases` that it causes, unless a case of a pair inside or around it
+// already serves. Cases that a pair settles in both versions show it best, so they're chosen first.
+fn cases_for_pairs(
+  side: Side,
+  cases: [Facts],
+  pairs: [Pair],
+  pathways: (Pathway, Pathway),
+) -> PairCases {
+  claim result.traced.all_distinct(case => traces(pathways, case.facts))
+  claim every case in result.traced { case.passed == side and cases.has(case.facts) }
+  claim every other in result.undrawn { other.case.passed == side and cases.has(other.case.facts) }
+  claim every reach: Reach {
+    are_shown(side, cases, pairs, reach, pairs, result.traced, result.undrawn, pathways)
+  }
+
+  var traced = List<Difference>(), owners = List<Int>(), undrawn = List<Undrawn>()
+  for round, reach in Reach.all {
+    invariant every done in Reach.all[..round] {
+      are_shown(side, cases, pairs, done, pairs, traced, undrawn, pathways)
+    }
+
+    for owner, pair in pairs {
+      invariant every case in traced { case.passed == side }
+      invariant every other in undrawn { other.case.passed == side }
+      invariant every done in Reach.all[..round] {
+        are_shown(side, cases, pairs, done, pairs, traced, undrawn, pathways)
+      }
+
+      invariant are_shown(side, cases, pairs[..owner], reach, pairs, traced, undrawn, pathways)
+
+      if is_served(pair, reach, pairs, traced, owners) { continue }
+      simplest = cases.find_where(facts => pair.causes(facts, reach, pairs)) else continue
+      with_new_trace = cases[simplest..].first_where(facts => {
+        pair.causes(facts, reach, pairs) and has_new_trace(facts, traced, pathways)
+      })
+
+      if with_new_trace is some(facts) {
+        traced.push(Difference { passed: side, facts })
+        owners.push(owner)
+      } else if not traced.any(case => pair.causes(case.facts, reach, pairs))
+          and not undrawn.any(other => pair.causes(other.case.facts, reach, pairs)) {
+        case = Difference { passed: side, facts: cases[simplest] }
+        undrawn.push(Undrawn { case, slip: pair.labels() })
+      }
+    }
+  }
+
+  PairCases { traced, owners, undrawn }
+}
+
+fn is_served(pair: Pair, reach: Reach, pairs: [Pair], traced: [Difference], owners: [Int]) -> Bool {
+  claim if result {
+    any case in traced { is_due_to(pair, case.facts, reach, pairs) }
+  }
+
+  for at, case in traced {
+    is_nested = pairs[owners[at]].labels() & pair.labels() != 0
+    if is_nested and pair.causes(case.facts, reach, pairs) { return true }
+  }
+
+  false
+}
+
+spec fn are_shown(
+  side: Side,
+  cases: [Facts],
+  some_pairs: [Pair],
+  reach: Reach,
+  pairs: [Pair],
+  traced: [Difference],
+  undrawn: [Undrawn],
+  pathways: (Pathway, Pathway),
+) -> Bool {
+  every pair in some_pairs {
+    every facts in cases {
+      is_shown(Difference { passed: side, facts }, pair, reach, pairs, traced, undrawn, pathways)
+    }
+  }
 }
 
 // The labels of the conditions that keep a case from passing. It's empty if the case passes.
@@ -184,12 +311,18 @@ fn cases_passing_only(passed: Rule, failed: Rule) -> List<Facts> {
     every facts: Facts { not passes_only(passed, failed, facts) }
   }
 
+  claim every facts: Facts {
+    if passes_only(passed, failed, facts) and is_within_labels(facts, passed, failed) {
+      result.has(facts)
+    }
+  }
+
   count = max(label_count(passed), label_count(failed))
   end = u32(1) << count
   var cases = List<Facts>()
   for facts in 0..end {
-    invariant if cases.is_empty() {
-      every tried in 0..facts { not passes_only(passed, failed, tried) }
+    invariant every tried in 0..facts {
+      if passes_only(passed, failed, tried) { cases.has(tried) }
     }
 
     if passed.passes(facts) and not failed.passes(facts) { cases.push(facts) }
@@ -224,6 +357,13 @@ fn label_count(rule: Rule) -> LabelCount {
 
       count
     }
+  }
+}
+
+// No label holds that's numbered higher than all of those in the two rules.
+spec fn is_within_labels(facts: Facts, one: Rule, other: Rule) -> Bool {
+  every count: LabelCount {
+    if has_labels_below(one, count) and has_labels_below(other, count) { facts < 1 << count }
   }
 }
 

@@ -1,6 +1,7 @@
 // All that's found out about a provision. The report and the picture are both made from this.
 import ./arrange
-import ./compare { Difference, Undrawn, is_real, passes_only }
+import ./compare { Difference, Undrawn, is_real, passes_only, shows_every_pair }
+import ./pairing
 import ./pathway { Pathway, drawn, lets_through }
 import ./provision { Provision }
 import ./rule { Facts, Rule, is_met, written }
@@ -61,6 +62,14 @@ pub fn Comparison.of(provision: Provision) -> Comparison {
         }
       }
     }
+  }
+
+  // No pair that changes the result is passed over.
+  claim if pairing.pairs(provision.first.rule, provision.second.rule) returns pairs {
+    (one, other) = (provision.first.rule, provision.second.rule)
+    pathways = (result.first, result.second)
+    shows_every_pair(:first, one, other, pairs, result.differences, result.undrawn, pathways)
+      and shows_every_pair(:second, other, one, pairs, result.differences, result.undrawn, pathways)
   }
 
   (first, second) =

@@ -132,6 +132,7 @@ pub type Reach = both_versions | either_version
 // True if a case that passes just one version does so because of this pair, while the other pairs
 // agree, both in its list and in the lists around it.
 pub spec fn is_due_to(pair: Pair, facts: Facts, reach: Reach, all_pairs: [Pair]) -> Bool {
+  opaque
   in_first = is_decisive(pair.first.version, pair.first.path, facts)
   in_second = is_decisive(pair.second.version, pair.second.path, facts)
   is_at_odds(pair, facts)
