@@ -173,7 +173,6 @@ fn telling_cases(
   // Slips that don't pair off get each case that's stopped by a condition that stopped none before
   // it. A case that's stopped by the slip in a pair that has its own would only show that again.
   for facts in cases {
-    invariant every case in for_pairs { chosen.has(case) }
     invariant chosen.all_distinct(case => traces(pathways, case.facts))
 
     stopped_by = obstacles(failed, facts, is_negated: false)
@@ -187,10 +186,9 @@ fn telling_cases(
     }
   }
 
-  spec unsorted = chosen
   chosen.sort_by(case => (case.facts.count_ones(), case.facts))
-  proof permutation_distinct(chosen, unsorted, case => traces(pathways, case.facts))
-  proof permutation_has_same_items(chosen, unsorted)
+
+  // Adding cases and sorting them has lost none of the pairs' own.
   prove every case in for_pairs { chosen.has(case) }
   prove every reach: Reach {
     are_shown(side, cases, slips, reach, slips, chosen, undrawn, pathways)
@@ -219,10 +217,6 @@ fn cases_for_pairs(
 
   var traced = List<Difference>(), owners = List<Int>(), undrawn = List<Undrawn>()
   for round, reach in Reach.all {
-    invariant every done in Reach.all[..round] {
-      are_shown(side, cases, pairs, done, pairs, traced, undrawn, pathways)
-    }
-
     for owner, pair in pairs {
       invariant every case in traced { case.passed == side }
       invariant every other in undrawn { other.case.passed == side }

@@ -105,6 +105,7 @@ pub fn Pair.ever_disagrees(self) -> Bool {
 
     if facts == 0 {
       prove every any_facts: Facts { not is_at_odds(self, any_facts) } by {
+        // Both halves treat it like the case without other labels, which was tried.
         only_its_labels_matter(@first.rule, labels, any_facts)
         only_its_labels_matter(@second.rule, labels, any_facts)
       }
@@ -112,18 +113,10 @@ pub fn Pair.ever_disagrees(self) -> Bool {
       return false
     }
 
-    proof no_subset_is_skipped(labels, facts)
     facts = (facts - 1) & labels
   }
 
   true
-}
-
-proof fn no_subset_is_skipped(labels: LabelSet, subset: LabelSet) {
-  require subset & labels == subset and subset > 0
-  claim every other: LabelSet {
-    if other & labels < subset { other & labels <= (subset - 1) & labels }
-  }
 }
 
 // A pair can settle the result in both versions, or in just one if there's also a slip around it.

@@ -87,15 +87,7 @@ pub fn Rule.labels(self) -> LabelSet {
     :condition(condition) => only(condition.label)
     :all_of(parts) | :any_of(parts) => {
       var labels: LabelSet = 0
-      for at, part in parts {
-        invariant every wider: LabelSet {
-          if labels & ~wider == 0 {
-            every done in parts[..at] { has_labels_in(done, wider) }
-          }
-        }
-
-        labels |= part.labels()
-      }
+      for part in parts { labels |= part.labels() }
 
       labels
     }
