@@ -25,6 +25,7 @@ const spaces = ascii_set(" \t\r\n")
 
 type GroupKind = all | any | not
 
+// `prose` has a line for each paragraph of the version that's being read.
 type Reader { input: scan.Scanner, labels: List<Text> = [], prose: Text = "" }
 
 pub fn parse(text: Str) -> Provision {
@@ -96,7 +97,7 @@ fn Reader.version(edit self) -> Version {
 fn Reader.parts(edit self, depth: Int) -> List<Rule> {
   var parts = List<Rule>()
   loop {
-    @prose.add(@words())
+    @add_prose(@words())
     match @input.peek_byte() {
       some('[') => parts.push(:condition(@condition()))
       some('{') => parts.push(@group(depth + 1))
@@ -149,7 +150,7 @@ fn Reader.condition(edit self) -> Condition {
 
   wording = single_spaced(words)
   if wording.is_empty() { fail @input.error_at(start, "this condition has no wording") }
-  @prose.add(words)
+  @add_prose(words)
   Condition { label, wording }
 }
 
@@ -197,12 +198,18 @@ fn Reader.words(edit self) -> Text {
   }
 }
 
+// The first and last lines of `words` go on into markup, so only those between them can be blank.
+fn Reader.add_prose(edit self, words: Str) {
+  lines = words.split('\n').list()
+  for at, line in lines {
+    if at > 0 { @prose.add(" ") }
+    @prose.add(if 0 < at < lines.size - 1 and line.is_blank() { "\n" } else { line })
+  }
+}
+
 // Leaves no-break spaces alone, since they're part of the wording.
 fn single_spaced(text: Str) -> Text { text.words().list().join(" ") }
 
 fn paragraphs(prose: Str) -> List<Text> {
-  prose.lines()
-    .split_where(line => line.is_blank())
-    .map(lines => single_spaced(lines.join(" ")))
-    .filter(paragraph => not paragraph.is_empty())
+  prose.lines().map(single_spaced).filter(paragraph => not paragraph.is_blank())
 }

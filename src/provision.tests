@@ -1,4 +1,5 @@
-import ./samples { Sketch }
+import ./drafter
+import ./samples { Sketch, UpToLimit }
 
 fn with_first(body: Str) -> Text { "## A\n{body}\n## B\n[a: x]" }
 
@@ -41,6 +42,11 @@ test "a provision with every part of the format" {
 
   expect parse(text) == expected
   expect parse(text.replace("\n", "\r\n")) == expected
+}
+
+test "a line with only markup on it doesn't start a paragraph" {
+  text = with_first("Paid if\n\{any:\n  [a: old] or\n  [b: ill]\n}\nthis year.\n\nSo it is.")
+  expect parse(text).first.paragraphs == ["Paid if old or ill this year.", "So it is."]
 }
 
 test "unclear markup is refused, with its place" {
@@ -90,4 +96,9 @@ test "a rule reads back as it was written" (sketch: Sketch) {
   // The first version numbers the labels in order.
   text = "## A\n\{all: [c0: x] [c1: x] [c2: x] [c3: x] [c4: x]}\n## B\n{sketch.markup()}"
   expect parse(text).second.rule == sketch.rule()
+}
+
+test "a provision reads back through escapes and odd spacing" (labels: UpToLimit, seed: u64) {
+  typed = drafter.any_provision(labels, seed)
+  expect parse(typed.text) == typed.meant
 }

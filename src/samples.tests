@@ -1,10 +1,13 @@
 // Rules for the tests of several modules.
 import ./pathway { Pathway }
-import ./rule { Condition, Label, Rule }
+import ./rule { Condition, Label, Rule, max_labels }
 
 pub fn leaf(label: Label) -> Rule {
   :condition(Condition { label, wording: "condition {label}" })
 }
+
+// A number of labels.
+pub type UpToLimit = Int where 1 <= it <= max_labels
 
 // There are only five labels, so that two generated rules often share them or repeat them.
 pub type Sketch = leaf(FewLabels) | all_of(Sketches) | any_of(Sketches) | exception(Sketch)
