@@ -4,7 +4,8 @@ import ./provision { Provision, Version }
 import ./rule { Condition, Label, Rule }
 import ./samples { leaf }
 
-pub data Typescript { text: Text, meant: Provision }
+// `marks` has the offset of each bracket or brace that's markup.
+pub data Typescript { text: Text, marks: List<Int>, meant: Provision }
 
 // Uses each of the first `count` labels, and repeats some.
 pub fn any_rule(count: Int, edit rng: random.Rng) -> Rule {
@@ -61,6 +62,7 @@ pub fn any_provision(count: Int, seed: u64) -> Typescript {
   second_version = typist.version("B", second)
   Typescript {
     text: typist.text,
+    marks: typist.marks,
     meant: Provision {
       title: none,
       labels: typist.names,
@@ -110,6 +112,7 @@ const padding: List<Text> = ["", "", " ", "\u{a0}"]
 type Typist {
   rng: random.Rng,
   text: Text = "",
+  marks: List<Int> = [],
   prose: Text = "",
   seen: List<Label> = [],
   names: List<Text> = [],
@@ -162,9 +165,15 @@ fn Typist.words(edit self) -> Text {
   shown.join(" ")
 }
 
+fn Typist.mark(edit self, bracket: Str) {
+  @marks.push(@text.size)
+  @text.add(bracket)
+}
+
 fn Typist.open(edit self, bracket: Str, name: Str) {
   (before, after) = (@one_of(padding), @one_of(padding))
-  @text.add("{bracket}{before}{name}{after}: ")
+  @mark(bracket)
+  @text.add("{before}{name}{after}: ")
 }
 
 fn Typist.rule(edit self, shape: Rule) -> Rule {
@@ -185,7 +194,7 @@ fn Typist.group(edit self, kind: Str, shapes: [Rule]) -> List<Rule> {
   }
 
   @filler()
-  @text.add("}")
+  @mark("}")
   parts
 }
 
@@ -199,7 +208,7 @@ fn Typist.condition(edit self, label: Label) -> Condition {
   @conditions += 1
   @put(" ({@conditions})", " ({@conditions})")
   if @rng.chance(0.2) { @gap() }
-  @text.add("]")
+  @mark("]")
   Condition {
     label: Label(@seen.find(label) else panic("it was just added")),
     wording: "{words} ({@conditions})",

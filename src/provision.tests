@@ -1,3 +1,4 @@
+import sim
 import ./drafter
 import ./samples { Sketch, UpToLimit }
 
@@ -101,4 +102,28 @@ test "a rule reads back as it was written" (sketch: Sketch) {
 test "a provision reads back through escapes and odd spacing" (labels: UpToLimit, seed: u64) {
   typed = drafter.any_provision(labels, seed)
   expect parse(typed.text) == typed.meant
+}
+
+test "if any one bracket or brace is left out, it's refused" (labels: UpToLimit, seed: u64) {
+  typed = drafter.any_provision(labels, seed)
+  at = typed.marks[Sim.below(typed.marks.size)]
+  expect refusal(typed.text[..at] + typed.text[at + 1..]) != "accepted"
+}
+
+table Mistake   | text: Str {
+  stray_bracket | "]"
+  bad_escape    | `\x`
+  control       | "\u{7}"
+  no_label      | "[is old]"
+  no_wording    | "[ou: ]"
+  unknown_group | `{and: [ou: x]}`
+  empty_group   | `{any: or}`
+}
+
+test "a mistake is refused with its line" (labels: UpToLimit, seed: u64, mistake: Mistake) {
+  typed = drafter.any_provision(labels, seed)
+  openings = typed.marks.filter(at => typed.text[at] is '[' | '{')
+  at = openings[Sim.below(openings.size)]
+  line = 1 + typed.text[..at].count("\n")
+  expect refusal(typed.text[..at] + mistake.text + typed.text[at..]).starts_with("{line}:")
 }
