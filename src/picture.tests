@@ -1,5 +1,8 @@
 // These tests read the SVG itself.
-import ./samples { Sketch }
+import ./drafter
+import ./rule { Condition, Rule }
+import ./samples { Sketch, UpToLimit, is_wrapping_of }
+import ./viewer { Element, Hue, View }
 
 fn picture_of(text: Str) -> Text { svg(Comparison.of(provision.parse(text))) }
 
@@ -117,4 +120,39 @@ test "no two cases draw the same thick lines" (first: Sketch, second: Sketch) {
   drawings = pathways(picture_of("## A\n{first.markup()}\n## B\n{second.markup()}"))
   cases = drawings.map(thick_lines).chunks(2).list()
   expect cases.all(case => cases.count(other => other == case) == 1)
+}
+
+// A condition as it was marked. It's an exception if it's in an odd number of {not: …} groups.
+data Marked { condition: Condition, is_exception: Bool }
+
+fn marked(rule: Rule, is_exception: Bool = false) -> List<Marked> {
+  match rule {
+    :condition(condition) => [Marked { condition, is_exception }]
+    :all_of(parts) | :any_of(parts) => parts.flat_map(part => marked(part, is_exception))
+    :exception(part) => marked(part, not is_exception)
+  }
+}
+
+test "each box has its own version's wording, and is dashed just if it's an exception" (
+  labels: UpToLimit,
+  seed: u64,
+) {
+  typed = drafter.any_provision(labels, seed)
+  view = viewer.view(picture_of(typed.text))
+  drawings = view.page.all("pathway")
+  expect drawings.size >= 2
+  for at, drawing in drawings {
+    var left = marked(if at % 2 == 0 { typed.meant.first.rule } else { typed.meant.second.rule })
+    for gate in drawing.all("gate") {
+      lines = gate.lines("wording")
+      found = left.find_where(mark => is_wrapping_of(lines, mark.condition.wording))
+      mark = left.remove(found else panic("no other condition of this version says {lines}"))
+      expect gate.lines("label").join("") == typed.meant.labels[mark.condition.label]
+      expect (view.style(gate.one("box"), "stroke-dasharray") is not none) == mark.is_exception
+      expect gate.lines("warning").join(" ") == if mark.is_exception { "MUST NOT HOLD" } else { "" }
+      expect gate.all("wording").all(line => line.number("y") < gate.one("box").number("height"))
+    }
+
+    expect left == []
+  }
 }

@@ -52,3 +52,13 @@ pub fn outline(pathway: Pathway) -> Text {
     :choice(branches) => "({branches.map(outline).join(" | ")})"
   }
 }
+
+// True if the lines are exactly `text`, but for a space that may be left out between two of them.
+pub fn is_wrapping_of(lines: [Text], text: Str) -> Bool {
+  var rest = text
+  for line in lines {
+    rest = (rest.strip_prefix(line) else return false).trim_prefix(" ")
+  }
+
+  rest == ""
+}
