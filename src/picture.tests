@@ -1,5 +1,6 @@
 // These tests read the SVG itself.
 import ./drafter
+import ./provision { Provision }
 import ./rule { Condition, Rule }
 import ./samples { Sketch, UpToLimit, is_wrapping_of }
 import ./viewer { Element, Hue, View }
@@ -148,11 +149,128 @@ test "each box has its own version's wording, and is dashed just if it's an exce
       found = left.find_where(mark => is_wrapping_of(lines, mark.condition.wording))
       mark = left.remove(found else panic("no other condition of this version says {lines}"))
       expect gate.lines("label").join("") == typed.meant.labels[mark.condition.label]
-      expect (view.style(gate.one("box"), "stroke-dasharray") is not none) == mark.is_exception
+      expect is_dashed(view, gate) == mark.is_exception
       expect gate.lines("warning").join(" ") == if mark.is_exception { "MUST NOT HOLD" } else { "" }
       expect gate.all("wording").all(line => line.number("y") < gate.one("box").number("height"))
     }
 
     expect left == []
+  }
+}
+
+// Each run of lines on the page itself that have the class.
+fn passages(view: View, class: Str) -> List<List<Text>> {
+  view.page.children
+    .split_where(child => not child.classes.has(class))
+    .filter(run => not run.is_empty())
+    .map(run => run.map(line => line.text))
+}
+
+fn label_of(gate: Element, meant: Provision) -> Int {
+  name = gate.lines("label").join("")
+  meant.labels.find(name) else panic("no label is named {name}")
+}
+
+// The case that the boxes of both pathways give. They have to cover every label, and agree on it.
+fn case_in_boxes(drawings: [Element], meant: Provision) -> Facts {
+  gates = drawings.flat_map(drawing => drawing.all("gate"))
+  var facts: Facts = 0
+  for label in 0..meant.labels.size {
+    var said =
+      gates.filter(gate => label_of(gate, meant) == label).map(gate => gate.one("fact").text)
+    said.dedup()
+    expect said == ["holds"] or said == ["doesn't hold"]
+    if said == ["holds"] { facts |= u32(1) << label }
+  }
+
+  facts
+}
+
+fn holds_line(facts: Facts, labels: [Text]) -> Text {
+  var holding = "", others = ""
+  for label, name in labels {
+    if (facts >> label) % 2 == 1 { holding.add(", {name}") } else { others.add(", {name}") }
+  }
+
+  [("Holds:", holding), ("Doesn't hold:", others)]
+    .filter(((_, names)) => names != "")
+    .map(((opening, names)) => "{opening}{names[1..]}.")
+    .join(" ")
+}
+
+test "the picture and the findings word each case as its boxes show it" (
+  labels: UpToLimit,
+  seed: u64,
+) {
+  typed = drafter.any_provision(labels, seed)
+  comparison = Comparison.of(provision.parse(typed.text))
+  view = viewer.view(svg(comparison))
+  findings = report.summary(comparison)
+    .lines()
+    .filter(line => line.starts_with("This case "))
+    .map(line => Text(line))
+  (headings, lists) = (passages(view, "case"), passages(view, "facts"))
+  drawings = view.page.all("pathway")
+  expect findings.size == headings.size and drawings.size == 2 * max(1, headings.size)
+
+  for at, heading in headings {
+    facts = case_in_boxes(drawings[2 * at..2 * at + 2], typed.meant)
+    passes_first = typed.meant.first.rule.passes(facts)
+    expect typed.meant.second.rule.passes(facts) != passes_first
+    outcome = "This case passes {if passes_first { "A but fails B" } else { "B but fails A" }}"
+    line = holds_line(facts, typed.meant.labels)
+    expect heading == [outcome]
+    expect is_wrapping_of(lists[at], line)
+    expect findings[at] == "{outcome}. {line}"
+  }
+}
+
+fn is_dashed(view: View, gate: Element) -> Bool {
+  view.style(gate.one("box"), "stroke-dasharray") is not none
+}
+
+fn lets_by(view: View, gate: Element, meant: Provision, facts: Facts) -> Bool {
+  ((facts >> label_of(gate, meant)) % 2 == 1) != is_dashed(view, gate)
+}
+
+fn hue_of(is_good: Bool) -> Hue {
+  if is_good { :green } else { :red }
+}
+
+test "what lets a case by is green, and what doesn't is red" (labels: UpToLimit, seed: u64) {
+  typed = drafter.any_provision(labels, seed)
+  view = viewer.view(picture_of(typed.text))
+  drawings = view.page.all("pathway")
+  if passages(view, "case").is_empty() {
+    expect view.page.all("box").all(box => view.hue(box, "fill") == :neither)
+    return
+  }
+
+  for pair in drawings.chunks(2) {
+    facts = case_in_boxes(pair, typed.meant)
+    for column, version in [typed.meant.first, typed.meant.second] {
+      drawing = pair[column]
+      outcome = hue_of(version.rule.passes(facts))
+      expect view.hue(drawing.one("ending"), "fill") == outcome
+      expect drawing.all("traced").all(wire => view.hue(wire, "stroke") == outcome)
+      for gate in drawing.all("gate") {
+        hue = hue_of(lets_by(view, gate, typed.meant, facts))
+        expect view.hue(gate.one("box"), "fill") == hue
+        expect view.hue(gate.one("box"), "stroke") is :neither
+          or view.hue(gate.one("box"), "stroke") == hue
+        expect view.hue(gate.one("fact"), "fill") == hue
+      }
+    }
+  }
+}
+
+test "each card has its own version's name and whole text" (labels: UpToLimit, seed: u64) {
+  typed = drafter.any_provision(labels, seed)
+  for at, card in viewer.view(picture_of(typed.text)).page.all("version") {
+    version = if at % 2 == 0 { typed.meant.first } else { typed.meant.second }
+    expect card.lines("name") == [version.name]
+    if at < 2 {
+      expect is_wrapping_of(card.lines("prose"), version.paragraphs.join(" "))
+    }
   }
 }
