@@ -1,10 +1,9 @@
 // These tests read a diagram as a person would, by following the lines that touch.
+import ./areas { Area, connects }
 import ./samples { Sketch, leaf, sketch_cases }
 import ./trace { Trace }
 
 const heights: List<Int> = [40, 55, 40, 91, 70]
-
-data Area { left: Int, top: Int, right: Int, bottom: Int }
 
 fn Wire.area(self) -> Area {
   Area {
@@ -20,22 +19,7 @@ fn GateBox.area(self) -> Area {
   Area { left: @top.x - half, top: @top.y, right: @top.x + half, bottom: @top.y + @height }
 }
 
-fn Area.touches(self, other: Area) -> Bool {
-  @left <= other.right and other.left <= @right and @top <= other.bottom and other.top <= @bottom
-}
-
 fn spot(y: Int) -> Area { Area { left: 0, top: y, right: 0, bottom: y } }
-
-fn connects(take areas: List<Area>, start: Area, end: Area) -> Bool {
-  var frontier: List<Area> = [start]
-  while frontier.pop() is some(here) {
-    if here.touches(end) { return true }
-    frontier.extend(areas.filter(area => area.touches(here)))
-    areas.retain(area => not area.touches(here))
-  }
-
-  false
-}
 
 fn ends(sketch: Sketch) -> (Int, Int) {
   whole = extent(pathway.of_rule(sketch.rule()), heights)

@@ -1,4 +1,6 @@
 // These tests read the SVG itself.
+import random
+import ./areas { connects }
 import ./drafter
 import ./provision { Provision }
 import ./rule { Condition, Rule }
@@ -273,4 +275,60 @@ test "each card has its own version's name and whole text" (labels: UpToLimit, s
       expect is_wrapping_of(card.lines("prose"), version.paragraphs.join(" "))
     }
   }
+}
+
+// True if the lines and the gates' boxes lead from the pathway's start to its end.
+fn leads_through(drawing: Element, wires: [Element], gates: [Element]) -> Bool {
+  [start, end] = drawing.all("terminal") else panic("a pathway has two ends")
+  areas = wires.map(wire => wire.area()) + gates.map(gate => gate.one("box").area())
+  connects(areas, start.area(), end.area())
+}
+
+test "the lines as drawn let through the cases that meet the version" (
+  labels: UpToLimit,
+  seed: u64,
+) {
+  typed = drafter.any_provision(labels, seed)
+  view = viewer.view(picture_of(typed.text))
+  var rng = random.new(seed)
+  for column, version in [typed.meant.first, typed.meant.second] {
+    drawing = view.page.all("pathway")[column]
+    for _ in 0..8 {
+      facts = u32(rng.below(1 << labels))
+      open = drawing.all("gate").filter(gate => lets_by(view, gate, typed.meant, facts))
+      expect leads_through(drawing, drawing.all("wire"), open) == version.rule.passes(facts)
+    }
+  }
+}
+
+test "the thick lines as drawn get through one pathway, and are never drawn twice" (
+  labels: UpToLimit,
+  seed: u64,
+) {
+  typed = drafter.any_provision(labels, seed)
+  source = picture_of(typed.text)
+  view = viewer.view(source)
+  if passages(view, "case").is_empty() {
+    expect view.page.all("traced").is_empty()
+    return
+  }
+
+  for pair in view.page.all("pathway").chunks(2) {
+    facts = case_in_boxes(pair, typed.meant)
+    for column, version in [typed.meant.first, typed.meant.second] {
+      drawing = pair[column]
+      thick = drawing.all("wire").filter(wire => view.style(wire, "stroke-width") == "6")
+      green = drawing.all("gate").filter(gate => view.hue(gate.one("box"), "fill") == :green)
+      expect leads_through(drawing, thick, green) == version.rule.passes(facts)
+      for gate in drawing.all("gate") {
+        box = gate.one("box")
+        is_reached = thick.any(wire => wire.area().touches(box.area()))
+        is_stopped = is_reached and view.hue(box, "fill") == :red
+        expect gate.all("stop").size == if is_stopped { 1 } else { 0 }
+      }
+    }
+  }
+
+  cases = pathways(source).map(thick_lines).chunks(2).list()
+  expect cases.all(case => cases.count(other => other == case) == 1)
 }

@@ -1,3 +1,5 @@
+import ./samples { is_wrapping_of }
+
 test "text is wrapped at its spaces, but not at a no-break space" {
   expect wrap("is 65 years of age or older", :wording, 100) == ["is 65 years of", "age or older"]
   expect wrap("au moins 65\u{a0}ans", :wording, 90) == ["au moins", "65\u{a0}ans"]
@@ -30,6 +32,21 @@ test "lines fit, and together they have the whole text" (pieces: List<Piece>, st
   lines = wrap(text, style, 190)
   expect lines.all(line => width(line, style) <= 190.001)
   expect lines.join("").replace(" ", "") == text.replace(" ", "")
+}
+
+test "lines keep every space within them, and only split a word that's too wide" (
+  pieces: List<Piece>,
+  style: Style,
+) {
+  text = pieces.map(piece => piece.text).join("").words().list().join(" ")
+  expect is_wrapping_of(wrap(text, style, 190), text)
+
+  // None of these words is too wide, or has a place to break.
+  spaced = pieces
+    .filter(piece => piece is :short | :wide | :accent | :arabic)
+    .map(piece => piece.text)
+    .join(" ")
+  expect wrap(spaced, style, 190).join(" ") == spaced
 }
 
 test "the direction is that of most letters" {

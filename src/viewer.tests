@@ -1,5 +1,6 @@
 // Reads a picture as a viewer would show it: where each shape ends up, and how it's styled.
 import html
+import ./areas { Area }
 
 // `around` has the classes of the groups that it's in, and `origin` is where they've moved it.
 pub data Element {
@@ -60,6 +61,23 @@ fn element(line: Str, around: [Text], origin: (Int, Int)) -> Element {
 fn number(text: Str) -> Int { text.to_int() else panic("expected a number") }
 
 pub fn Element.number(self, name: Str) -> Int { number(@attributes.get("{name}=") else "") }
+
+// Where a line or a rectangle is on the page.
+pub fn Element.area(self) -> Area {
+  (x, y) = @origin
+  if @tag == "line" {
+    (x1, y1, x2, y2) = (@number("x1"), @number("y1"), @number("x2"), @number("y2"))
+    Area {
+      left: x + min(x1, x2),
+      top: y + min(y1, y2),
+      right: x + max(x1, x2),
+      bottom: y + max(y1, y2),
+    }
+  } else {
+    (left, top) = (x + @number("x"), y + @number("y"))
+    Area { left, top, right: left + @number("width"), bottom: top + @number("height") }
+  }
+}
 
 // Everything inside it that has the class, in the order that it's painted.
 pub fn Element.all(self, class: Str) -> List<Element> {
