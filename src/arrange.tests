@@ -1,6 +1,7 @@
 import random
+import ./drafter
 import ./rule { Rule }
-import ./samples { Sketch, leaf, outline }
+import ./samples { Sketch, UpToLimit, leaf, outline }
 
 fn outlines(first: Rule, second: Rule) -> (Text, Text) {
   (left, right) = to_match(pathway.of_rule(first), pathway.of_rule(second))
@@ -43,6 +44,13 @@ test "versions that differ only in order are drawn alike" (sketch: Sketch, seed:
   expect first == second
 }
 
+test "so are those with many labels" (labels: UpToLimit, seed: u64) {
+  var rng = random.new(seed)
+  rule = drafter.any_rule(labels, edit rng)
+  (first, second) = outlines(rule, shuffled(rule, edit rng))
+  expect first == second
+}
+
 // Groups the labels at random, without changing their order.
 fn grouped(labels: [Label], edit rng: random.Rng) -> Rule {
   if labels is [label] { return leaf(label) }
@@ -51,9 +59,7 @@ fn grouped(labels: [Label], edit rng: random.Rng) -> Rule {
   if rng.below(2) == 0 { :all_of(parts) } else { :any_of(parts) }
 }
 
-type Count = Int where 1 <= it <= 10
-
-test "if both versions can list their labels in one order, they do" (count: Count, seed: u64) {
+test "if both versions can list their labels in one order, they do" (count: UpToLimit, seed: u64) {
   var rng = random.new(seed), labels = List.filled_by(count, label => Label(label))
   rng.shuffle(edit labels)
   first = pathway.of_rule(shuffled(grouped(labels, edit rng), edit rng))

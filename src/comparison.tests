@@ -2,7 +2,7 @@
 import random
 import ./compare { Side }
 import ./provision { Version }
-import ./rule { Label }
+import ./rule { Label, max_labels }
 import ./samples { leaf }
 
 // Both versions of a paragraph or a list of them.
@@ -107,10 +107,7 @@ fn shuffled_labels(count: Int, edit rng: random.Rng) -> List<Label> {
   labels
 }
 
-test "where everything pairs off, each pair gets its case, and there are no others" (
-  paragraphs: Paragraphs,
-  seed: u64,
-) {
+fn expect_just_the_pairs_cases(paragraphs: Int, seed: u64) {
   var rng = random.new(seed)
   draft = any_draft(shuffled_labels(2 * paragraphs, edit rng), edit rng)
   (first, second) = (draft.version(true), draft.version(false))
@@ -118,6 +115,19 @@ test "where everything pairs off, each pair gets its case, and there are no othe
     owed = draft.cases_owed(passing_only(passed, failed, 2 * paragraphs))
     expect traced(first, second, side) == simplest_first(owed)
   }
+}
+
+test "where everything pairs off, each pair gets its case, and there are no others" (
+  paragraphs: Paragraphs,
+  seed: u64,
+) {
+  expect_just_the_pairs_cases(paragraphs, seed)
+}
+
+// Near the limit a run takes seconds, so these sizes get only a few seeds.
+test "everything pairs off, with up to 20 labels" {
+  set_time_limit(120s)
+  expect_just_the_pairs_cases(each(5..=max_labels / 2), u64(each(0..6)))
 }
 
 // What a list may be put in. No two of these pair off.
@@ -132,9 +142,9 @@ fn Setting.around(self, list: Rule, x: Rule, y: Rule) -> Rule {
   }
 }
 
-test "each pair gets its case though what's around its list doesn't pair off" (seed: u64) {
+fn expect_cases_in_any_setting(label_count: Int, seed: u64) {
   var rng = random.new(seed)
-  labels = shuffled_labels(8, edit rng)
+  labels = shuffled_labels(label_count, edit rng)
   draft = any_draft(labels[2..], edit rng)
   (x, y) = (leaf(labels[0]), leaf(labels[1]))
   settings = rng.sample(Setting.all, 2)
@@ -145,7 +155,7 @@ test "each pair gets its case though what's around its list doesn't pair off" (s
   first_mended = settings[0].around(draft.version(false), x, y)
   second_mended = settings[1].around(draft.version(true), x, y)
   for (side, passed, failed) in [(Side.first, first, second), (Side.second, second, first)] {
-    cases = passing_only(passed, failed, 8).filter(facts => {
+    cases = passing_only(passed, failed, label_count).filter(facts => {
       first_mended.passes(facts) == second.passes(facts)
         and second_mended.passes(facts) == first.passes(facts)
     })
@@ -153,4 +163,13 @@ test "each pair gets its case though what's around its list doesn't pair off" (s
     found = traced(first, second, side)
     expect draft.cases_of_pairs(cases).filter(facts => not found.has(facts)) == []
   }
+}
+
+test "each pair gets its case though what's around its list doesn't pair off" (seed: u64) {
+  expect_cases_in_any_setting(8, seed)
+}
+
+test "what's around a list doesn't pair off, with up to 20 labels" {
+  set_time_limit(120s)
+  expect_cases_in_any_setting(each(12, 16, max_labels), u64(each(0..6)))
 }

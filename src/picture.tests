@@ -332,3 +332,31 @@ test "the thick lines as drawn get through one pathway, and are never drawn twic
   cases = pathways(source).map(thick_lines).chunks(2).list()
   expect cases.all(case => cases.count(other => other == case) == 1)
 }
+
+test "the verdict is that of trying every combination" (labels: UpToLimit, seed: u64) {
+  typed = drafter.any_provision(labels, seed)
+  var agree = true
+  for facts in 0..u32(1) << labels {
+    agree = agree and typed.meant.first.rule.passes(facts) == typed.meant.second.rule.passes(facts)
+  }
+
+  source = picture_of(typed.text)
+  expect source.contains(">The versions differ.<") != agree
+  expect source.contains(">The versions are equivalent: all {(1 << labels).with_commas()} ")
+    == agree
+}
+
+test "boxes stay on their own card, and clear of each other" (labels: UpToLimit, seed: u64) {
+  page = viewer.view(picture_of(drafter.any_provision(labels, seed).text)).page
+  cards = page.all("card")
+  for at, version in page.all("version") {
+    card = cards[at].area()
+    expect card.right < page.number("width") and card.bottom < page.number("height")
+    boxes = (version.all("box") + version.all("terminal")).map(box => box.area())
+    for box in boxes {
+      expect card.left < box.left and box.right < card.right
+      expect card.top < box.top and box.bottom < card.bottom
+      expect boxes.count(other => other.touches(box)) == 1
+    }
+  }
+}
