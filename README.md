@@ -67,24 +67,41 @@ A version that alone passes some case always gets a traced one, and no trace is 
 
 ## What's proved
 
-These hold for every pair of rules that the markup is read into.
+These hold of the finished comparison, for every pair of rules that the markup is read into. The
+proofs begin after the markup is read and end before anything is worded or drawn, and they don't
+show that a run finishes.
 
 - The versions are found equivalent exactly when every combination of conditions gives the same
   result.
 - Each case chosen for tracing gets through the pathway that it names, and not through the other.
-  If some case passes only one of the versions, such a case is chosen for that version.
-- No two chosen cases take the same routes through both pathways. That the thick lines follow those
-  routes is only tested.
+  A case that's only given in words also passes just the version that it names.
+- If some case passes only one of the versions, such a case is chosen for tracing for that version.
+- No two cases chosen for tracing take the same routes through both pathways. Working out a case's
+  routes, and that the thick lines follow them, is only tested.
+- No pair that was found is passed over. If some case passes just one version because of the pair,
+  then so does a traced case, in the same direction. The one exception is where all such cases would
+  repeat a traced case's routes, and then one of them is given in words. Finding the pairs, and
+  which of them count as the list's other pairs, is only tested.
 - After rearranging, each pathway lets through exactly the cases that its version does. It has the
   same wordings under the same labels, each as many times as it was marked.
 
 ## What's only tested
 
-- Reading the markup, and refusing what's unclear or over the limit.
-- Finding the lists that pair off, that each pair gets its simplest case, and the rule for slips
-  that don't pair off.
+These are tested on generated provisions of up to 20 labels:
+
+- Reading the markup, with escapes and odd spacing, and refusing a mistake with its line.
+- Finding the lists that pair off, and that each pair gets its simplest case.
 - That versions which differ only in order are drawn alike, and that if no label is repeated and
   one order suits both versions, it's found.
-- Turning the findings into words and SVG: that the lines connect as the pathway does, that the
-  trace follows them, and that the boxes hold the whole wording. Text widths are estimated for Arial
-  or Liberation Sans, so another font may fit less well.
+- The picture, read back from its SVG and its style sheet. Each box has its own version's wording,
+  with its spaces, and is dashed and says "MUST NOT HOLD" just if it's an exception. The lines
+  connect as the rule does, the thick ones get through just the version that's passed, and the green
+  and red agree with the case.
+- The verdict's words, and that a traced case's "Holds:" and "Doesn't hold:" line agrees with its
+  boxes, both in the picture and on standard error.
+
+The rule for slips that don't pair off is tested against a plain model, with five labels. The exit
+codes, the limits, the warnings and the "A slip in" line are tested on fixed provisions.
+
+No test renders the picture. Text widths are estimated for Arial or Liberation Sans, so another font
+may fit less well.
