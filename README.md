@@ -90,7 +90,7 @@ show that a run finishes.
 These are tested on generated provisions of up to 20 labels:
 
 - Reading the markup, with escapes and odd spacing, and refusing a mistake with its line.
-- Finding the lists that pair off, and that each pair gets its simplest case.
+- Finding the lists that pair off, and that each pair's case is its own, and its simplest.
 - That versions which differ only in order are drawn alike, and that if no label is repeated and
   one order suits both versions, it's found.
 - The picture, read back from its SVG and its style sheet. Each box has its own version's wording,

@@ -45,9 +45,11 @@ proof fn reordering_keeps_wording(after: [Pathway], before: [Pathway]) {
   prove every condition in drawn_after + drawn_before {
     drawn_after.count_of(condition) == drawn_before.count_of(condition)
   } by {
-    // Each count is a sum over the parts, and a sum doesn't depend on their order.
+    // Each count is a sum over the parts.
     counts_add_up(after, condition)
     counts_add_up(before, condition)
+
+    // A sum doesn't depend on their order.
     permutation_sum(after, before, part => drawn(part).count_of(condition))
   }
 }

@@ -95,7 +95,6 @@ pub fn Pair.ever_disagrees(self) -> Bool {
   }
 
   labels = @first.rule.labels() | @second.rule.labels()
-  prove has_labels_in(@first.rule, labels) and has_labels_in(@second.rule, labels)
   var facts = labels
   while not @disagrees(facts) {
     invariant facts & labels == facts
