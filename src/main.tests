@@ -56,6 +56,14 @@ test "a run that's refused replaces no file" with scenarios {
   })
 }
 
+test "a provision on standard input isn't replaced by its picture" with scenarios {
+  with_tool(() => {
+    result = run_command("-o grant", input: grant)
+    expect read_file("grant") == grant
+    expect result == refused("the picture would replace the provision")
+  })
+}
+
 fn refused(message: Str) -> CommandResult {
   CommandResult { exit_code: 2, stderr: "provision: {message}\n" }
 }
