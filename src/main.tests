@@ -1,5 +1,6 @@
 // These tests run the real main on a simulated machine.
 import server/scenarios { CommandResult, read_file, run_command, write_file }
+import ./drafter
 
 const grant: Str = embed "../examples/heating-grant.txt"
 const appeal: Str = embed "../examples/late-appeal.txt"
@@ -61,6 +62,44 @@ test "a provision on standard input isn't replaced by its picture" with scenario
     result = run_command("-o grant", input: grant)
     expect read_file("grant") == grant
     expect result == refused("the picture would replace the provision")
+  })
+}
+
+type Source = named | standard_input
+
+// What -o may name. `lookalike` is as long as the provision, and `longer` begins with it.
+type Target = the_provision | missing | empty | old_picture | lookalike | longer
+
+test "-o saves the picture over anything but the provision" (
+  seed: u64,
+  source: Source,
+  target: Target,
+) with scenarios {
+  text = drafter.any_provision(5, seed).text
+  with_tool(() => {
+    printed = run_command("", input: text)
+    write_file("p", text)
+    match target {
+      :the_provision | :missing => {}
+      :empty => write_file("out", "")
+      :old_picture => write_file("out", printed.stdout + "\n")
+      :lookalike => write_file("out", text[..text.size - 1] + ".")
+      :longer => write_file("out", text + ".")
+    }
+
+    out = if target == :the_provision { "p" } else { "out" }
+    result = match source {
+      :named => run_command("p -o {out}")
+      :standard_input => run_command("-o {out}", input: text)
+    }
+
+    expect read_file("p") == text
+    if target == :the_provision {
+      expect result == refused("the picture would replace the provision")
+    } else {
+      expect result == CommandResult { ..printed, stdout: "" }
+      expect read_file("out") == printed.stdout
+    }
   })
 }
 

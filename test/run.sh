@@ -28,6 +28,31 @@ expect_exit 0 "$PROGRAM" < "$examples/late-appeal.txt"
 expect_text err 'The versions are equivalent'
 expect_text out '</svg>'
 
+# However the provision is read, and whatever -o calls it, it isn't replaced.
+cp "$examples/heating-grant.txt" provision
+ln -s provision soft
+ln provision hard
+for name in provision ./provision soft hard; do
+  for command in \
+    '"$PROGRAM" provision -o "$0"' \
+    '"$PROGRAM" soft -o "$0"' \
+    '"$PROGRAM" -o "$0" < provision' \
+    'cat provision | "$PROGRAM" -o "$0"' \
+    'cat provision | "$PROGRAM" /dev/stdin -o "$0"'
+  do
+    expect_exit 2 sh -c "$command" "$name"
+    expect_text err 'the picture would replace the provision'
+    cmp "$name" "$examples/heating-grant.txt"
+  done
+done
+
+# -o may name a pipe, which mustn't be read.
+mkfifo pipe
+timeout 20 cat pipe > piped.svg &
+expect_exit 1 timeout 20 "$PROGRAM" -o pipe < provision
+wait
+cmp piped.svg grant.svg
+
 expect_exit 2 "$PROGRAM" missing
 expect_text err 'no such file or folder'
 
