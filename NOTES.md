@@ -45,4 +45,5 @@
 - A traced case takes the first branch that lets it through. If none does, it's stopped in each.
 - Wording that's mostly in a right-to-left script is set right to left. The program's own words
   are in English.
-- A provision that's refused writes no picture, and `-o` may not name the input file.
+- A provision that's refused writes no picture. `-o` may not name a file that has just the text that
+  was read, whether it was named, redirected or piped in. Any other file is replaced.

@@ -20,18 +20,22 @@ data Options {
 Options is cli.Cli { file as "FILE", out as "-o --out SVG" }
 
 fn run(options: Options) -> u8 {
-  if options.file is some(file)
-      and options.out is some(out)
-      and io.is_same_file(file.path(), out.path()) {
+  input = io.reader_or_stdin(options.file?.path())
+  text = input.read_all().into_text() else return complain("the provision isn't UTF-8 text")
+  if options.out is some(out) and has_contents(out.path(), text) {
     return complain("the picture would replace the provision")
   }
 
-  input = io.reader_or_stdin(options.file?.path())
-  text = input.read_all().into_text() else return complain("the provision isn't UTF-8 text")
   comparison = Comparison.of(provision.parse(text))
   io.save_or_print(options.out?.path(), add => add(picture.svg(comparison)))
   io.print_error(report.summary(comparison))
   if comparison.differences.is_empty() { 0 } else { 1 }
+}
+
+// A provision that's piped in has no name, so its file can only be known by what's in it.
+fn has_contents(path: Path, text: Str) -> Bool {
+  stat = io.stat(path) else return false
+  stat.kind == :file and stat.size == text.size and io.read(path) == text.bytes
 }
 
 fn complain(message: Str) -> u8 { io.report(2, "provision: {system.unquoted_line(message)}") }
