@@ -71,6 +71,16 @@ test "unclear markup is refused, with its place" {
   }
 }
 
+test "an exception that's marked on the heading's line is refused" {
+  text = """
+    ## English Unless \{not: [paid: already paid]},
+    [resident: residents] qualify.
+    ## Français
+    Les [resident: résidents] sont admissibles.
+    """
+  expect refusal(text) == "1:19 a condition or a group can't be marked in a heading"
+}
+
 test "there have to be two versions, with different names" {
   no_heading = "expected a heading such as \"## English\" for each of two versions"
   expect refusal("") == "1:1 {no_heading}"
