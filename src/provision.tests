@@ -1,5 +1,6 @@
 import sim
 import ./drafter
+import ./pathway
 import ./samples { Sketch, UpToLimit }
 
 fn with_first(body: Str) -> Text { "## A\n{body}\n## B\n[a: x]" }
@@ -118,6 +119,22 @@ test "if any one bracket or brace is left out, it's refused" (labels: UpToLimit,
   typed = drafter.any_provision(labels, seed)
   at = typed.marks[Sim.below(typed.marks.size)]
   expect refusal(typed.text[..at] + typed.text[at + 1..]) != "accepted"
+}
+
+fn count_conditions(provision: Provision) -> Int {
+  [provision.first, provision.second].sum(version => pathway.of_rule(version.rule).gates().size)
+}
+
+test "wherever a condition is marked, it's either counted or refused" (seed: u64, is_not: Bool) {
+  typed = drafter.any_provision(2, seed)
+  text = "\n# Act [1990]: grants\n\n{typed.text}"
+  added = if is_not { `{not: [new: x]}` } else { "[new: x]" }
+  for (at, _) in unicode.char_indices(text + " ") {
+    marked = text[..at] + added + text[at..]
+    if refusal(marked) == "accepted" {
+      expect count_conditions(parse(marked)) == count_conditions(typed.meant) + 1
+    }
+  }
 }
 
 table Mistake   | text: Str {
