@@ -34,8 +34,9 @@
 - Labels, and the versions' names, are compared without regard to case or to how an accent was
   typed. A label is shown as it was first spelled. It may have letters, digits, `-`, `_` and `.`.
 - A label that only one version has is named in a warning, and is compared like any other.
-- A line that has only markup on it isn't blank, so it starts no paragraph. A heading is taken as
-  it's typed, with no markup or escapes.
+- A line that has only markup on it isn't blank, so it starts no paragraph.
+- A title or a heading is taken as it's typed, with no escapes. It's refused if it has a colon
+  inside a bracket or a brace, since that looks like markup.
 - Runs of spaces and line breaks in wording become one space. No-break spaces are kept. A control
   character is refused, since SVG can't hold it.
 - An exception with several conditions is drawn as the ways to escape it: "unless a and b" is "not

@@ -21,6 +21,8 @@ pub data Version { name: Text, paragraphs: List<Text>, rule: Rule }
 const max_nesting = 100
 
 const special = ascii_set("[]\{}#\\")
+const opener_or_line_end = ascii_set("[\{\n")
+const bracket_or_line_end = ascii_set("[]\{}\n")
 const spaces = ascii_set(" \t\r\n")
 
 type GroupKind = all | any | not
@@ -66,10 +68,25 @@ fn Reader.title(edit self) -> Text? {
 }
 
 fn Reader.heading(edit self) -> Text {
+  @refuse_markup_in_heading()
   start = @input.offset()
   heading = single_spaced(@input.eat_until('\n'))
   if heading.is_empty() { fail @input.error_at(start, "this heading is empty") }
   heading
+}
+
+// A heading is taken as it's typed, so a condition in it would be left out of the comparison.
+// Brackets with no colon in them, as in "Grants Act [repealed]", are just words.
+fn Reader.refuse_markup_in_heading(self) {
+  var ahead = copy @input
+  loop {
+    _ = ahead.eat_until_one_of(opener_or_line_end)
+    at = ahead.offset()
+    if ahead.next() is not some('[' | '{') { return }
+    if ahead.eat_until_one_of(bracket_or_line_end).contains(":") {
+      fail ahead.error_at(at, "a condition or a group can't be marked in a heading")
+    }
+  }
 }
 
 fn Reader.version(edit self) -> Version {

@@ -82,6 +82,11 @@ test "an exception that's marked on the heading's line is refused" {
   expect refusal(text) == "1:19 a condition or a group can't be marked in a heading"
 }
 
+test "a heading may have brackets that aren't markup" {
+  provision = parse("# Act [1990]: grants\n## A \{draft} [\nNote: [a: x]\n## B\n[a: x]")
+  expect provision.title == "Act [1990]: grants" and provision.first.name == "A \{draft} ["
+}
+
 test "there have to be two versions, with different names" {
   no_heading = "expected a heading such as \"## English\" for each of two versions"
   expect refusal("") == "1:1 {no_heading}"
