@@ -87,6 +87,12 @@ test "a heading may have brackets that aren't markup" {
   expect provision.title == "Act [1990]: grants" and provision.first.name == "A \{draft} ["
 }
 
+test "wording or a heading that's only spaces is refused, whatever kind they are" {
+  space = each(" ", "\u{a0}", "\u{202f}", "\u{3000}", " \u{200b}\u{a0}")
+  expect refusal(with_first("[a: {space}]")) == "2:1 this condition has no wording"
+  expect refusal("## {space}\n[a: x]\n## B\n[a: x]") == "1:4 this heading is empty"
+}
+
 test "there have to be two versions, with different names" {
   no_heading = "expected a heading such as \"## English\" for each of two versions"
   expect refusal("") == "1:1 {no_heading}"
