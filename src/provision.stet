@@ -71,7 +71,7 @@ fn Reader.heading(edit self) -> Text {
   @refuse_markup_in_heading()
   start = @input.offset()
   heading = single_spaced(@input.eat_until('\n'))
-  if heading.is_empty() { fail @input.error_at(start, "this heading is empty") }
+  if heading.is_blank() { fail @input.error_at(start, "this heading is empty") }
   heading
 }
 
@@ -166,7 +166,7 @@ fn Reader.condition(edit self) -> Condition {
   }
 
   wording = single_spaced(words)
-  if wording.is_empty() { fail @input.error_at(start, "this condition has no wording") }
+  if wording.is_blank() { fail @input.error_at(start, "this condition has no wording") }
   @add_prose(words)
   Condition { label, wording }
 }
