@@ -54,3 +54,5 @@ test "the direction is that of most letters" {
   expect not is_right_to_left("the word שלום")
   expect not is_right_to_left("")
 }
+
+test "Fula in the Adlam script is set right to left" { expect is_right_to_left("𞤆𞤵𞤤𞤢𞤪 (a).") }
