@@ -56,3 +56,23 @@ test "the direction is that of most letters" {
 }
 
 test "Fula in the Adlam script is set right to left" { expect is_right_to_left("𞤆𞤵𞤤𞤢𞤪 (a).") }
+
+// The scripts that Unicode 17 writes from right to left, by their four-letter codes.
+const right_to_left_scripts = """
+  Adlm Arab Armi Avst Chrs Cprt Elym Gara Hatr Hebr Hung Khar Lydi Mand Mani Mend Merc Mero Narb
+  Nbat Nkoo Orkh Ougr Palm Phli Phlp Phnx Prti Rohg Samr Sarb Sidt Sogd Sogo Syrc Thaa Yezi
+  """
+
+test "every letter has its script's direction" {
+  tatweel = '\u{640}'  // Several right-to-left scripts share this one.
+  var wrong = List<Str>()
+  for code in u32(0)..=0x10ffff {
+    letter = Char.of(code) else continue
+    if not unicode.is_letter(letter) { continue }
+    script = unicode.script(letter).label
+    expected = right_to_left_scripts.contains(script) or letter == tatweel
+    if is_right_to_left("{letter}") != expected { wrong.push_unique(script) }
+  }
+
+  expect wrong == []
+}
