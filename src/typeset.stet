@@ -86,7 +86,11 @@ fn may_break(previous: Char, next: Char) -> Bool {
 // Goes by most of the letters, since a version may begin with "(a)" or a foreign name.
 pub fn is_right_to_left(text: Str) -> Bool {
   letters = text.char_list().filter(unicode.is_letter)
-  reversed =
-    letters.count(char => unicode.script(char) is :arabic | :hebrew | :syriac | :thaana | :nko)
-  2 * reversed > letters.size
+  2 * letters.count(is_right_to_left_letter) > letters.size
+}
+
+// Unicode sets these ranges aside for right-to-left scripts, and has all their letters there.
+fn is_right_to_left_letter(letter: Char) -> Bool {
+  Int(letter) is 0x590..=0x8ff | 0xfb1d..=0xfdff | 0xfe70..=0xfeff | 0x10800..=0x10fff
+    | 0x1e800..=0x1efff
 }
