@@ -9,6 +9,13 @@
   may settle the result in only one version at a time. Is that "because of that pair"? The program
   prefers a case that the pair settles in both versions. If there's none, it traces one that the
   pair settles in one version, so that the slip isn't missed.
+- Should a flat list pair off with a grouped one? "(a and b) or (c and d)" against "a or b or c or
+  d" traces a and b, and nothing shows the slip in "c and d". Marked as "(a or b) or (c or d)", the
+  second version is drawn the same, but each slip gets a case. The program pairs lists only as
+  they're marked. It could regroup a flat list's items to match the other version's.
+- Should labels that differ only in case be one label? Statutes number both (a) and (A), and a
+  drafter who uses those as labels merges two conditions, which can hide a difference. The program
+  merges them without a word. It could warn of a label that's spelled in two ways.
 
 ## Rules that must always hold
 1. The versions are called equivalent only if every combination of conditions gives the same result.
@@ -21,6 +28,7 @@
 8. Each paired item whose disagreement can change the result by itself has a traced case of its own.
    Where that would break rule 7, its case is given in words (see the first question).
 9. A version that alone passes some case gets a traced one.
+10. The picture is never saved over the provision that it was drawn from.
 
 ## Other rules
 - Cases that pass the first version are listed first, and then by how few conditions hold. In a tie,
@@ -46,5 +54,5 @@
 - A traced case takes the first branch that lets it through. If none does, it's stopped in each.
 - Wording that's mostly in a right-to-left script is set right to left. The program's own words
   are in English.
-- A provision that's refused writes no picture. `-o` may not name a file that has just the text that
-  was read, whether it was named, redirected or piped in. Any other file is replaced.
+- A provision that's refused writes no picture. `-o` knows the provision's file by its having just
+  the text that was read. Any other file is replaced, even one that was piped in through a filter.

@@ -14,7 +14,7 @@ differ, and 2 if there's a problem, such as a mistake in the markup.
 ## Marking up a provision
 
 Put the original text of each version under a `##` heading, and mark it in place. The title is
-optional, and a blank line starts a new paragraph.
+optional, and a blank line starts a new paragraph. Nothing can be marked in a title or a heading.
 
     # Reduced fare
 
@@ -38,7 +38,8 @@ Here a student from out of town passes the French version and fails the English 
 
 Only the markup has meaning, so the "and" between students and seniors above is just a word. Keep a
 label's sense the same everywhere: `unless {not: [jailed: in prison]}` matches
-`n'est pas {not: [jailed: en prison]}`.
+`n'est pas {not: [jailed: en prison]}`. Case doesn't count in a label, so paragraph (a) and clause
+(A) can't be labeled `a` and `A`.
 
 **The limit is 20 different labels** across both versions, which is 1,048,576 combinations. A label
 may be used any number of times, and groups may be nested 100 deep. Conditions are
@@ -51,8 +52,9 @@ A list *pairs off* if both versions join it in the same way, and its items match
 order, with each pair using labels found nowhere else. It may be at any depth, or in an exception.
 
 Each pair that disagrees gets the case with the fewest conditions holding that passes just one
-version because of that pair, while the list's other pairs agree. It gets one in each direction that
-has such a case. An inner pair's case also serves the pairs around it.
+version because of that pair, while the other pairs agree, in its list and in the lists around it.
+It gets one in each direction that has such a case. An inner pair's case also serves the pairs
+around it.
 
 Rarely, all of a pair's cases would draw the same thick lines as one that's already traced. Its case
 is then given in words, after the traced ones, in a line that begins "A slip in". That line is left
@@ -61,7 +63,9 @@ out if a case that's already given is due to this pair too.
 Slips that don't pair off have one rule. The cases that aren't stopped by a slip that a pair has
 already shown are taken simplest first, and one is traced if a condition stops it that stopped none
 before it. **Such slips can't always be told apart.** Two may share a case, even inside one pair,
-and one may get several, so run the command again after mending them.
+one may get several, and **one may be in no case at all**. "(a and b) or (c and d)" against the flat
+list "a or b or c or d" traces only a and b. So mend what's shown, and run the command again until
+the versions are equivalent.
 
 A version that alone passes some case always gets a traced one, and no trace is drawn twice.
 
@@ -100,8 +104,10 @@ These are tested on generated provisions of up to 20 labels:
 - The verdict's words, and that a traced case's "Holds:" and "Doesn't hold:" line agrees with its
   boxes, both in the picture and on standard error.
 
-The rule for slips that don't pair off is tested against a plain model, with five labels. The exit
-codes, the limits, the warnings and the "A slip in" line are tested on fixed provisions.
+Smaller generated provisions test the rule for slips that don't pair off, against a plain model.
+They also test that a condition is counted or refused wherever it's marked, and that `-o` doesn't
+replace the provision. The exit codes, the limits, the warnings and the "A slip in" line are tested
+on fixed provisions.
 
 No test renders the picture. Text widths are estimated for Arial or Liberation Sans, so another font
 may fit less well.
