@@ -1,18 +1,6 @@
 # Notes
 
 ## Open questions
-- Rules 7 and 8 can't always both be kept by drawing. Every case of a pair may have the same thick
-  lines as one that's already traced, as when they stop at "x" before they reach the pair's list.
-  Which should give way? The program draws those lines once, and gives the pair's case in words
-  after the traced ones, so that the slip isn't missed.
-- When the groups around a list also differ, as in "x and the list" against "x or the list", a pair
-  may settle the result in only one version at a time. Is that "because of that pair"? The program
-  prefers a case that the pair settles in both versions. If there's none, it traces one that the
-  pair settles in one version, so that the slip isn't missed.
-- Should a flat list pair off with a grouped one? "(a and b) or (c and d)" against "a or b or c or
-  d" traces a and b, and nothing shows the slip in "c and d". Marked as "(a or b) or (c or d)", the
-  second version is drawn the same, but each slip gets a case. The program pairs lists only as
-  they're marked. It could regroup a flat list's items to match the other version's.
 - Should labels that differ only in case be one label? Statutes number both (a) and (A), and a
   drafter who uses those as labels merges two conditions, which can hide a difference. The program
   merges them without a word. It could warn of a label that's spelled in two ways.
@@ -26,15 +14,18 @@
 6. Markup that's unclear or over the limit is refused with its line, and never guessed at.
 7. No two cases draw the same thick lines in both pathways.
 8. Each paired item whose disagreement can change the result by itself has a traced case of its own.
-   Where that would break rule 7, its case is given in words (see the first question).
+   If all of its cases would repeat a trace, and so break rule 7, its case is given in words.
 9. A version that alone passes some case gets a traced one.
 10. The picture is never saved over the provision that it was drawn from.
 
 ## Other rules
 - Cases that pass the first version are listed first, and then by how few conditions hold. In a tie,
   the case that does without the later label comes first, going by where each label first appears.
-- Lists pair off as they're marked, and not as they're drawn. A group of one item isn't a list.
-  Items that share no label with the other version pair off in the order that they're written.
+- Lists pair off as they're marked, and not as they're drawn, so a flat list isn't regrouped to
+  match the other version's. A group of one item isn't a list. Items that share no label with the
+  other version pair off in the order that they're written.
+- A pair that settles the result in only one version still gets a case, as when "x and the list"
+  stands against "x or the list". A case that it settles in both versions is preferred.
 - If a pair's simplest case would repeat another pair's trace, it gets the next simplest. If all
   of them would, its simplest is given in words, unless it also causes a case that's already given.
 - If a provision is all one paired list, and its slips only change the result together, it gets just

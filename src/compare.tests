@@ -51,6 +51,11 @@ test "pairs get their cases inside a group that's joined differently" {
     == [0b00001, 0b00010, 0b01000]
 }
 
+test "a flat list isn't regrouped to pair off with a grouped one" {
+  expect facts_of(tight, loose) == [0b00010, 0b01000]
+  expect facts_of(tight, :any_of([leaf(1), leaf(2), leaf(3), leaf(4)])) == [0b00010, 0b00100]
+}
+
 test "a pair that always disagrees doesn't hide a slip elsewhere" {
   first: Rule = :any_of([:all_of([leaf(0), leaf(1)]), leaf(2), leaf(3)])
   second: Rule = :any_of([:all_of([leaf(0), :exception(leaf(1))]), leaf(2)])
