@@ -252,3 +252,47 @@ test "slips in two lists share a case that's the only one for both" with scenari
       ]
   })
 }
+
+// A provision that's refused prints nothing and saves no picture. Returns what's said of it.
+fn refusal_of(text: Str) -> Text {
+  write_file("p.txt", text)
+  result = run_command("p.txt -o p.svg")
+  expect result.exit_code == 2 and result.stdout == ""
+  expect read_file("p.svg") is none
+  result.stderr.trim_prefix("provision: ").trim_end()
+}
+
+test "labels that differ only in case are refused" with scenarios {
+  with_tool(() => {
+    in_one_version = """
+      ## English
+      \{all: (a) [a: lives here] and (A) [A: is 65]}
+      ## Français
+      \{any: a) [a: réside ici] ou (A) [A: a 65 ans]}
+      """
+    expect refusal_of(in_one_version)
+      == `line 2, column 36: the labels "a" and "A" differ only in case. `
+        + "Spell them alike if they're one condition, or rename one"
+
+    one_in_each = """
+      ## English
+      \{all: [Senior: is 65] and [resident: lives here]}
+      ## Français
+      \{all: [resident: réside ici] et
+      [senior: a 65 ans]}
+      """
+    expect refusal_of(one_in_each).starts_with(`line 5, column 2: the labels "Senior" and "senior"`)
+    expect refusal_of("## A\n[Maße: x]\n## B\n[\n  Masse: x]")
+      .starts_with(`line 5, column 3: the labels "Maße" and "Masse"`)
+  })
+}
+
+test "a label is the same however its accents were typed" with scenarios {
+  with_tool(() => {
+    expect cases_of(
+      "\{all: [\u{e2}g\u{e9}: is 65] and [resident: lives here]}",
+      "\{all: [resident: réside ici] et [a\u{302}ge\u{301}: a 65 ans]}",
+    ).is_empty()
+    expect (read_file("p.svg") else "").contains("all 4 combinations of 2 conditions")
+  })
+}
