@@ -173,6 +173,13 @@ fn Reader.condition(edit self) -> Condition {
 
 // Numbers a label when it's first seen. Returns none if that would pass the limit.
 fn Reader.label_named(edit self, name: Str) -> Label? {
+  // Two labels are one condition only if they're spelled the same.
+  claim if succeeds and result is some(label) {
+    label < @labels.size and unicode.nfc(@labels[label]) == unicode.nfc(name)
+  }
+
+  claim @labels == old @labels or @labels == old @labels + [name]
+
   key = unicode.name_key(name)
   if @labels.find_where(known => unicode.name_key(known) == key) is some(at) { return Label(at) }
   label = try Label.of(@labels.size)

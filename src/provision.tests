@@ -103,6 +103,44 @@ test "there have to be two versions, with different names" {
     == "5:1 a provision has just two versions, so nothing can follow the second"
 }
 
+// Labels with the same `letters` differ at most in case, and those with the same `spelling` only in
+// how an accent was typed.
+table Name          | typed: Str        | letters: Int | spelling: Int {
+  small             | "a"               | 1            | 1
+  capital           | "A"               | 1            | 2
+  accented          | "\u{e0}"          | 2            | 3
+  accent_apart      | "a\u{300}"        | 2            | 3
+  accented_capital  | "\u{c0}"          | 2            | 4
+  capital_apart     | "A\u{300}"        | 2            | 4
+  sharp_s           | "Maße"            | 3            | 5
+  double_s          | "Masse"           | 3            | 6
+  shouted           | "MASSE"           | 3            | 7
+  final_sigma       | "ας"              | 4            | 8
+  sigma             | "ασ"              | 4            | 9
+  two_accents       | "\u{1ec7}"        | 5            | 10
+  accents_exchanged | "e\u{302}\u{323}" | 5            | 10
+  full_width        | "ａ"              | 6            | 11
+  chinese           | "居住"            | 7            | 12
+}
+
+test "two labels are one condition if they're spelled the same, and refused if only case differs" {
+  (first, second) = (each(Name.all), each(Name.all))
+  (one, other) = ("[{first.typed}: x]", "[{second.typed}: y]")
+  for text in [
+    "## A\n\{all: {one}\n{one}\n{other}\n{other}}\n## B\n{one}",
+    "## A\n{one}\n## B\n\{all: {other}\n{other}}",
+  ] {
+    if first.spelling == second.spelling {
+      expect parse(text).labels == [first.typed]
+    } else if first.letters != second.letters {
+      expect parse(text).labels == [first.typed, second.typed]
+    } else {
+      expect refusal(text).starts_with("4:")
+      expect refusal(text).contains("\"{first.typed}\" and \"{second.typed}\"")
+    }
+  }
+}
+
 test "the limit on labels counts both versions" {
   twenty = List.filled_by(20, n => "[c{n}: x]").join(" ")
   expect parse("## A\n\{all: {twenty}}\n## B\n\{any: {twenty}}").labels.size == 20
