@@ -1,9 +1,7 @@
 # Notes
 
 ## Open questions
-- Should labels that differ only in case be one label? Statutes number both (a) and (A), and a
-  drafter who uses those as labels merges two conditions, which can hide a difference. The program
-  merges them without a word. It could warn of a label that's spelled in two ways.
+None.
 
 ## Rules that must always hold
 1. The versions are called equivalent only if every combination of conditions gives the same result.
@@ -17,6 +15,7 @@
    If all of its cases would repeat a trace, and so break rule 7, its case is given in words.
 9. A version that alone passes some case gets a traced one.
 10. The picture is never saved over the provision that it was drawn from.
+11. Two labels are one condition only if they're spelled the same, however their accents were typed.
 
 ## Other rules
 - Cases that pass the first version are listed first, and then by how few conditions hold. In a tie,
@@ -30,8 +29,10 @@
   of them would, its simplest is given in words, unless it also causes a case that's already given.
 - If a provision is all one paired list, and its slips only change the result together, it gets just
   the simplest case in each direction.
-- Labels, and the versions' names, are compared without regard to case or to how an accent was
-  typed. A label is shown as it was first spelled. It may have letters, digits, `-`, `_` and `.`.
+- A label may have letters, digits, `-`, `_` and `.`, and is shown as it was first typed. Two that
+  differ only in case are refused, with both spellings and the line where the second first appears.
+  Case is Unicode's default, so Turkish `ı` and `I` are two labels, as are `i` and `İ`.
+- The versions' names are compared without regard to case or to how an accent was typed.
 - A label that only one version has is named in a warning, and is compared like any other.
 - A line that has only markup on it isn't blank, so it starts no paragraph.
 - A title or a heading is taken as it's typed, with no escapes. It's refused if it has a colon

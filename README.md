@@ -38,8 +38,9 @@ Here a student from out of town passes the French version and fails the English 
 
 Only the markup has meaning, so the "and" between students and seniors above is just a word. Keep a
 label's sense the same everywhere: `unless {not: [jailed: in prison]}` matches
-`n'est pas {not: [jailed: en prison]}`. Case doesn't count in a label, so paragraph (a) and clause
-(A) can't be labeled `a` and `A`.
+`n'est pas {not: [jailed: en prison]}`. Spell a label the same way each time, though it doesn't
+matter how its accents are typed. Labels that differ only in case, such as `a` and `A` or `Maße` and
+`Masse`, are refused, since they could mean one condition or two.
 
 **The limit is 20 different labels** across both versions, which is 1,048,576 combinations. A label
 may be used any number of times, and groups may be nested 100 deep. Conditions are
@@ -71,7 +72,7 @@ A version that alone passes some case always gets a traced one, and no trace is 
 
 ## What's proved
 
-These hold of the finished comparison, for every pair of rules that the markup is read into. The
+These hold of the finished comparison, for every pair of rules that the markup is read into. Their
 proofs begin after the markup is read and end before anything is worded or drawn, and they don't
 show that a run finishes.
 
@@ -88,6 +89,10 @@ show that a run finishes.
   which of them count as the list's other pairs, is only tested.
 - After rearranging, each pathway lets through exactly the cases that its version does. It has the
   same wordings under the same labels, each as many times as it was marked.
+
+One step of reading is proved too. A label is only given the number of one that's spelled the same,
+however its accents were typed, and no label's number changes. Picking the label out of the markup,
+and which labels are accepted, is only tested.
 
 ## What's only tested
 
@@ -106,8 +111,8 @@ These are tested on generated provisions of up to 20 labels:
 
 Smaller generated provisions test the rule for slips that don't pair off, against a plain model.
 They also test that a condition is counted or refused wherever it's marked, and that `-o` doesn't
-replace the provision. The exit codes, the limits, the warnings and the "A slip in" line are tested
-on fixed provisions.
+replace the provision. The exit codes, the limits, the warnings, the "A slip in" line and refusing
+labels that differ only in case are tested on fixed provisions.
 
 No test renders the picture. Text widths are estimated for Arial or Liberation Sans, so another font
 may fit less well.

@@ -94,12 +94,12 @@ table Word  | typed: Str           | shown: Str {
 // The ways that a label may be typed. Some labels differ only by an accent or by their last digit.
 fn spellings(label: Label) -> List<Text> {
   match label {
-    0 => ["ou", "OU"]
-    1 => ["où", "Ou\u{300}"]
+    0 => ["Ou"]
+    1 => ["Où", "Ou\u{300}"]
     2 => ["ordinarily-resident_here"]
-    3 => ["s.4", "S.4"]
+    3 => ["s.4"]
     4 => ["居住"]
-    else => ["c{label - 4}", "C{label - 4}"]
+    else => ["c{label - 4}"]
   }
 }
 

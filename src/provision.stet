@@ -152,10 +152,12 @@ fn Reader.group(edit self, depth: Int) -> Rule {
 fn Reader.condition(edit self) -> Condition {
   start = @input.offset()
   _ = @input.eat("[")
+  _ = @input.eat_chars_while(char => char.is_space())
+  name_start = @input.offset()
   name = @name_before_colon()
     else fail @input.error_at(start, "a condition begins with a one-word label, as in [adult: …]")
 
-  label = @label_named(name) else fail @input.error_at(
+  label = @label_named(name, name_start) else fail @input.error_at(
     start,
     "the limit is {max_labels} different labels, and this is one more",
   )
@@ -171,8 +173,9 @@ fn Reader.condition(edit self) -> Condition {
   Condition { label, wording }
 }
 
-// Numbers a label when it's first seen. Returns none if that would pass the limit.
-fn Reader.label_named(edit self, name: Str) -> Label? {
+// Numbers a label when it's first seen. Returns none if that would pass the limit. `start` is where
+// the name was typed.
+fn Reader.label_named(edit self, name: Str, start: Size) -> Label? {
   // Two labels are one condition only if they're spelled the same.
   claim if succeeds and result is some(label) {
     label < @labels.size and unicode.nfc(@labels[label]) == unicode.nfc(name)
@@ -180,8 +183,19 @@ fn Reader.label_named(edit self, name: Str) -> Label? {
 
   claim @labels == old @labels or @labels == old @labels + [name]
 
+  spelling = unicode.nfc(name)
+  if @labels.find_where(known => unicode.nfc(known) == spelling) is some(at) { return Label(at) }
+
+  // Statutes number both (a) and (A), so this could be a new condition or a slip of the shift key.
   key = unicode.name_key(name)
-  if @labels.find_where(known => unicode.name_key(known) == key) is some(at) { return Label(at) }
+  if @labels.first_where(known => unicode.name_key(known) == key) is some(known) {
+    fail @input.error_at(
+      start,
+      "the labels \"{known}\" and \"{name}\" differ only in case. "
+        + "Spell them alike if they're one condition, or rename one",
+    )
+  }
+
   label = try Label.of(@labels.size)
   @labels.push(name)
   label

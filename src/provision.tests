@@ -21,7 +21,7 @@ test "a provision with every part of the format" {
 
     unless \{not: [d: in prison]}}.
     ## Français
-    Si [a\u{302}ge\u{301}\u{a0}: on a 65\u{a0}ans].
+    Si [A\u{302}ge\u{301}\u{a0}: on a 65\u{a0}ans].
     """
   expected = Provision {
     title: "Grant #4",
@@ -191,8 +191,8 @@ table Mistake   | text: Str {
   bad_escape    | `\x`
   control       | "\u{7}"
   no_label      | "[is old]"
-  no_wording    | "[ou: ]"
-  unknown_group | `{and: [ou: x]}`
+  no_wording    | "[Ou: ]"
+  unknown_group | `{and: [Ou: x]}`
   empty_group   | `{any: or}`
 }
 
