@@ -1,6 +1,7 @@
 // These tests run the real main on a simulated machine.
 import server/scenarios { CommandResult, read_file, run_command, write_file }
 import ./drafter
+import ./viewer
 
 const grant: Str = embed "../examples/heating-grant.txt"
 const appeal: Str = embed "../examples/late-appeal.txt"
@@ -294,5 +295,46 @@ test "a label is the same however its accents were typed" with scenarios {
       "\{all: [resident: réside ici] et [a\u{302}ge\u{301}: a 65 ans]}",
     ).is_empty()
     expect (read_file("p.svg") else "").contains("all 4 combinations of 2 conditions")
+  })
+}
+
+test "markup that's typed with a Chinese keyboard's brackets is refused" with scenarios {
+  with_tool(() => {
+    exception = """
+      ## English
+      \{all: [resident: lives here] and [jailed: is in prison]}
+      ## 中文
+      \{all: [resident: 居於本地]，\u{ff5b}not: [jailed: 正在服刑]\u{ff5d}者除外}
+      """
+    expect refusal_of(exception)
+      == "line 4, column 24: markup can't be typed with \u{ff5b}. "
+        + `Type [ ] for a condition or { } for a group, with : for the colon. `
+        + "For the bracket itself, type \\\u{ff5b}"
+
+    english = "## English\n[resident: lives here]\n"
+    expect refusal_of(english + "## 中文\n\{all: [resident: 居於本地]\n及【 senior ：年滿65歲】}\n")
+      .starts_with("line 5, column 2: markup can't be typed with 【.")
+    expect refusal_of(english + "## 中文\n[resident: 居於本地［senior：年滿65歲］]\n")
+      .starts_with("line 4, column 16: markup can't be typed with ［.")
+    expect refusal_of(english + "## 中文 [senior：年滿65歲]\n[resident: 居於本地]\n")
+      == "line 3, column 7: a condition or a group can't be marked in a heading"
+  })
+}
+
+test "those brackets are words if they're escaped, or don't look like markup" with scenarios {
+  with_tool(() => {
+    text = """
+      # 津貼條例［1990］
+      ## English
+      \{all: [resident: lives here] and [senior: is 65]}
+      ## 中文
+      \{all: (a) [resident: 居於本地]；(b)【已廢除】；(c) \\【注：已廢除】；及 (d) [senior: 年滿65歲\\［注：按周歲計\\］]}
+      """
+    result = run_command("", input: text)
+    expect result.exit_code == 0 and result.stderr.contains("all 4 combinations of 2 conditions")
+    page = viewer.view(result.stdout).page
+    expect page.lines("title") == ["津貼條例［1990］"]
+    expect page.lines("prose").join("").contains("(b)【已廢除】；(c) 【注：已廢除】；")
+    expect page.lines("wording").join("").contains("年滿65歲［注：按周歲計］")
   })
 }
