@@ -87,6 +87,11 @@ table Word  | typed: Str           | shown: Str {
   backslash | `a\\`                | `a\`
   xml       | `<b>"R&amp;D's"</b>` | `<b>"R&amp;D's"</b>`
   chinese   | "凡年滿六十五歲，"   | "凡年滿六十五歲，"
+  repealed  | "【已廢除】："       | "【已廢除】："
+  phrase    | "［see also：］"     | "［see also：］"
+  quoted    | "「注：」"           | "「注：」"
+  note      | `\【注：\】\［a:\］` | "【注：】［a:］"
+  wide_not  | "\\\u{ff5b}not:\\\u{ff5d}" | "\u{ff5b}not:\u{ff5d}"
   arabic    | "المقيم"             | "المقيم"
   compound  | "Rindfleischetikettierungsüberwachungsgesetz" | "Rindfleischetikettierungsüberwachungsgesetz"
 }

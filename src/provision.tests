@@ -186,6 +186,54 @@ test "wherever a condition is marked, it's either counted or refused" (seed: u64
   }
 }
 
+table Brackets | opener: Str | closer: Str | is_wide: Bool {
+  square       | "["         | "]"         | false
+  curly        | "\{"        | "}"         | false
+  wide_square  | "［"        | "］"        | true
+  wide_curly   | "\u{ff5b}"  | "\u{ff5d}"  | true
+  lenticular   | "【"        | "】"        | true
+}
+
+table Spacing | before: Str | after: Str {
+  tight       | ""          | ""
+  spaced      | " "         | "\u{a0}"
+  ideographic | "\u{3000}"  | "\t\u{3000}"
+  line_first  | "\n"        | ""
+  line_last   | ""          | "\r\n"
+}
+
+// Types `added` at each place where words may go, and gives the place's line and what's said.
+fn refusals_with(added: Str, text: Str) -> List<(Int, Text)> {
+  unicode.char_indices(text + " ")
+    .filter(((at, _)) => refusal(text[..at] + "「」" + text[at..]) == "accepted")
+    .map(((at, _)) => (1 + text[..at].count("\n"), refusal(text[..at] + added + text[at..])))
+}
+
+test "no mix of brackets and colons lets a condition or a group be passed over" {
+  (left, right, colon) = (each(Brackets.all), each(Brackets.all), each(":", "："))
+  if not left.is_wide and not right.is_wide and colon == ":" { return }
+  for spacing in Spacing.all {
+    for (name, inside) in [("年滿65", "x"), ("not", "[a: x]")] {
+      added = "{left.opener}{spacing.before}{name}{spacing.after}{colon}{inside}{right.closer}"
+      found = refusals_with(added, "# T\n## A\nIf \{all: [a: x]}.\n## B\n[a: x]")
+      expect found.size > 0 and found.filter(((_, said)) => said == "accepted") == []
+    }
+  }
+}
+
+test "wherever it's marked in wide brackets, it's refused with the bracket's line" (
+  seed: u64,
+  spacing: Spacing,
+  is_not: Bool,
+) {
+  text = "\n# Act ［1990］：grants\n\n{drafter.any_provision(2, seed).text}"
+  wide = Brackets.all.filter(brackets => brackets.is_wide)
+  (brackets, colon) = (wide[Sim.below(wide.size)], sim.one_of([":", "："]))
+  (name, inside) = if is_not { ("not", "[new: x]") } else { ("new", "x") }
+  added = "{brackets.opener}{spacing.before}{name}{spacing.after}{colon}{inside}{brackets.closer}"
+  for (line, said) in refusals_with(added, text) { expect said.starts_with("{line}:") }
+}
+
 table Mistake   | text: Str {
   stray_bracket | "]"
   bad_escape    | `\x`
