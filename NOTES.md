@@ -16,6 +16,8 @@ None.
 9. A version that alone passes some case gets a traced one.
 10. The picture is never saved over the provision that it was drawn from.
 11. Two labels are one condition only if they're spelled the same, however their accents were typed.
+12. A condition or group that's marked with any of `[ ] { } ｛ ｝ ［ ］ 【 】` is counted or refused with
+    its line, and never passed over.
 
 ## Other rules
 - Cases that pass the first version are listed first, and then by how few conditions hold. In a tie,
@@ -35,8 +37,10 @@ None.
 - The versions' names are compared without regard to case or to how an accent was typed.
 - A label that only one version has is named in a warning, and is compared like any other.
 - A line that has only markup on it isn't blank, so it starts no paragraph.
-- A title or a heading is taken as it's typed, with no escapes. It's refused if it has a colon
-  inside a bracket or a brace, since that looks like markup.
+- A title or a heading is taken as it's typed, with no escapes. It's refused if `:` or `：` comes
+  between an opening bracket and the next bracket, since that looks like markup. The brackets are
+  those of rule 12. It's also refused if its last one is followed by a word and a colon that run on
+  to a later line, and `｝`, `］` or `】` comes anywhere after that.
 - Runs of spaces and line breaks in wording become one space. No-break spaces are kept. A control
   character is refused, since SVG can't hold it.
 - An exception with several conditions is drawn as the ways to escape it: "unless a and b" is "not

@@ -35,6 +35,12 @@ Here a student from out of town passes the French version and fails the English 
 | `{any: …}` | Alternatives |
 | `{not: …}` | An exception: one condition or group that must not hold. Put it in an `{all: …}` with what it limits |
 | `\[ \] \{ \} \# \\` | Those characters themselves |
+| `\｛ \｝ \［ \］ \【 \】` | Those characters themselves |
+
+Markup is typed in ASCII. A Chinese keyboard's `｛`, `［` or `【` is refused if one word that could be
+a label follows it, and then `:` or `：`, with or without spaces, as in `【senior：年滿65歲】`. Otherwise
+it's just a word, as in `【已廢除】`. To draw `【注：已廢除】`, type `\【注：已廢除】`. **Other brackets, such as
+`「 」`, are always words,** so a condition that's marked with them is left out of the comparison.
 
 Only the markup has meaning, so the "and" between students and seniors above is just a word. Keep a
 label's sense the same everywhere: `unless {not: [jailed: in prison]}` matches
@@ -110,9 +116,10 @@ These are tested on generated provisions of up to 20 labels:
   boxes, both in the picture and on standard error.
 
 Smaller generated provisions test the rule for slips that don't pair off, against a plain model.
-They also test that a condition is counted or refused wherever it's marked, and that `-o` doesn't
-replace the provision. The exit codes, the limits, the warnings, the "A slip in" line and refusing
-labels that differ only in case are tested on fixed provisions.
+They also test that a condition is counted or refused wherever it's marked, in ASCII or in a Chinese
+keyboard's brackets, and that `-o` doesn't replace the provision. The exit codes, the limits, the
+warnings, the "A slip in" line and refusing labels that differ only in case are tested on fixed
+provisions.
 
 No test renders the picture. Text widths are estimated for Arial or Liberation Sans, so another font
 may fit less well.

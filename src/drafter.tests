@@ -72,27 +72,27 @@ pub fn any_provision(count: Int, seed: u64) -> Typescript {
   }
 }
 
-table Word  | typed: Str           | shown: Str {
-  short     | "if"                 | "if"
-  plain     | "ordinarily"         | "ordinarily"
-  hyphened  | "non-resident"       | "non-resident"
-  no_break  | "65\u{a0}ans"        | "65\u{a0}ans"
-  accented  | "a\u{302}gée"        | "a\u{302}gée"
-  semicolon | ";"                  | ";"
-  keyword   | "any:"               | "any:"
-  number    | "no.#4"              | "no.#4"
-  hash      | `\#`                 | "#"
-  brackets  | `\[sic\]`            | "[sic]"
-  braces    | `\{not:\}`           | `{not:}`
-  backslash | `a\\`                | `a\`
-  xml       | `<b>"R&amp;D's"</b>` | `<b>"R&amp;D's"</b>`
-  chinese   | "凡年滿六十五歲，"   | "凡年滿六十五歲，"
-  repealed  | "【已廢除】："       | "【已廢除】："
-  phrase    | "［see also：］"     | "［see also：］"
-  quoted    | "「注：」"           | "「注：」"
-  note      | `\【注：\】\［a:\］` | "【注：】［a:］"
+table Word  | typed: Str                 | shown: Str {
+  short     | "if"                       | "if"
+  plain     | "ordinarily"               | "ordinarily"
+  hyphened  | "non-resident"             | "non-resident"
+  no_break  | "65\u{a0}ans"              | "65\u{a0}ans"
+  accented  | "a\u{302}gée"              | "a\u{302}gée"
+  semicolon | ";"                        | ";"
+  keyword   | "any:"                     | "any:"
+  number    | "no.#4"                    | "no.#4"
+  hash      | `\#`                       | "#"
+  brackets  | `\[sic\]`                  | "[sic]"
+  braces    | `\{not:\}`                 | `{not:}`
+  backslash | `a\\`                      | `a\`
+  xml       | `<b>"R&amp;D's"</b>`       | `<b>"R&amp;D's"</b>`
+  chinese   | "凡年滿六十五歲，"         | "凡年滿六十五歲，"
+  repealed  | "【已廢除】："             | "【已廢除】："
+  phrase    | "［see also：］"           | "［see also：］"
+  quoted    | "「注：」"                 | "「注：」"
+  note      | `\【注：\】\［a:\］`       | "【注：】［a:］"
   wide_not  | "\\\u{ff5b}not:\\\u{ff5d}" | "\u{ff5b}not:\u{ff5d}"
-  arabic    | "المقيم"             | "المقيم"
+  arabic    | "المقيم"                   | "المقيم"
   compound  | "Rindfleischetikettierungsüberwachungsgesetz" | "Rindfleischetikettierungsüberwachungsgesetz"
 }
 

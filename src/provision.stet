@@ -20,10 +20,18 @@ pub data Version { name: Text, paragraphs: List<Text>, rule: Rule }
 // Keeps the recursion over rules well within the stack.
 const max_nesting = 100
 
-const special = ascii_set("[]\{}#\\")
-const opener_or_line_end = ascii_set("[\{\n")
-const bracket_or_line_end = ascii_set("[]\{}\n")
 const spaces = ascii_set(" \t\r\n")
+
+// A Chinese keyboard types these wide brackets in place of braces and square brackets. They're
+// never markup, but they mustn't be taken for words where they were meant as markup.
+const wide_openers: List<Char> = ['\u{ff5b}', '［', '【']
+const wide_closers: List<Char> = ['\u{ff5d}', '］', '】']
+
+fn is_wide_bracket(char: Char) -> Bool { wide_openers.has(char) or wide_closers.has(char) }
+fn is_opener(char: Char) -> Bool { char is '[' | '{' or wide_openers.has(char) }
+fn is_bracket(char: Char) -> Bool { char is '[' | ']' | '{' | '}' or is_wide_bracket(char) }
+fn is_colon(char: Char) -> Bool { char is ':' | '：' }
+fn is_special(char: Char) -> Bool { is_bracket(char) or char is '#' | '\\' }
 
 type GroupKind = all | any | not
 
@@ -80,10 +88,15 @@ fn Reader.heading(edit self) -> Text {
 fn Reader.refuse_markup_in_heading(self) {
   var ahead = copy @input
   loop {
-    _ = ahead.eat_until_one_of(opener_or_line_end)
+    _ = ahead.eat_chars_while(char => not is_opener(char) and char != '\n')
     at = ahead.offset()
-    if ahead.next() is not some('[' | '{') { return }
-    if ahead.eat_until_one_of(bracket_or_line_end).contains(":") {
+    if ahead.next() is none | some('\n') { return }
+
+    // Markup may run on to the next line, where a stray ] or } is refused but a wide one isn't.
+    runs_on =
+      has_name_and_colon(ahead.rest) and ahead.rest.chars.any(char => wide_closers.has(char))
+    inside = ahead.eat_chars_while(char => not is_bracket(char) and char != '\n')
+    if runs_on or inside.chars.any(is_colon) {
       fail ahead.error_at(at, "a condition or a group can't be marked in a heading")
     }
   }
@@ -201,13 +214,24 @@ fn Reader.label_named(edit self, name: Str, start: Size) -> Label? {
   label
 }
 
-// French typography puts a space before a colon, so one is allowed there.
 fn Reader.name_before_colon(edit self) -> Text? {
-  _ = @input.eat_chars_while(char => char.is_space())
-  name: Text = @input.eat_chars_while(is_name_char)
-  _ = @input.eat_chars_while(char => char.is_space())
+  name = eat_name(edit @input)
   if name.is_empty() or not @input.eat(":") { return none }
   _ = @input.eat(" ")
+  name
+}
+
+// True if the text after a bracket begins as markup does, with either kind of colon.
+fn has_name_and_colon(text: Str) -> Bool {
+  var ahead = scan.new(text)
+  not eat_name(edit ahead).is_empty() and ahead.next() is some(char) and is_colon(char)
+}
+
+// French typography puts a space before a colon, so one is allowed there.
+fn eat_name(edit input: scan.Scanner) -> Text {
+  _ = input.eat_chars_while(char => char.is_space())
+  name: Text = input.eat_chars_while(is_name_char)
+  _ = input.eat_chars_while(char => char.is_space())
   name
 }
 
@@ -216,18 +240,32 @@ fn is_name_char(char: Char) -> Bool {
   unicode.is_letter(char) or is_mark or unicode.is_digit(char) or char is '-' | '_' | '.'
 }
 
-// Reads plain words, as far as a bracket, a brace, a # that begins a line, or the end.
+// Reads plain words, as far as a [ ] { or }, a # that begins a line, or the end.
 fn Reader.words(edit self) -> Text {
   var words = ""
   loop {
-    words.add(@input.eat_until_one_of(special))
+    words.add(@input.eat_chars_while(char => not is_special(char)))
     start = @input.offset()
     if @input.eat("\\") {
-      if @input.next() is some(char) and u8.of(Int(char)) is some(byte) and special.has(byte) {
+      if @input.next() is some(char) and is_special(char) {
         words.push_char(char)
       } else {
-        fail @input.error_at(start, "a \\ has to be followed by one of [ ] \{ } # \\")
+        fail @input.error_at(
+          start,
+          "a \\ has to be followed by one of [ ] \{ } # \\ \u{ff5b} \u{ff5d} ［ ］ 【 】",
+        )
       }
+    } else if @input.peek() is some(char) and is_wide_bracket(char) {
+      _ = @input.next()
+      if is_opener(char) and has_name_and_colon(@input.rest) {
+        fail @input.error_at(
+          start,
+          "markup can't be typed with {char}. Type [ ] for a condition or \{ } for a group, "
+            + "with : for the colon. For the bracket itself, type \\{char}",
+        )
+      }
+
+      words.push_char(char)
     } else if not @input.text_since(0).ends_with("\n") and @input.eat("#") {
       words.add("#")
     } else {

@@ -65,7 +65,10 @@ test "unclear markup is refused, with its place" {
     ("[a: x [b: y]]", "2:1 this condition has no closing ]"),
     ("[two words: x]", "2:1 a condition begins with a one-word label, as in [adult: …]"),
     ("[a: ]", "2:1 this condition has no wording"),
-    ("[a: \\x]", "2:5 a \\ has to be followed by one of [ ] \{ } # \\"),
+    (
+      "[a: \\x]",
+      "2:5 a \\ has to be followed by one of [ ] \{ } # \\ \u{ff5b} \u{ff5d} ［ ］ 【 】",
+    ),
     ("[a: \u{1b}]", "2:5 the character U+001B can't be drawn"),
   ] {
     expect refusal(with_first(body)) == message
@@ -85,6 +88,18 @@ test "an exception that's marked on the heading's line is refused" {
 test "a heading may have brackets that aren't markup" {
   provision = parse("# Act [1990]: grants\n## A \{draft} [\nNote: [a: x]\n## B\n[a: x]")
   expect provision.title == "Act [1990]: grants" and provision.first.name == "A \{draft} ["
+}
+
+test "so may wide ones, and a heading has no escapes" {
+  provision = parse("# 條例【1990】：「注：」\n## A ［draft］ 【\nNote: [a: x]\n## B\n[a: x]")
+  expect provision.title == "條例【1990】：「注：」" and provision.first.name == "A ［draft］ 【"
+  expect refusal("# \\【注：已廢除】\n" + with_first("[a: x]"))
+    == "1:4 a condition or a group can't be marked in a heading"
+}
+
+test "a backslash only escapes the bracket that's right after it" {
+  expect refusal(with_first(`[a: \\【b：x】]`)).starts_with("2:7 markup can't be typed with 【.")
+  expect refusal(with_first(`[a: \【【b：x】】]`)).starts_with("2:7 markup can't be typed with 【.")
 }
 
 test "wording or a heading that's only spaces is refused, whatever kind they are" {
