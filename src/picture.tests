@@ -45,6 +45,18 @@ test "boxes correspond, and the text above them keeps its order" {
   expect texts(source, "warning") == ["MUST NOT HOLD", "MUST NOT HOLD"]
 }
 
+test "French quotation marks stay with their words" {
+  source = picture_of("""
+    ## English
+    [home: the dwelling is a “principal residence”]
+    ## Français
+    [home: le logement est une « résidence principale »]
+    """)
+  expect texts(pathways(source)[1], "wording")
+    == ["le logement est une", "« résidence principale »"]
+  expect source.contains("The versions are equivalent")
+}
+
 test "wording follows its script's direction, and the findings don't" {
   source = picture_of("## النص العربي الرسمي المعتمد للقانون\n[a: مقيم]\n## הנוסח העברי\n[b: תושב]")
   expect texts(source, "case").size == 2
