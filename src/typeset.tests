@@ -25,6 +25,8 @@ table Piece | text: Str {
   chinese   | "凡年滿六十五歲，"
   hangul    | "법률"
   arabic    | "المقيم"
+  opening   | "«"
+  closing   | "»"
 }
 
 test "lines fit, and together they have the whole text" (pieces: List<Piece>, style: Style) {
@@ -47,6 +49,62 @@ test "lines keep every space within them, and only split a word that's too wide"
     .map(piece => piece.text)
     .join(" ")
   expect wrap(spaced, style, 190).join(" ") == spaced
+}
+
+// A quotation is cut at each | into the pieces that a line may end between, and nowhere else.
+table Quotation | pieces: Str {
+  unquoted      | "est"
+  french        | "« résidence |principale »"
+  one_word      | "« foyer »"
+  elided        | "l’« habitation »,"
+  bracketed     | "(« a »)"
+  question      | "« où? »?"
+  alternatives  | "« a »/« b »"
+  nested        | "« le |« foyer » »…"
+  hyphened      | "« non-|résident » ;"
+  no_break      | "«\u{a0}foyer\u{202f}»"
+  both_spaces   | "«\u{a0} foyer \u{a0}»"
+  chinese       | "«\u{a0}居|住\u{a0}»"
+  in_chinese    | "謂|« foyer »|者"
+  swiss         | "«Wohnsitz»"
+  german        | "»Wohnsitz«"
+  sentence      | "»Er |wohnt.«"
+  section       | "»§ |5«"
+  omission      | "»… |Haus-«"
+  german_inside | "« le |»Wohnsitz« |ici »"
+}
+
+// The lines that `pieces` make if each goes on the last line that has room for it.
+fn filled(pieces: [Text], max_width: Int) -> List<Text> {
+  var lines: List<Text> = [""]
+  for piece in pieces {
+    if width((lines[lines.size - 1] + piece).trim(), :wording) > F64(max_width) { lines.push("") }
+    lines[lines.size - 1].add(piece)
+  }
+
+  lines.map(line => Text(line.trim()))
+}
+
+// Every piece fits in the narrowest of these lines, and some line ends at each place that it can.
+fn expect_breaks_only_at_bars(marked: Str) {
+  pieces = marked.split('|').map(piece => Text(piece))
+  for max_width in 125..330 by 3 {
+    expect wrap(pieces.join(""), :wording, max_width) == filled(pieces, max_width)
+  }
+}
+
+test "a spaced quotation mark stays with its word, and one that touches it ties no other" {
+  (first, second) = (each(Quotation.all), each(Quotation.all))
+  expect_breaks_only_at_bars("le |logement |est |{first.pieces} |{second.pieces} |ordinaire")
+}
+
+test "so does a mark whose quotation begins or ends in another paragraph" {
+  end = each("fin »", "fin ».", "fin »?", "Wohnsitz«", "âge\u{301}«", "« début", "»Wohnsitz")
+  expect_breaks_only_at_bars("le |logement |est |{end} |ordinaire |l’« habitation »")
+}
+
+test "a word that's too wide with its quotation marks is split" {
+  expect wrap("une « résidence »", :wording, 80) == ["une « résid", "ence »"]
 }
 
 test "the direction is that of most letters" {
