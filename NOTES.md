@@ -18,6 +18,7 @@ None.
 11. Two labels are one condition only if they're spelled the same, however their accents were typed.
 12. A condition or group that's marked with any of `[ ] { } ｛ ｝ ［ ］ 【 】` is counted or refused with
     its line, and never passed over.
+13. Wrapping never changes the wording.
 
 ## Other rules
 - Cases that pass the first version are listed first, and then by how few conditions hold. In a tie,
@@ -43,6 +44,10 @@ None.
   to a later line, and `｝`, `］` or `】` comes anywhere after that.
 - Runs of spaces and line breaks in wording become one space. No-break spaces are kept. A control
   character is refused, since SVG can't hold it.
+- Wherever text is wrapped, a `«` with any kind of space after it stays with the next word, and a `»`
+  with one before it stays with the word before. If together they're too wide for a line, they're
+  split like a long word. Marks that touch their word, as in German `»Wohnsitz«` or `»Ja.«`, aren't
+  tied to the words outside them. The `«` in `l’« eau »` is French.
 - An exception with several conditions is drawn as the ways to escape it: "unless a and b" is "not
   a" beside "not b".
 - Either version may be reordered, and steps in a sequence move as well as alternatives. The first

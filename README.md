@@ -119,7 +119,7 @@ Smaller generated provisions test the rule for slips that don't pair off, agains
 They also test that a condition is counted or refused wherever it's marked, in ASCII or in a Chinese
 keyboard's brackets, and that `-o` doesn't replace the provision. The exit codes, the limits, the
 warnings, the "A slip in" line and refusing labels that differ only in case are tested on fixed
-provisions.
+provisions. That `«` and `»` stay with their words is tested on fixed phrases, at many widths.
 
 No test renders the picture. Text widths are estimated for Arial or Liberation Sans, so another font
 may fit less well.

@@ -60,12 +60,17 @@ pub fn wrap(text: Str, style: Style, max_width: Int) -> List<Text> {
 
 // Splits `text` wherever a line may end. A word keeps the spaces that follow it.
 fn words(text: Str) -> List<Text> {
-  var found = List<Text>(), word = "", previous = ' '
+  tied = tied_to_quotation_marks(text)
+  var found = List<Text>(), word = "", previous = ' ', at = 0
   for grapheme in unicode.graphemes(text) {
     next = grapheme.chars.first() else panic("a grapheme has a character")
-    if not word.is_empty() and may_break(previous, next) { found.push(replace(edit word, "")) }
+    if not word.is_empty() and may_break(previous, next) and not tied.has(at) {
+      found.push(replace(edit word, ""))
+    }
+
     word.add(grapheme)
     previous = next
+    at += grapheme.size
   }
 
   if not word.is_empty() { found.push(word) }
@@ -76,11 +81,62 @@ fn words(text: Str) -> List<Text> {
 // word that it belongs to, even across the space that French puts there.
 fn may_break(previous: Char, next: Char) -> Bool {
   opens = unicode.category(previous) is :open_punctuation | :initial_punctuation
-  closes = unicode.category(next) is :close_punctuation
-    or next is ',' | '.' | ';' | ':' | '，' | '。' | '、' | '；' | '：'
-  if next == ' ' or opens or closes { return false }
+  if next == ' ' or opens or closes(next) { return false }
   is_wide = unicode.char_width(previous) == 2 or unicode.char_width(next) == 2
   previous == ' ' or is_wide or (previous == '-' and unicode.is_letter(next))
+}
+
+fn closes(char: Char) -> Bool {
+  unicode.category(char) is :close_punctuation
+    or char is ',' | '.' | ';' | ':' | '，' | '。' | '、' | '；' | '：'
+}
+
+// The offsets where no line may end, because a space there is inside French quotation marks.
+fn tied_to_quotation_marks(text: Str) -> Set<Int> {
+  var tied = Set<Int>(), open = List<Char>()
+  for (at, mark) in unicode.char_indices(text) {
+    if mark is not '«' | '»' { continue }
+    end = at + mark.utf8_size()
+    (before, after) = (text[..at], text[end..])
+    opens = opens_quotation(before, mark, after, open.last())
+    if opens { open.push(mark) } else { _ = open.pop() }
+
+    if mark == '«' and opens {
+      (gap, _) = unicode.split_prefix_where(after, char => char.is_space())
+      for offset in end..=end + gap.size { tied.add(offset) }
+    } else if mark == '»' and not opens {
+      (_, gap) = unicode.split_suffix_where(before, char => char.is_space())
+      if gap.is_empty() { continue }
+      for offset in at - gap.size..=at { tied.add(offset) }
+    }
+  }
+
+  tied
+}
+
+// French runs these words into a quotation, as in l’« eau ».
+const elided: List<Text> = ["l’", "l'", "d’", "d'", "qu’", "qu'"]
+
+// French opens a quotation with «, and German with », as in »Wohnsitz«. A mark that touches a word
+// on the German side is German. If it only touches punctuation, as in »Haus-« and non-« ami », that
+// may depend on the mark that opened the quotation it's in.
+fn opens_quotation(before: Str, mark: Char, after: Str, opened_by: Char?) -> Bool {
+  if mark == '«' {
+    ending = before.last_bytes(8).lower_ascii()
+    previous = ending.chars.last() else ' '
+    if previous.is_space() or elided.any(word => ending.ends_with(word)) { return true }
+    not is_in_word(previous) and previous is not '.' | '!' | '?' and opened_by != '»'
+  } else {
+    next = after.chars.first() else ' '
+    if next.is_space() or closes(next) or next is '!' | '?' { return false }
+    is_in_word(next) or opened_by != '«'
+  }
+}
+
+// Chinese has no spaces, so its characters touch a mark whether or not they're quoted by it.
+fn is_in_word(char: Char) -> Bool {
+  is_mark = unicode.category(char) is :nonspacing_mark | :spacing_mark
+  (unicode.is_letter(char) or unicode.is_digit(char) or is_mark) and unicode.char_width(char) < 2
 }
 
 // Goes by most of the letters, since a version may begin with "(a)" or a foreign name.

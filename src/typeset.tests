@@ -71,6 +71,8 @@ table Quotation | pieces: Str {
   sentence      | "»Er |wohnt.«"
   section       | "»§ |5«"
   omission      | "»… |Haus-«"
+  possessive    | "»Hans’«"
+  prefixed      | "non-« ami »"
   german_inside | "« le |»Wohnsitz« |ici »"
 }
 
@@ -99,7 +101,16 @@ test "a spaced quotation mark stays with its word, and one that touches it ties 
 }
 
 test "so does a mark whose quotation begins or ends in another paragraph" {
-  end = each("fin »", "fin ».", "fin »?", "Wohnsitz«", "âge\u{301}«", "« début", "»Wohnsitz")
+  end = each(
+    "fin »",
+    "fin ».",
+    "fin »?",
+    "Wohnsitz«",
+    "wohnt.«",
+    "âge\u{301}«",
+    "« début",
+    "»Wohnsitz",
+  )
   expect_breaks_only_at_bars("le |logement |est |{end} |ordinaire |l’« habitation »")
 }
 
