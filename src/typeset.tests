@@ -11,6 +11,10 @@ test "a line may end after a hyphen or a Chinese character, but not before punct
   expect wrap("il y réside ;", :wording, 64) == ["il y", "réside ;"]
 }
 
+test "a no-break space is kept, though it's alone on the last line" {
+  expect wrap("au moins \u{a0}", :wording, 60) == ["au moins", "\u{a0}"]
+}
+
 test "wide Cyrillic letters are given room" { expect width("шщю", :prose) >= width("mmm", :prose) }
 
 test "an accent takes no room" { expect width("âgée", :prose) == width("agee", :prose) }
@@ -27,6 +31,7 @@ table Piece | text: Str {
   arabic    | "المقيم"
   opening   | "«"
   closing   | "»"
+  no_break  | "\u{a0}"
 }
 
 test "lines fit, and together they have the whole text" (pieces: List<Piece>, style: Style) {
