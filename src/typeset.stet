@@ -43,7 +43,7 @@ pub fn wrap(text: Str, style: Style, max_width: Int) -> List<Text> {
     fits = width(word.trim_end(), style) <= F64(max_width)
     pieces: List<Str> = if fits { [word[..]] } else { unicode.graphemes(word).list() }
     for piece in pieces {
-      if not line.is_blank() and used + width(piece.trim_end(), style) > F64(max_width) {
+      if line.trim() != "" and used + width(piece.trim_end(), style) > F64(max_width) {
         lines.push(line.trim())
         line.clear()
         used = 0.0
@@ -54,7 +54,7 @@ pub fn wrap(text: Str, style: Style, max_width: Int) -> List<Text> {
     }
   }
 
-  if not line.is_blank() { lines.push(line.trim()) }
+  if line.trim() != "" { lines.push(line.trim()) }
   lines
 }
 
