@@ -37,10 +37,12 @@ Here a student from out of town passes the French version and fails the English 
 | `\[ \] \{ \} \# \\` | Those characters themselves |
 | `\｛ \｝ \［ \］ \【 \】` | Those characters themselves |
 
-Markup is typed in ASCII. A Chinese keyboard's `｛`, `［` or `【` is refused if one word that could be
-a label follows it, and then `:` or `：`, with or without spaces, as in `【senior：年滿65歲】`. Otherwise
-it's just a word, as in `【已廢除】`. To draw `【注：已廢除】`, type `\【注：已廢除】`. **Other brackets, such as
-`「 」`, are always words,** so a condition that's marked with them is left out of the comparison.
+Markup's brackets and colons are the ASCII ones. In a version's text, a Chinese keyboard's `｛`, `［`
+or `【` is refused if one word that could be a label follows it, and then `:` or `：`, with or without
+spaces, as in `【senior：年滿65歲】`. Otherwise it's just a word, as in `【已廢除】`. To draw
+`【注：已廢除】`, type `\【注：已廢除】`. A title or a heading has no escapes, and is refused if it has a
+colon inside any of these brackets. **Other brackets, such as `「 」`, are always words,** so a
+condition that's marked with them is left out of the comparison.
 
 Only the markup has meaning, so the "and" between students and seniors above is just a word. Keep a
 label's sense the same everywhere: `unless {not: [jailed: in prison]}` matches
