@@ -4,25 +4,32 @@
 None.
 
 ## Rules that must always hold
-1. The versions are called equivalent only if every combination of conditions gives the same result.
-2. A traced case passes exactly one version, and it's the one that the picture names.
+A combination of conditions, or a case, is *possible* if it keeps every Given line.
+
+1. The versions are said to agree exactly when every possible combination gives the same result.
+   They're called equivalent only if every combination does, possible or not.
+2. A case that's traced or given in words is possible. It passes exactly one version, and that's the
+   one that the picture names.
 3. A drawn pathway lets through exactly the cases that its version does, however it was rearranged.
 4. Every condition is drawn once for each time that it's marked, in the drafter's own words.
 5. Versions that differ only in the order of their branches are drawn alike.
 6. Markup that's unclear or over the limit is refused with its line, and never guessed at.
 7. No two cases draw the same thick lines in both pathways.
-8. Each paired item whose disagreement can change the result by itself has a traced case of its own.
-   If all of its cases would repeat a trace, and so break rule 7, its case is given in words.
-9. A version that alone passes some case gets a traced one.
+8. Each paired item whose disagreement can change the result by itself, in a possible case, has a
+   traced case of its own. If all of those cases would repeat a trace, and so break rule 7, its case
+   is given in words.
+9. A version that alone passes some possible case gets a traced one.
 10. The picture is never saved over the provision that it was drawn from.
 11. Two labels are one condition only if they're spelled the same, however their accents were typed.
 12. A condition or group that's marked with any of `[ ] { } ｛ ｝ ［ ］ 【 】` is counted or refused with
     its line, and never passed over.
 13. Wrapping never changes the wording.
+14. The "Relies on" lines are enough to make the versions agree, and none can be spared.
+15. Given lines are refused if they leave a condition unable to hold or unable to fail.
 
 ## Other rules
 - Cases that pass the first version are listed first, and then by how few conditions hold. In a tie,
-  the case that does without the later label comes first, going by where each label first appears.
+  the case that does without the later label comes first, going by where each label is first marked.
 - Lists pair off as they're marked, and not as they're drawn, so a flat list isn't regrouped to
   match the other version's. A group of one item isn't a list. Items that share no label with the
   other version pair off in the order that they're written.
@@ -32,11 +39,21 @@ None.
   of them would, its simplest is given in words, unless it also causes a case that's already given.
 - If a provision is all one paired list, and its slips only change the result together, it gets just
   the simplest case in each direction.
-- A label may have letters, digits, `-`, `_` and `.`, and is shown as it was first typed. Two that
+- A label may have letters, digits, `-`, `_` and `.`, and is shown as it was first marked. Two that
   differ only in case are refused, with both spellings and the line where the second first appears.
   Case is Unicode's default, so Turkish `ı` and `I` are two labels, as are `i` and `İ`.
 - The versions' names are compared without regard to case or to how an accent was typed.
 - A label that only one version has is named in a warning, and is compared like any other.
+- Given lines don't change how lists pair off, the order of labels or branches, or the "Marked only
+  in" warnings.
+- A Given line's own words are in English, with just the capitals shown in README.md, and its colon
+  and commas are the ASCII ones. It has no full stop, since that would be part of its last label.
+- A Given line is shown with one space between words, and none before a colon or a comma.
+- Of several mistakes, one in a Given line's form or a label that it names twice is reported first,
+  then one in a version, then a label that isn't marked, and then a condition that's unable to hold
+  or to fail. That condition is one of the line's own, if any of them is.
+- The findings come in this order: the verdict, "Relies on", "Marked only in", "No possible case
+  passes", and the cases. A warning doesn't change the exit code, and is given with any verdict.
 - A line that has only markup on it isn't blank, so it starts no paragraph.
 - A title or a heading is taken as it's typed, with no escapes. It's refused if `:` or `：` comes
   between an opening bracket and the next bracket, since that looks like markup. The brackets are
