@@ -1,7 +1,10 @@
 // Decides whether two versions agree, by trying every combination of their conditions.
 import ./pairing { Pair, Reach, is_due_to }
 import ./pathway { Pathway }
-import ./rule { Facts, LabelCount, LabelSet, Rule, holds, is_met, only }
+import ./rule {
+  Facts, LabelCount, LabelSet, Rule, has_labels_below, holds, is_met, label_count, only,
+  other_labels_are_ignored,
+}
 import ./trace { Trace }
 
 pub type Side = first | second
@@ -336,54 +339,9 @@ fn cases_passing_only(passed: Rule, failed: Rule) -> List<Facts> {
   cases
 }
 
-// One more than the highest label that the rule mentions.
-fn label_count(rule: Rule) -> LabelCount {
-  claim every count: LabelCount {
-    if count >= result { has_labels_below(rule, count) }
-  }
-
-  match rule {
-    :condition(condition) => condition.label + 1
-    :exception(part) => label_count(part)
-    :all_of(parts) | :any_of(parts) => {
-      var count: LabelCount = 0
-      for part in parts { count = max(count, label_count(part)) }
-
-      count
-    }
-  }
-}
-
 // No label holds that's numbered higher than all of those in the two rules.
 spec fn is_within_labels(facts: Facts, one: Rule, other: Rule) -> Bool {
   every count: LabelCount {
     if has_labels_below(one, count) and has_labels_below(other, count) { facts < 1 << count }
-  }
-}
-
-spec fn has_labels_below(rule: Rule, count: Int) -> Bool {
-  match rule {
-    :condition(condition) => condition.label < count
-    :all_of(parts) | :any_of(parts) => every part in parts { has_labels_below(part, count) }
-    :exception(part) => has_labels_below(part, count)
-  }
-}
-
-spec fn first_facts(facts: Facts, count: LabelCount) -> Facts { facts & ((u32(1) << count) - 1) }
-
-proof fn other_labels_are_ignored(rule: Rule, count: LabelCount, facts: Facts) {
-  require has_labels_below(rule, count)
-  claim is_met(rule, facts) == is_met(rule, first_facts(facts, count))
-
-  match rule {
-    :condition(_) => {}
-    :all_of(parts) | :any_of(parts) => {
-      prove every part in parts {
-        is_met(part, facts) == is_met(part, first_facts(facts, count))
-      } by {
-        other_labels_are_ignored(part, count, facts)
-      }
-    }
-    :exception(part) => other_labels_are_ignored(part, count, facts)
   }
 }
