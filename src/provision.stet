@@ -1,6 +1,7 @@
 // Reads a marked-up provision:
 //
 //     # Title
+//     Given: paid implies resident
 //     ## English
 //     A person qualifies if {all: [resident: they live here] and {not: [paid: were not paid]}}.
 //     ## Français
@@ -10,15 +11,25 @@
 // doesn't need to know either language.
 import scan
 import unicode
+import ./given { Form, Given }
 import ./rule { Condition, Label, Rule, max_labels }
 
-pub data Provision { title: Text?, labels: List<Text>, first: Version, second: Version }
+pub data Provision {
+  title: Text?,
+  givens: List<Given> = [],
+  labels: List<Text>,
+  first: Version,
+  second: Version,
+}
 
 // `paragraphs` is the version's whole text, without the markup.
 pub data Version { name: Text, paragraphs: List<Text>, rule: Rule }
 
 // Keeps the recursion over rules well within the stack.
 const max_nesting = 100
+
+// The stated limit.
+const max_givens = 40
 
 const spaces = ascii_set(" \t\r\n")
 
@@ -42,6 +53,7 @@ pub fn parse(text: Str) -> Provision {
   var reader = Reader { input: scan.new(text.trim_prefix("\u{feff}")) }
   reader.refuse_unprintable()
   title = reader.title()
+  given_lines = reader.given_lines()
   first = reader.version()
   second_start = reader.input.offset()
   second = reader.version()
@@ -53,7 +65,8 @@ pub fn parse(text: Str) -> Provision {
     fail reader.input.error("a provision has just two versions, so nothing can follow the second")
   }
 
-  Provision { title, labels: reader.labels, first, second }
+  givens = given_lines.map(line => reader.given_of(line))
+  Provision { title, givens, labels: reader.labels, first, second }
 }
 
 // An SVG file can't hold these, so the wording would have to be changed to draw it.
@@ -100,6 +113,111 @@ fn Reader.refuse_markup_in_heading(self) {
       fail ahead.error_at(at, "a condition or a group can't be marked in a heading")
     }
   }
+}
+
+// A Given line whose labels have no numbers yet, since those come from the versions' markup.
+data GivenLine { start: Size, form: Form, names: List<Text> }
+
+// Reads nothing if there are none.
+fn Reader.given_lines(edit self) -> List<GivenLine> {
+  var lines = List<GivenLine>(), ahead = copy @input
+  while not ahead.is_at_end() {
+    start = ahead.offset()
+    line = ahead.eat_until('\n')
+    _ = ahead.eat("\n")
+    if begins_with_given(line) {
+      if lines.size == max_givens {
+        fail ahead.error_at(start, "the limit is {max_givens} Given lines, and this is one more")
+      }
+
+      lines.push(@given_line(line, start))
+    } else if not line.is_blank() {
+      break
+    }
+
+    if not lines.is_empty() { @input = copy ahead }
+  }
+
+  lines
+}
+
+// It takes any capitals, so that such a slip is explained as one in a Given line.
+fn begins_with_given(line: Str) -> Bool {
+  var input = scan.new(line)
+  eat_name(edit input).lower_ascii() == "given"
+}
+
+fn Reader.given_line(self, line: Str, start: Size) -> GivenLine {
+  words = given_words(line)
+  (form, names) = form_and_names(words) else fail @input.error_at(start, form_mistake(words))
+  var spellings = Set<Text>()
+  for name in names {
+    if not spellings.add(unicode.nfc(name)) {
+      fail @input.error_at(start, "this line names the label \"{name}\" twice")
+    }
+  }
+
+  GivenLine { start, form, names }
+}
+
+// Splits what follows "Given:" into names and commas. It's empty if the line has anything else.
+fn given_words(line: Str) -> List<Text> {
+  var input = scan.new(line), words = List<Text>()
+  if eat_name(edit input) != "Given" or not input.eat(":") { return [] }
+  loop {
+    name = eat_name(edit input)
+    if not name.is_empty() {
+      words.push(name)
+    } else if input.eat(",") {
+      words.push(",")
+    } else {
+      return if input.is_at_end() { words } else { [] }
+    }
+  }
+}
+
+// Only a word's place says whether it's a label, since a label may be any word, even "or".
+fn form_and_names(words: [Text]) -> (Form, List<Text>)? {
+  match words {
+    [_, "implies", _] => (:implies, try listed(words, "implies"))
+    [name, "means", _, "or", ..] if name != "," =>
+      (:means_any, [name] + try listed(words[2..], "or"))
+    [name, "means", _, "and", ..] if name != "," =>
+      (:means_all, [name] + try listed(words[2..], "and"))
+    ["at", "most", "one", "of", ..] => (:at_most_one, try listed(words[4..], ","))
+    ["exactly", "one", "of", ..] => (:exactly_one, try listed(words[3..], ","))
+    else => none
+  }
+}
+
+// The names in a list of two or more, with `joint` between each and the next.
+fn listed(words: [Text], joint: Str) -> List<Text>? {
+  if words.size < 3 or words.size % 2 == 0 { return none }
+  var names = List<Text>()
+  for at, word in words {
+    if at % 2 == 0 { names.push(word) } else if word != joint { return none }
+  }
+
+  if names.has(",") { none } else { names }
+}
+
+fn form_mistake(words: [Text]) -> Text {
+  joints = words.chunks(2).filter_map(pair => pair.get(1))
+  if joints is ["means", ..] and joints.has("and") and joints.has("or") {
+    return "a Given line can't mix \"and\" with \"or\""
+  }
+
+  "expected \"Given:\" and then \"a implies b\", \"a means b or c\", \"a means b and c\", "
+    + "\"at most one of a, b\" or \"exactly one of a, b\""
+}
+
+fn Reader.given_of(self, line: GivenLine) -> Given {
+  labels = line.names.map(name => {
+    @known_label(name)
+      else fail @input.error_at(line.start, "neither version marks the label \"{name}\"")
+  })
+
+  Given { form: line.form, labels }
 }
 
 fn Reader.version(edit self) -> Version {
@@ -196,8 +314,7 @@ fn Reader.label_named(edit self, name: Str, start: Size) -> Label? {
 
   claim @labels == old @labels or @labels == old @labels + [name]
 
-  spelling = unicode.nfc(name)
-  if @labels.find_where(known => unicode.nfc(known) == spelling) is some(at) { return Label(at) }
+  if @known_label(name) is some(label) { return label }
 
   // Statutes number both (a) and (A), so this could be a new condition or a slip of the shift key.
   key = unicode.name_key(name)
@@ -212,6 +329,15 @@ fn Reader.label_named(edit self, name: Str, start: Size) -> Label? {
   label = try Label.of(@labels.size)
   @labels.push(name)
   label
+}
+
+fn Reader.known_label(self, name: Str) -> Label? {
+  claim if result is some(label) {
+    label < @labels.size and unicode.nfc(@labels[label]) == unicode.nfc(name)
+  }
+
+  spelling = unicode.nfc(name)
+  Label(try @labels.find_where(known => unicode.nfc(known) == spelling))
 }
 
 fn Reader.name_before_colon(edit self) -> Text? {

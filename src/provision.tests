@@ -266,3 +266,125 @@ test "a mistake is refused with its line" (labels: UpToLimit, seed: u64, mistake
   line = 1 + typed.text[..at].count("\n")
   expect refusal(typed.text[..at] + mistake.text + typed.text[at..]).starts_with("{line}:")
 }
+
+// The Given lines begin on line 1. The labels a to d are numbered 0 to 3.
+fn with_givens(lines: Str, labels: Str = "a b c d") -> Text {
+  marked = labels.words().map(name => "[{name}: x]").join(" ")
+  "{lines}\n## A\n\{all: {marked}}\n## B\n\{any: {marked}}"
+}
+
+table Sample  | line: Str                | form: Form   | labels: List<Label> {
+  implies     | "c implies a"            | :implies     | [2, 0]
+  means_any   | "b means d or a"         | :means_any   | [1, 3, 0]
+  means_three | "a means b or c or d"    | :means_any   | [0, 1, 2, 3]
+  means_all   | "d means c and b and a"  | :means_all   | [3, 2, 1, 0]
+  at_most_one | "at most one of d, a"    | :at_most_one | [3, 0]
+  exactly_one | "exactly one of b, c, a" | :exactly_one | [1, 2, 0]
+}
+
+test "a Given line is read however it's spaced, and worded as it's usually typed" {
+  (sample, gap) = (each(Sample.all), each(" ", " \t ", "\u{a0}", "\u{3000}\u{202f}"))
+  (pad, end) = (if each(true, false) { gap } else { "" }, each("", "\r"))
+  typed = sample.line.replace(", ", ",").replace(" ", gap).replace(",", "{pad},{pad}")
+  provision = parse(with_givens("{pad}Given{pad}:{pad}{typed}{pad}{end}"))
+  expect provision.givens == [Given { form: sample.form, labels: sample.labels }]
+  expect provision.givens[0].wording(provision.labels) == sample.line
+  expect Provision { ..provision, givens: [] } == parse(with_givens(""))
+}
+
+test "Given lines come after any title, with blank lines between them" {
+  text = with_givens("# T\n\nGiven: b implies a\n \r\n\u{a0}\nGiven: d implies c\n\u{3000}\n")
+  expect parse(text).givens.map(line => line.labels) == [[1, 0], [3, 2]]
+  expect refusal(with_givens("Given: b implies a\n# T")).starts_with("2:1 expected a heading")
+}
+
+test "inside a version, a Given line is only words" {
+  provision = parse(with_first("Given: a implies b\n[a: x]\nGiven: nothing"))
+  expect provision.givens == []
+  expect provision.first.paragraphs == ["Given: a implies b x Given: nothing"]
+}
+
+test "any label can be named" {
+  words = [
+    "or", "and", "means", "implies", "at", "most", "one", "of", "exactly", "Given", "s.4", "居住",
+  ]
+  (sample, shift) = (each(Sample.all), each(0..words.size))
+  names = List.filled_by(4, at => words[(at + shift) % words.size])
+  line = sample.line.replace(",", " ,").words().map(word => {
+    if ["a", "b", "c", "d"].find(word) is some(at) { names[at] } else { word }
+  })
+
+  expect parse(with_givens("Given: {line.join(" ")}", names.join(" "))).givens
+    == [Given { form: sample.form, labels: sample.labels }]
+}
+
+test "a line in none of the forms is refused" {
+  line = each(
+    "Given:",
+    "Given",
+    "Given a implies b",
+    "given: a implies b",
+    "Given： a implies b",
+    "Given: a",
+    "Given: a implies",
+    "Given: a Implies b",
+    "Given: a implies\nb",
+    "Given\n: a implies b",
+    "Given: a implies b implies c",
+    "Given: a implies b or c",
+    "Given: a implies b;",
+    "Given: a implies ,",
+    "Given: [a: x] implies b",
+    "Given: a implies b ## A",
+    "Given: a means b",
+    "Given: a means b or",
+    "Given: a means b, c",
+    "Given: a means b or c d",
+    "Given: a means b, c or d",
+    "Given: , means b or c",
+    "Given: at most one of",
+    "Given: at most one of a",
+    "Given: at most one of a, b,",
+    "Given: at most one of a b",
+    "Given: at most one of a,,, b",
+    "Given: at most two of a, b, c",
+    "Given: exactly one of a",
+    "Given: exactly one of a or b",
+    "Given: exactly one of a，b",
+  )
+
+  said = refusal(with_givens("Given: c implies d\n\n{line}"))
+  expect said.starts_with(`3:1 expected "Given:" and then "a implies b", `)
+}
+
+test "a line that mixes and with or is refused" {
+  line = each("a means b and c or d", "a means b or c and d", "a means or or and and")
+  expect refusal(with_givens("Given: {line}")) == `1:1 a Given line can't mix "and" with "or"`
+}
+
+test "the limit on Given lines" {
+  forty = "Given: a implies b\n\n".repeat(40)
+  expect parse(with_givens(forty)).givens.size == 40
+  expect refusal(with_givens(forty + "Given: c implies d"))
+    == "81:1 the limit is 40 Given lines, and this is one more"
+}
+
+test "a label that's named twice in a line is refused" {
+  line = each("b implies b", "b means a or b", "a means b and b", "exactly one of b, c, b")
+  expect refusal(with_givens("\nGiven: {line}")) == `2:1 this line names the label "b" twice`
+}
+
+test "a Given line's labels are matched as in markup, and one version is enough to mark them" {
+  (marked, named) = (each(Name.all), each(Name.all))
+  versions = "## A\n[z: x]\n## B\n[{marked.typed}: x]"
+  once = "Given: {named.typed} implies z\n{versions}"
+  twice = "Given: {marked.typed} implies {named.typed}\n{versions}"
+  if marked.spelling == named.spelling {
+    expect parse(once).givens == [Given { form: :implies, labels: [1, 0] }]
+    expect parse(once).labels == ["z", marked.typed]
+    expect refusal(twice) == "1:1 this line names the label \"{named.typed}\" twice"
+  } else {
+    expect refusal(once) == "1:1 neither version marks the label \"{named.typed}\""
+    expect refusal(twice) == refusal(once)
+  }
+}
