@@ -1,5 +1,5 @@
 // What the drafter says of how conditions are related.
-import ./rule { Label }
+import ./rule { Facts, Label, LabelCount, holds }
 
 pub type Form = implies | means_any | means_all | at_most_one | exactly_one
 
@@ -16,4 +16,63 @@ pub fn Given.wording(self, label_names: [Text]) -> Text {
     :at_most_one => "at most one of {names.join(", ")}"
     :exactly_one => "exactly one of {names.join(", ")}"
   }
+}
+
+// What a Given line means. All the claims about what's possible are in terms of this.
+pub spec fn is_kept(line: Given, facts: Facts) -> Bool {
+  (subject, others) = (line.labels[0], line.labels[1..])
+  match line.form {
+    :implies => if holds(facts, subject) {
+      every label in others { holds(facts, label) }
+    }
+    :means_any => holds(facts, subject) == any label in others { holds(facts, label) }
+    :means_all => holds(facts, subject) == every label in others { holds(facts, label) }
+    :at_most_one => line.labels.count(label => holds(facts, label)) <= 1
+    :exactly_one => line.labels.count(label => holds(facts, label)) == 1
+  }
+}
+
+pub spec fn is_possible(givens: [Given], facts: Facts) -> Bool {
+  every line in givens { is_kept(line, facts) }
+}
+
+pub fn Given.allows(self, facts: Facts) -> Bool {
+  claim result == is_kept(self, facts)
+
+  (subject_holds, others) = (holds(facts, @labels[0]), @labels[1..])
+  match @form {
+    :implies => not subject_holds or others.all(label => holds(facts, label))
+    :means_any => subject_holds == others.any(label => holds(facts, label))
+    :means_all => subject_holds == others.all(label => holds(facts, label))
+    :at_most_one => @labels.count(label => holds(facts, label)) <= 1
+    :exactly_one => @labels.count(label => holds(facts, label)) == 1
+  }
+}
+
+// Every combination of the first `count` labels.
+fn combinations(count: LabelCount) -> List<Facts> {
+  List.filled_by(1 << count, facts => u32(facts))
+}
+
+// A condition that's unable to hold or unable to fail, once the Given line at `line` is added.
+pub data Stuck { line: Size, label: Label, always_holds: Bool }
+
+// Looks at the first `count` labels. Lines that contradict each other leave all of them stuck.
+pub fn first_stuck(givens: [Given], count: LabelCount) -> Stuck? {
+  if givens.is_empty() { return none }
+  var possible = combinations(count)
+  for at, line in givens {
+    possible.retain(facts => line.allows(facts))
+
+    // The line's own labels come first, since the drafter will look for them there.
+    for label in line.labels + List.filled_by(count, label => Label(label)) {
+      for always_holds in [false, true] {
+        if possible.all(facts => holds(facts, label) == always_holds) {
+          return Stuck { line: at, label, always_holds }
+        }
+      }
+    }
+  }
+
+  none
 }

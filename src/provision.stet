@@ -12,7 +12,7 @@
 import scan
 import unicode
 import ./given { Form, Given }
-import ./rule { Condition, Label, Rule, max_labels }
+import ./rule { Condition, Label, LabelCount, Rule, max_labels }
 
 pub data Provision {
   title: Text?,
@@ -65,7 +65,7 @@ pub fn parse(text: Str) -> Provision {
     fail reader.input.error("a provision has just two versions, so nothing can follow the second")
   }
 
-  givens = given_lines.map(line => reader.given_of(line))
+  givens = reader.givens(given_lines)
   Provision { title, givens, labels: reader.labels, first, second }
 }
 
@@ -209,6 +209,17 @@ fn form_mistake(words: [Text]) -> Text {
 
   "expected \"Given:\" and then \"a implies b\", \"a means b or c\", \"a means b and c\", "
     + "\"at most one of a, b\" or \"exactly one of a, b\""
+}
+
+// Lines that contradict each other would make any two versions agree, so they're refused.
+fn Reader.givens(self, lines: [GivenLine]) -> List<Given> {
+  givens = lines.map(line => @given_of(line))
+  stuck = given.first_stuck(givens, LabelCount(@labels.size)) else return givens
+  verb = if stuck.always_holds { "fail" } else { "hold" }
+  fail @input.error_at(
+    lines[stuck.line].start,
+    "with those above it, this Given line leaves \"{@labels[stuck.label]}\" unable to {verb}",
+  )
 }
 
 fn Reader.given_of(self, line: GivenLine) -> Given {

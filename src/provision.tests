@@ -388,3 +388,17 @@ test "a Given line's labels are matched as in markup, and one version is enough 
     expect refusal(twice) == refusal(once)
   }
 }
+
+test "the first line that leaves a condition unable to hold or to fail is refused" {
+  for (lines, place, stuck) in [
+    (["a implies b", "at most one of b, a", "b implies a"], "2:1", `"a" unable to hold`),
+    (["a implies b", "c implies d", "exactly one of b, a"], "3:1", `"b" unable to fail`),
+    // The condition needn't be in that line.
+    (["d implies a", "d implies b", "at most one of a, b"], "3:1", `"d" unable to hold`),
+    // Here nothing is possible.
+    (["c implies d", "d implies c", "exactly one of d, c"], "3:1", `"d" unable to hold`),
+  ] {
+    expect refusal(with_givens(lines.map(line => "Given: {line}").join("\n")))
+      == "{place} with those above it, this Given line leaves {stuck}"
+  }
+}

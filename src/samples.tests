@@ -1,4 +1,6 @@
 // Rules for the tests of several modules.
+import random
+import ./given { Form, Given }
 import ./pathway { Pathway }
 import ./rule { Condition, Label, Rule, max_labels }
 
@@ -42,6 +44,43 @@ pub fn Sketch.markup(self) -> Text {
     :any_of(parts) => "\{any: {parts.map(part => part.markup()).join(" or ")}}"
     :exception(part) => "unless \{not: {part.markup()}}"
   }
+}
+
+// Lines about the first `count` labels, of which there are at least three. They may contradict.
+pub fn any_givens(lines: Int, count: Int, edit rng: random.Rng) -> List<Given> {
+  var givens = List<Given>()
+  for _ in 0..lines {
+    form = Form.all[rng.below(Form.all.size)]
+    size = match form {
+      :implies => 2
+      :means_any | :means_all => rng.between(3, min(count, 4))
+      :at_most_one | :exactly_one => rng.between(2, min(count, 4))
+    }
+
+    labels = rng.sample(List.filled_by(count, label => Label(label)), size)
+    givens.push(Given { form, labels })
+  }
+
+  givens
+}
+
+// A plain model of what Given lines mean, which calls none of the program's code.
+pub fn keeps_all(givens: [Given], facts: u32) -> Bool {
+  givens.all(line => {
+    var holding = List<Int>()
+    for at, label in line.labels {
+      if (facts >> label) % 2 == 1 { holding.push(at) }
+    }
+
+    match line.form {
+      :implies => holding != [0]
+      :means_any => holding.is_empty() or (holding[0] == 0 and holding.size > 1)
+      :means_all => holding.size == line.labels.size
+        or (not holding.has(0) and holding.size < line.labels.size - 1)
+      :at_most_one => holding.size < 2
+      :exactly_one => holding.size == 1
+    }
+  })
 }
 
 // Writes a pathway briefly, as in "(0 & (1 | -2))", where 2 is an exception.
