@@ -1,25 +1,28 @@
-// Decides whether two versions agree, by trying every combination of their conditions.
+// Decides whether two versions agree, by trying every possible combination of their conditions.
+import ./given { Given, is_possible }
 import ./pairing { Pair, Reach, is_due_to }
 import ./pathway { Pathway }
 import ./rule {
-  Facts, LabelCount, LabelSet, Rule, has_labels_below, holds, is_met, label_count, only,
+  Facts, LabelCount, LabelSet, Rule, has_labels_below, holds, is_met, only,
   other_labels_are_ignored,
 }
 import ./trace { Trace }
+import ./verdict { agree_under }
 
 pub type Side = first | second
 
 // A case that passes the version on one side, and fails the other.
 pub data Difference { passed: Side, facts: Facts }
 
-pub spec fn passes_only(passed: Rule, failed: Rule, facts: Facts) -> Bool {
-  is_met(passed, facts) and not is_met(failed, facts)
+// A case that isn't possible doesn't count.
+pub spec fn passes_only(passed: Rule, failed: Rule, givens: [Given], facts: Facts) -> Bool {
+  is_possible(givens, facts) and is_met(passed, facts) and not is_met(failed, facts)
 }
 
-pub spec fn is_real(case: Difference, first: Rule, second: Rule) -> Bool {
+pub spec fn is_real(case: Difference, first: Rule, second: Rule, givens: [Given]) -> Bool {
   match case.passed {
-    :first => passes_only(first, second, case.facts)
-    :second => passes_only(second, first, case.facts)
+    :first => passes_only(first, second, givens, case.facts)
+    :second => passes_only(second, first, givens, case.facts)
   }
 }
 
@@ -29,11 +32,12 @@ pub data Undrawn { case: Difference, slip: LabelSet }
 
 pub data Differences { traced: List<Difference>, undrawn: List<Undrawn> }
 
-// Covers all the cases that pass just the rule on `side`.
+// Covers all the possible cases that pass just the rule on `side`.
 pub spec fn shows_every_pair(
   side: Side,
   passed: Rule,
   failed: Rule,
+  givens: [Given],
   pairs: [Pair],
   traced: [Difference],
   undrawn: [Undrawn],
@@ -42,7 +46,7 @@ pub spec fn shows_every_pair(
   every pair in pairs {
     every reach: Reach {
       every facts: Facts {
-        if passes_only(passed, failed, facts) and is_within_labels(facts, passed, failed) {
+        if passes_only(passed, failed, givens, facts) and is_within_labels(facts, passed, failed) {
           is_shown(
             Difference { passed: side, facts },
             pair,
@@ -86,34 +90,44 @@ spec fn look_alike(pathways: (Pathway, Pathway), one: Facts, other: Facts) -> Bo
   traces(pathways, one) == traces(pathways, other)
 }
 
-// Returns cases that show where the versions differ, so none if they're equivalent. They'll be
+// Returns possible cases that show where the versions differ, so none if they agree. They'll be
 // traced through `pathways`.
-pub fn differences(first: Rule, second: Rule, pathways: (Pathway, Pathway)) -> Differences {
-  claim result.traced.is_empty()
-    == every facts: Facts { is_met(first, facts) == is_met(second, facts) }
+pub fn differences(
+  first: Rule,
+  second: Rule,
+  givens: [Given],
+  pathways: (Pathway, Pathway),
+) -> Differences {
+  claim result.traced.is_empty() == agree_under(givens, first, second)
 
-  claim every case in result.traced { is_real(case, first, second) }
-  claim every undrawn in result.undrawn { is_real(undrawn.case, first, second) }
+  claim every case in result.traced { is_real(case, first, second, givens) }
+  claim every undrawn in result.undrawn { is_real(undrawn.case, first, second, givens) }
 
   // Neither direction is left out.
   claim every facts: Facts {
-    if passes_only(first, second, facts) { result.traced.any(found => found.passed == :first) }
+    if passes_only(first, second, givens, facts) {
+      result.traced.any(found => found.passed == :first)
+    }
   }
 
   claim every facts: Facts {
-    if passes_only(second, first, facts) { result.traced.any(found => found.passed == :second) }
+    if passes_only(second, first, givens, facts) {
+      result.traced.any(found => found.passed == :second)
+    }
   }
 
   claim result.traced.all_distinct(found => (found.passed, traces(pathways, found.facts)))
 
   claim if pairing.pairs(first, second) returns pairs {
-    shows_every_pair(:first, first, second, pairs, result.traced, result.undrawn, pathways)
-      and shows_every_pair(:second, second, first, pairs, result.traced, result.undrawn, pathways)
+    shows_every_pair(:first, first, second, givens, pairs, result.traced, result.undrawn, pathways)
+      and shows_every_pair(
+        :second, second, first, givens, pairs, result.traced, result.undrawn, pathways,
+      )
   }
 
   pairs = pairing.pairs(first, second)
-  only_first = telling_cases(:first, first, second, pairs, pathways)
-  only_second = telling_cases(:second, second, first, pairs, pathways)
+  only_first = telling_cases(:first, first, second, givens, pairs, pathways)
+  only_second = telling_cases(:second, second, first, givens, pairs, pathways)
   Differences {
     traced: only_first.traced + only_second.traced,
     undrawn: only_first.undrawn + only_second.undrawn,
@@ -137,25 +151,28 @@ fn telling_cases(
   side: Side,
   passed: Rule,
   failed: Rule,
+  givens: [Given],
   pairs: [Pair],
   pathways: (Pathway, Pathway),
 ) -> Differences {
   claim result.traced.all_distinct(case => traces(pathways, case.facts))
   claim every case in result.traced {
-    case.passed == side and passes_only(passed, failed, case.facts)
+    case.passed == side and passes_only(passed, failed, givens, case.facts)
   }
 
   claim every undrawn in result.undrawn {
-    undrawn.case.passed == side and passes_only(passed, failed, undrawn.case.facts)
+    undrawn.case.passed == side and passes_only(passed, failed, givens, undrawn.case.facts)
   }
 
   claim if result.traced.is_empty() {
-    every facts: Facts { not passes_only(passed, failed, facts) }
+    every facts: Facts { not passes_only(passed, failed, givens, facts) }
   }
 
-  claim shows_every_pair(side, passed, failed, pairs, result.traced, result.undrawn, pathways)
+  claim shows_every_pair(
+    side, passed, failed, givens, pairs, result.traced, result.undrawn, pathways,
+  )
 
-  cases = cases_passing_only(passed, failed).sorted_by(facts => facts.count_ones())
+  cases = cases_passing_only(passed, failed, givens).sorted_by(facts => facts.count_ones())
   if cases.is_empty() { return Differences { traced: [], undrawn: [] } }
 
   // Leaving out the pairs that always agree saves searching every case for each of them.
@@ -302,34 +319,36 @@ fn obstacles(rule: Rule, facts: Facts, is_negated: Bool) -> LabelSet {
   }
 }
 
-fn cases_passing_only(passed: Rule, failed: Rule) -> List<Facts> {
-  claim every facts in result { passes_only(passed, failed, facts) }
+fn cases_passing_only(passed: Rule, failed: Rule, givens: [Given]) -> List<Facts> {
+  claim every facts in result { passes_only(passed, failed, givens, facts) }
   claim if result.is_empty() {
-    every facts: Facts { not passes_only(passed, failed, facts) }
+    every facts: Facts { not passes_only(passed, failed, givens, facts) }
   }
 
   claim every facts: Facts {
-    if passes_only(passed, failed, facts) and is_within_labels(facts, passed, failed) {
+    if passes_only(passed, failed, givens, facts) and is_within_labels(facts, passed, failed) {
       result.has(facts)
     }
   }
 
-  count = max(label_count(passed), label_count(failed))
+  count = given.labels_to_try(passed, failed, givens)
   end = u32(1) << count
   var cases = List<Facts>()
   for facts in 0..end {
     invariant every tried in 0..facts {
-      if passes_only(passed, failed, tried) { cases.has(tried) }
+      if passes_only(passed, failed, givens, tried) { cases.has(tried) }
     }
 
-    if passed.passes(facts) and not failed.passes(facts) { cases.push(facts) }
+    if passed.passes(facts) and not failed.passes(facts) and given.all_allow(givens, facts) {
+      cases.push(facts)
+    }
   }
 
   // A case that wasn't tried only adds conditions that neither rule mentions.
   prove if cases.is_empty() {
-    every facts: Facts { not passes_only(passed, failed, facts) }
+    every facts: Facts { not passes_only(passed, failed, givens, facts) }
   } by {
-    prove every facts: Facts { not passes_only(passed, failed, facts) } by {
+    prove every facts: Facts { not passes_only(passed, failed, givens, facts) } by {
       // Both rules treat it like the case without those conditions, which was tried.
       other_labels_are_ignored(passed, count, facts)
       other_labels_are_ignored(failed, count, facts)

@@ -1,13 +1,13 @@
 import random
 import ./rule { Label, max_labels }
-import ./samples { FewLabels, Sketch, leaf, sketch_cases }
+import ./samples { FewLabels, Sketch, any_givens, keeps_all, leaf, sketch_cases }
 
 fn pathways_of(first: Rule, second: Rule) -> (Pathway, Pathway) {
   (pathway.of_rule(first), pathway.of_rule(second))
 }
 
-fn differences_of(first: Rule, second: Rule) -> List<Difference> {
-  differences(first, second, pathways_of(first, second)).traced
+fn differences_of(first: Rule, second: Rule, givens: [Given] = []) -> List<Difference> {
+  differences(first, second, givens, pathways_of(first, second)).traced
 }
 
 test "an and that reaches further in one version" {
@@ -113,7 +113,7 @@ fn mends(first: Sketch, second: Sketch, pair: Pair, pairs: [Pair], facts: u32) -
   ].count(agree => agree)
 }
 
-fn model(first: Sketch, second: Sketch, side: Side) -> List<Difference> {
+fn model(first: Sketch, second: Sketch, givens: [Given], side: Side) -> List<Difference> {
   (first_rule, second_rule) = (first.rule(), second.rule())
   pairs = pairing.pairs(first_rule, second_rule)
   (left, right) = pathways_of(first_rule, second_rule)
@@ -122,6 +122,7 @@ fn model(first: Sketch, second: Sketch, side: Side) -> List<Difference> {
   var cases = List<u32>()
   for size in 0..=5 {
     for facts in 0..sketch_cases {
+      if not keeps_all(givens, facts) { continue }
       if facts.count_ones() == size and passed.is_true(facts) and not failed.is_true(facts) {
         cases.push(facts)
       }
@@ -157,9 +158,9 @@ fn model(first: Sketch, second: Sketch, side: Side) -> List<Difference> {
   cases.filter(facts => chosen.has(facts)).map(facts => Difference { passed: side, facts })
 }
 
-fn expect_model(first: Sketch, second: Sketch) {
-  expect differences_of(first.rule(), second.rule())
-    == model(first, second, :first) + model(first, second, :second)
+fn expect_model(first: Sketch, second: Sketch, givens: [Given] = []) {
+  expect differences_of(first.rule(), second.rule(), givens)
+    == model(first, second, givens, :first) + model(first, second, givens, :second)
 }
 
 test "the cases are those that a plain model chooses" (first: Sketch, second: Sketch) {
@@ -194,11 +195,26 @@ test "the model agrees where some slips pair off and some don't" (seed: u64) {
   expect_model(first, second)
 }
 
+test "with Given lines, the model chooses from the possible cases" (
+  first: Sketch,
+  second: Sketch,
+  seed: u64,
+) {
+  var rng = random.new(seed), labels: List<FewLabels> = [0, 1, 2, 3, 4]
+  givens = any_givens(rng.between(1, 3), 5, edit rng)
+  rng.shuffle(edit labels)
+  (tidy, slipped) = with_slips(labels, edit rng)
+  expect_model(tidy, slipped, givens)
+
+  // Only labels that are marked can be named, so these are made to mark them all.
+  expect_model(:all_of([first, tidy]), :any_of([second, tidy]), givens)
+}
+
 // Returns how many cases were only given in words.
 fn expect_no_slip_is_missed(first: Sketch, second: Sketch) -> Int {
   (first_rule, second_rule) = (first.rule(), second.rule())
   pairs = pairing.pairs(first_rule, second_rule)
-  found = differences(first_rule, second_rule, pathways_of(first_rule, second_rule))
+  found = differences(first_rule, second_rule, [], pathways_of(first_rule, second_rule))
   given = found.traced + found.undrawn.map(undrawn => undrawn.case)
   for facts in 0..sketch_cases {
     if first.is_true(facts) == second.is_true(facts) { continue }

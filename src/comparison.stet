@@ -1,25 +1,37 @@
 // All that's found out about a provision. The report and the picture are both made from this.
 import ./arrange
 import ./compare { Difference, Undrawn, is_real, passes_only, shows_every_pair }
+import ./given { is_possible }
 import ./pairing
 import ./pathway { Pathway, drawn, lets_through }
 import ./provision { Provision }
 import ./rule { Facts, Rule, is_met, written }
+import ./verdict { Verdict, agree_under }
 
 pub type Comparison {
   pub readonly provision: Provision,
   pub readonly first: Pathway,
   pub readonly second: Pathway,
+  pub readonly verdict: Verdict,
   pub readonly differences: List<Difference>,
   pub readonly undrawn: List<Undrawn>,
 }
   // Rearranging changed neither version's meaning or wording.
   claim stands_for(@first, @provision.first.rule) and stands_for(@second, @provision.second.rule)
 
-  // There's no case to trace exactly when every combination gives the same result.
-  claim @differences.is_empty() == every facts: Facts {
+  // The versions are said to agree exactly when every possible combination gives the same result,
+  // and just then there's no case to trace.
+  claim (@verdict is not :differ)
+    == agree_under(@provision.givens, @provision.first.rule, @provision.second.rule)
+  claim @differences.is_empty() == (@verdict is not :differ)
+
+  // They're called equivalent exactly when every combination does, possible or not.
+  claim (@verdict is :equivalent) == every facts: Facts {
     is_met(@provision.first.rule, facts) == is_met(@provision.second.rule, facts)
   }
+
+  // A traced case is possible.
+  claim every case in @differences { is_possible(@provision.givens, case.facts) }
 
   // A traced case gets through the pathway that it names, and not through the other.
   claim every case in @differences {
@@ -27,20 +39,20 @@ pub type Comparison {
       and lets_through(@second, case.facts) == (case.passed == :second)
   }
 
-  // A case that's only given in words also passes just the version that it names.
+  // A case that's only given in words is also possible, and passes just the version that it names.
   claim every undrawn in @undrawn {
-    is_real(undrawn.case, @provision.first.rule, @provision.second.rule)
+    is_real(undrawn.case, @provision.first.rule, @provision.second.rule, @provision.givens)
   }
 
-  // A version that alone passes some case gets a traced one.
+  // A version that alone passes some possible case gets a traced one.
   claim every facts: Facts {
-    if passes_only(@provision.first.rule, @provision.second.rule, facts) {
+    if passes_only(@provision.first.rule, @provision.second.rule, @provision.givens, facts) {
       @differences.any(case => case.passed == :first)
     }
   }
 
   claim every facts: Facts {
-    if passes_only(@provision.second.rule, @provision.first.rule, facts) {
+    if passes_only(@provision.second.rule, @provision.first.rule, @provision.givens, facts) {
       @differences.any(case => case.passed == :second)
     }
   }
@@ -66,14 +78,25 @@ pub fn Comparison.of(provision: Provision) -> Comparison {
 
   // No pair that changes the result is passed over.
   claim if pairing.pairs(provision.first.rule, provision.second.rule) returns pairs {
-    (one, other) = (provision.first.rule, provision.second.rule)
-    pathways = (result.first, result.second)
-    shows_every_pair(:first, one, other, pairs, result.differences, result.undrawn, pathways)
-      and shows_every_pair(:second, other, one, pairs, result.differences, result.undrawn, pathways)
+    (one, other, givens) = (provision.first.rule, provision.second.rule, provision.givens)
+    (traced, pathways) = (result.differences, (result.first, result.second))
+    shows_every_pair(:first, one, other, givens, pairs, traced, result.undrawn, pathways)
+      and shows_every_pair(:second, other, one, givens, pairs, traced, result.undrawn, pathways)
   }
 
-  (first, second) =
-    arrange.to_match(pathway.of_rule(provision.first.rule), pathway.of_rule(provision.second.rule))
-  found = compare.differences(provision.first.rule, provision.second.rule, (first, second))
-  Comparison { provision, first, second, differences: found.traced, undrawn: found.undrawn }
+  (first_rule, second_rule) = (provision.first.rule, provision.second.rule)
+  (first, second) = arrange.to_match(pathway.of_rule(first_rule), pathway.of_rule(second_rule))
+  found = compare.differences(first_rule, second_rule, provision.givens, (first, second))
+  Comparison {
+    provision,
+    first,
+    second,
+    verdict: if found.traced.is_empty() {
+      verdict.of_agreeing(first_rule, second_rule, provision.givens)
+    } else {
+      :differ
+    },
+    differences: found.traced,
+    undrawn: found.undrawn,
+  }
 }

@@ -1,5 +1,5 @@
 // What the drafter says of how conditions are related.
-import ./rule { Facts, Label, LabelCount, holds }
+import ./rule { Facts, Label, LabelCount, Rule, has_labels_below, holds, label_count }
 
 pub type Form = implies | means_any | means_all | at_most_one | exactly_one
 
@@ -49,8 +49,29 @@ pub fn Given.allows(self, facts: Facts) -> Bool {
   }
 }
 
+pub fn all_allow(givens: [Given], facts: Facts) -> Bool {
+  claim result == is_possible(givens, facts)
+
+  givens.all(line => line.allows(facts))
+}
+
+// One more than the highest label that the rules or the lines mention.
+pub fn labels_to_try(first: Rule, second: Rule, givens: [Given]) -> LabelCount {
+  claim has_labels_below(first, result) and has_labels_below(second, result)
+  claim every line in givens {
+    every label in line.labels { label < result }
+  }
+
+  var count: LabelCount = max(label_count(first), label_count(second))
+  for line in givens {
+    for label in line.labels { count = max(count, label + 1) }
+  }
+
+  count
+}
+
 // Every combination of the first `count` labels.
-fn combinations(count: LabelCount) -> List<Facts> {
+pub fn combinations(count: LabelCount) -> List<Facts> {
   List.filled_by(1 << count, facts => u32(facts))
 }
 

@@ -1,6 +1,6 @@
 // provision [FILE] [-o SVG]
 //
-// Like diff, it exits with 0 if the versions are equivalent, 1 if they differ and 2 for trouble.
+// Like diff, it exits with 0 if the versions agree, 1 if they differ and 2 for trouble.
 import cli
 import io
 import scan
@@ -11,7 +11,7 @@ import ./provision
 import ./report
 
 // Draws two language versions of a provision as matching pathways, in SVG.
-// Exits with 0 if they're equivalent, 1 if they differ, and 2 if there's a problem.
+// Exits with 0 if they agree, 1 if they differ, and 2 if there's a problem.
 data Options {
   file: cli.File?,  // the marked-up provision, with up to 20 labels (default: standard input)
   out: cli.File?,   // where to save the picture (default: standard output)

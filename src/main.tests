@@ -338,3 +338,110 @@ test "those brackets are words if they're escaped, or don't look like markup" wi
     expect page.lines("wording").join("").contains("年滿65歲［注：按周歲計］")
   })
 }
+
+// The exit code, and the lines of the findings.
+fn run_with(givens: Str, english: Str, french: Str) -> (Int, List<Text>) {
+  result =
+    run_command("-o p.svg", input: "{givens}\n## English\n{english}\n## Français\n{french}\n")
+  expect result.stdout == ""
+  (Int(result.exit_code), result.stderr.lines().map(line => Text(line)))
+}
+
+const en_bands: Str = `{any: [over70: is 70], or {all: [over65: is 65] and [lowincome: is poor]}}`
+
+const fr_bands: Str =
+  `{all: [over65: a 65 ans] et {any: [lowincome: est pauvre] ou [over70: a 70 ans]}}`
+
+test "versions that only differ in cases that aren't possible agree" with scenarios {
+  with_tool(() => {
+    expect run_with("", en_bands, fr_bands).0 == 1
+    expect run_with("# Allowance\nGiven: over70 implies over65\n", en_bands, fr_bands)
+      == (
+        0,
+        [
+          "The versions agree in all 6 possible combinations of 3 conditions, but only because of what's given.",
+        ],
+      )
+    expect viewer.view(read_file("p.svg") else "").page.all("traced").is_empty()
+  })
+}
+
+test "versions that agree without what's given are equivalent, in every combination"
+    with scenarios {
+  with_tool(() => {
+    expect run_with(
+      "Given: qualified means licensed and insured",
+      `{any: [qualified: is qualified], or {all: [licensed: is licensed] and [insured: is insured]}}`,
+      `{any: {all: [insured: est assuré] et [licensed: a un permis]}, ou [qualified: est qualifié]}`,
+    )
+      == (
+        0,
+        ["The versions are equivalent: all 8 combinations of 3 conditions give the same result."],
+      )
+  })
+}
+
+test "an implied condition is among those that hold" with scenarios {
+  with_tool(() => {
+    expect run_with(
+      "Given: over70 implies over65",
+      `{all: [resident: lives here] {any: {all: [over65: is 65] [lowincome: is poor]} [over70: is 70]}}`,
+      `{any: [over70: a 70 ans] {all: [over65: a 65 ans] [lowincome: est pauvre] [resident: réside ici]}}`,
+    )
+      == (
+        1,
+        [
+          "The versions differ.",
+          "This case passes Français but fails English. Holds: over65, over70. Doesn't hold: resident, lowincome.",
+        ],
+      )
+  })
+}
+
+test "each paragraph gets its simplest possible case" with scenarios {
+  with_tool(() => {
+    expect run_with(
+      "Given: over70 implies over65",
+      `{any: {all: [over70: is 70] [resident: lives here]} {all: [over65: is 65] [lowincome: is poor]}}`,
+      `{any: {any: [over70: a 70 ans] [resident: réside ici]} {any: [over65: a 65 ans] [lowincome: est pauvre]}}`,
+    )
+      == (
+        1,
+        [
+          "The versions differ.",
+          "This case passes Français but fails English. Holds: resident. Doesn't hold: over70, over65, lowincome.",
+          "This case passes Français but fails English. Holds: over65. Doesn't hold: over70, resident, lowincome.",
+        ],
+      )
+  })
+}
+
+test "a case that's given in words is possible too" with scenarios {
+  with_tool(() => {
+    (_, findings) = run_with(
+      "Given: b implies y",
+      `{all: {not: [x: x]} {all: [a: a] [c: c]}}`,
+      `{all: [x: x] {all: {all: [a: a] [b: b]} {all: [c: c] [d: d]}} [y: y]}`,
+    )
+
+    expect findings.filter(line => line.starts_with("A slip in")) == [
+      "A slip in c, d also gives a case that passes English but fails Français, {not_drawn}. Holds: a, c, b, y. Doesn't hold: x, d.",
+    ]
+  })
+}
+
+test "Given lines that can't be used are refused" with scenarios {
+  with_tool(() => {
+    contradiction = """
+      # Allowance
+      Given: over70 implies over65
+      Given: at most one of over65, over70
+      Given: over65 implies over70
+      """
+    versions = "\n## English\n{en_bands}\n## Français\n{fr_bands}\n"
+    expect refusal_of(contradiction + versions)
+      == `line 3, column 1: with those above it, this Given line leaves "over70" unable to hold`
+    expect refusal_of("Given: over70 implies over60" + versions)
+      == `line 1, column 1: neither version marks the label "over60"`
+  })
+}

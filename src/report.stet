@@ -5,11 +5,16 @@ import ./provision { Provision }
 import ./rule { Label, holds }
 
 pub fn verdict(comparison: Comparison) -> Text {
-  if not comparison.differences.is_empty() { return "The versions differ." }
   count = comparison.provision.labels.size
   conditions = count.with_noun("condition", "conditions")
   combinations = Int(2).pow(count).with_commas()
-  "The versions are equivalent: all {combinations} combinations of {conditions} give the same result."
+  match comparison.verdict {
+    :differ => "The versions differ."
+    :equivalent => "The versions are equivalent: all {combinations} combinations of {conditions} give the same result."
+    :agree_as_given(agreement) =>
+      "The versions agree in all {agreement.possible.with_commas()} possible combinations of "
+        + "{conditions}, but only because of what's given."
+  }
 }
 
 pub fn outcome(provision: Provision, difference: Difference) -> Text {
