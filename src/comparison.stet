@@ -6,7 +6,7 @@ import ./pairing
 import ./pathway { Pathway, drawn, lets_through }
 import ./provision { Provision }
 import ./rule { Facts, Rule, is_met, written }
-import ./verdict { Verdict, agree_under }
+import ./verdict { Verdict, agree_under, are_just_enough }
 
 pub type Comparison {
   pub readonly provision: Provision,
@@ -28,6 +28,12 @@ pub type Comparison {
   // They're called equivalent exactly when every combination does, possible or not.
   claim (@verdict is :equivalent) == every facts: Facts {
     is_met(@provision.first.rule, facts) == is_met(@provision.second.rule, facts)
+  }
+
+  // The lines that it relies on were given, and are just enough.
+  claim if @verdict is :agree_as_given(agreement) {
+    are_just_enough(agreement.relies_on, @provision.first.rule, @provision.second.rule)
+      and every line in agreement.relies_on { @provision.givens.has(line) }
   }
 
   // A traced case is possible.

@@ -360,9 +360,38 @@ test "versions that only differ in cases that aren't possible agree" with scenar
         0,
         [
           "The versions agree in all 6 possible combinations of 3 conditions, but only because of what's given.",
+          "Relies on: over70 implies over65.",
         ],
       )
     expect viewer.view(read_file("p.svg") else "").page.all("traced").is_empty()
+  })
+}
+
+test "only the Given lines that are needed are relied on" with scenarios {
+  with_tool(() => {
+    givens = """
+      Given: at most one of married, partner
+      Given: spouse means married or partner
+
+      Given :  exactly one of adult,   minor
+      """
+    (code, findings) = run_with(
+      givens,
+      `{all: [spouse: is the member’s spouse] and [adult: is an adult]}`,
+      `{all: {any: [married: est l’époux] ou [partner: le conjoint]}, sauf {not: [minor: mineur]}}`,
+    )
+
+    expect code == 0
+    expect findings == [
+      "The versions agree in all 6 possible combinations of 5 conditions, but only because of what's given.",
+      "Relies on: spouse means married or partner.",
+      "Relies on: exactly one of adult, minor.",
+      "Marked only in English: spouse, adult.",
+      "Marked only in Français: married, partner, minor.",
+    ]
+
+    page = viewer.view(read_file("p.svg") else "").page
+    expect page.lines("good") == findings[..1] and page.lines("reliance") == findings[1..3]
   })
 }
 

@@ -36,6 +36,10 @@ pub fn svg(comparison: Comparison) -> Text {
   page.write(title, Pen { style: :title, class: "title" }.directed_by(title))
   verdict_class = if comparison.differences.is_empty() { "good" } else { "bad" }
   page.write(report.verdict(comparison), Pen { style: :heading, class: verdict_class })
+  for line in report.reliances(comparison) {
+    page.write(line, Pen { style: :prose, class: "reliance" })
+  }
+
   for warning in report.unmatched_labels(provision) {
     page.write(warning, Pen { style: :prose, class: "warning" })
   }

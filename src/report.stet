@@ -17,6 +17,11 @@ pub fn verdict(comparison: Comparison) -> Text {
   }
 }
 
+pub fn reliances(comparison: Comparison) -> List<Text> {
+  :agree_as_given(agreement) = comparison.verdict else return []
+  agreement.relies_on.map(line => "Relies on: {line.wording(comparison.provision.labels)}.")
+}
+
 pub fn outcome(provision: Provision, difference: Difference) -> Text {
   "This case {passes_and_fails(provision, difference)}"
 }
@@ -81,5 +86,7 @@ pub fn summary(comparison: Comparison) -> Text {
     "{undrawn_outcome(provision, found)}. {facts(provision, found.case)}"
   })
 
-  ([verdict(comparison)] + unmatched_labels(provision) + cases + undrawn).join("\n")
+  (
+    [verdict(comparison)] + reliances(comparison) + unmatched_labels(provision) + cases + undrawn
+  ).join("\n")
 }
