@@ -6,13 +6,15 @@ import ./pairing
 import ./pathway { Pathway, drawn, lets_through }
 import ./provision { Provision }
 import ./rule { Facts, Rule, is_met, written }
-import ./verdict { Verdict, agree_under, are_just_enough }
+import ./verdict { Verdict, agree_under, are_just_enough, passes_none }
 
 pub type Comparison {
   pub readonly provision: Provision,
   pub readonly first: Pathway,
   pub readonly second: Pathway,
   pub readonly verdict: Verdict,
+  pub readonly first_is_ruled_out: Bool,
+  pub readonly second_is_ruled_out: Bool,
   pub readonly differences: List<Difference>,
   pub readonly undrawn: List<Undrawn>,
 }
@@ -35,6 +37,12 @@ pub type Comparison {
     are_just_enough(agreement.relies_on, @provision.first.rule, @provision.second.rule)
       and every line in agreement.relies_on { @provision.givens.has(line) }
   }
+
+  // A version is ruled out exactly when there are Given lines, and no possible case passes it.
+  claim @first_is_ruled_out
+    == (not @provision.givens.is_empty() and passes_none(@provision.first.rule, @provision.givens))
+  claim @second_is_ruled_out
+    == (not @provision.givens.is_empty() and passes_none(@provision.second.rule, @provision.givens))
 
   // A traced case is possible.
   claim every case in @differences { is_possible(@provision.givens, case.facts) }
@@ -102,6 +110,8 @@ pub fn Comparison.of(provision: Provision) -> Comparison {
     } else {
       :differ
     },
+    first_is_ruled_out: verdict.is_ruled_out(first_rule, provision.givens),
+    second_is_ruled_out: verdict.is_ruled_out(second_rule, provision.givens),
     differences: found.traced,
     undrawn: found.undrawn,
   }

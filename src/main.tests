@@ -459,6 +459,42 @@ test "a case that's given in words is possible too" with scenarios {
   })
 }
 
+const both_statuses: Str = `{all: [citizen: citizens] and [permanent: permanent residents]}`
+const either_status: Str = `{any: [citizen: le citoyen] ou [permanent: le résident permanent]}`
+const one_status: Str = "Given: at most one of citizen, permanent"
+
+test "a version that no possible case passes is named, after any unmatched labels" with scenarios {
+  with_tool(() => {
+    (code, findings) =
+      run_with(one_status, both_statuses, "\{all: {either_status} [adult: majeur]}")
+    expect code == 1
+    expect findings[..3] == [
+      "The versions differ.",
+      "Marked only in Français: adult.",
+      "No possible case passes English.",
+    ]
+
+    expect findings[3..].all(line => line.starts_with("This case passes Français"))
+    expect viewer.view(read_file("p.svg") else "").page.lines("warning") == findings[1..3]
+    expect run_with(one_status, both_statuses, either_status).1[1]
+      == "No possible case passes English."
+    expect run_with(one_status, either_status, both_statuses).1[1]
+      == "No possible case passes Français."
+  })
+}
+
+test "that warning comes with any verdict, but only if there are Given lines" with scenarios {
+  with_tool(() => {
+    nobody = "\{all: {both_statuses} \{not: [citizen: x]}}"
+    warnings: List<Text> = ["No possible case passes English.", "No possible case passes Français."]
+    (code, findings) = run_with(one_status, nobody, both_statuses)
+    expect code == 0 and findings[1] == "Relies on: at most one of citizen, permanent."
+    expect findings[2..] == warnings
+    expect run_with("Given: citizen implies permanent", nobody, nobody).1[1..] == warnings
+    expect run_with("", nobody, nobody).1[1..] == []
+  })
+}
+
 test "Given lines that can't be used are refused" with scenarios {
   with_tool(() => {
     contradiction = """

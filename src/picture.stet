@@ -40,7 +40,7 @@ pub fn svg(comparison: Comparison) -> Text {
     page.write(line, Pen { style: :prose, class: "reliance" })
   }
 
-  for warning in report.unmatched_labels(provision) {
+  for warning in report.warnings(comparison) {
     page.write(warning, Pen { style: :prose, class: "warning" })
   }
 

@@ -58,9 +58,23 @@ pub fn facts(provision: Provision, difference: Difference) -> Text {
   sentences.join(" ")
 }
 
+pub fn warnings(comparison: Comparison) -> List<Text> {
+  provision = comparison.provision
+  var lines = unmatched_labels(provision)
+  if comparison.first_is_ruled_out {
+    lines.push("No possible case passes {provision.first.name}.")
+  }
+
+  if comparison.second_is_ruled_out {
+    lines.push("No possible case passes {provision.second.name}.")
+  }
+
+  lines
+}
+
 // A label that's in just one version is either a missing condition or a typing mistake.
-pub fn unmatched_labels(provision: Provision) -> List<Text> {
-  var warnings = List<Text>()
+fn unmatched_labels(provision: Provision) -> List<Text> {
+  var lines = List<Text>()
   for (version, other) in [
     (provision.first, provision.second),
     (provision.second, provision.first),
@@ -71,11 +85,11 @@ pub fn unmatched_labels(provision: Provision) -> List<Text> {
     }
 
     if not names.is_empty() {
-      warnings.push("Marked only in {version.name}: {names.join(", ")}.")
+      lines.push("Marked only in {version.name}: {names.join(", ")}.")
     }
   }
 
-  warnings
+  lines
 }
 
 pub fn summary(comparison: Comparison) -> Text {
@@ -86,7 +100,7 @@ pub fn summary(comparison: Comparison) -> Text {
     "{undrawn_outcome(provision, found)}. {facts(provision, found.case)}"
   })
 
-  (
-    [verdict(comparison)] + reliances(comparison) + unmatched_labels(provision) + cases + undrawn
-  ).join("\n")
+  ([verdict(comparison)] + reliances(comparison) + warnings(comparison) + cases + undrawn).join(
+    "\n"
+  )
 }

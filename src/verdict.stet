@@ -55,3 +55,16 @@ fn needed(givens: [Given], cases: [Facts]) -> List<Given> {
 
   kept
 }
+
+pub spec fn passes_none(rule: Rule, givens: [Given]) -> Bool {
+  every facts: Facts { not (is_possible(givens, facts) and is_met(rule, facts)) }
+}
+
+// True if there are Given lines, and no possible case passes the rule.
+pub fn is_ruled_out(rule: Rule, givens: [Given]) -> Bool {
+  claim result == (not givens.is_empty() and passes_none(rule, givens))
+
+  if givens.is_empty() { return false }
+  cases = combinations(given.labels_to_try(rule, rule, givens))
+  not cases.any(facts => given.all_allow(givens, facts) and rule.passes(facts))
+}
