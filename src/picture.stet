@@ -44,6 +44,10 @@ pub fn svg(comparison: Comparison) -> Text {
     page.write(warning, Pen { style: :prose, class: "warning" })
   }
 
+  for line in provision.givens {
+    page.write("Given: {line.wording(provision.labels)}", Pen { style: :prose, class: "given" })
+  }
+
   page.add_texts(provision.first, provision.second)
   if comparison.differences.is_empty() { page.add_pathways(comparison, none) }
   for difference in comparison.differences {

@@ -2,9 +2,10 @@
 import random
 import ./areas { connects }
 import ./drafter
+import ./given { Given }
 import ./provision { Provision }
-import ./rule { Condition, Rule }
-import ./samples { Sketch, UpToLimit, is_wrapping_of }
+import ./rule { Condition, LabelCount, Rule }
+import ./samples { Sketch, UpToLimit, any_givens, is_wrapping_of, keeps_all }
 import ./viewer { Element, Hue, View }
 
 fn picture_of(text: Str) -> Text { svg(Comparison.of(provision.parse(text))) }
@@ -370,5 +371,78 @@ test "boxes stay on their own card, and clear of each other" (labels: UpToLimit,
       expect card.top < box.top and box.bottom < card.bottom
       expect boxes.count(other => other.touches(box)) == 1
     }
+  }
+}
+
+test "every Given line is listed, between the findings and the versions' text" {
+  page = viewer.view(picture_of("""
+    Given :  at most one  of a ,b
+    Given:c\timplies\u{a0}a
+    ## A
+    \{all: [a: x] [b: x]}
+    ## B
+    \{all: [a: x] [b: x] [c: x]}
+    """)).page
+  expect page.children.filter(child => child.tag == "text").map(line => line.text)[1..8] == [
+    "The versions agree in all 4 possible combinations of 3 conditions, but only because of what's given.",
+    "Relies on: at most one of a, b.",
+    "Marked only in B: c.",
+    "No possible case passes A.",
+    "No possible case passes B.",
+    "Given: at most one of a, b",
+    "Given: c implies a",
+  ]
+  expect page.all("given").all(line => line.number("y") < page.all("card")[0].area().top)
+}
+
+// Up to `count` lines, leaving out each that would be refused.
+fn usable_givens(count: Int, labels: LabelCount, seed: u64) -> List<Given> {
+  var rng = random.new(seed), givens = List<Given>()
+  for line in any_givens(count, labels, edit rng) {
+    if given.first_stuck(givens + [line], labels) is none { givens.push(line) }
+  }
+
+  givens
+}
+
+type SeveralLabels = Int where 3 <= it <= 10
+type SeveralLines = Int where 1 <= it <= 8
+
+test "with Given lines, the picture's verdict, warnings and cases keep to what's possible" (
+  labels: SeveralLabels,
+  lines: SeveralLines,
+  seed: u64,
+) {
+  typed = drafter.any_provision(labels, seed)
+  (first, second) = (typed.meant.first.rule, typed.meant.second.rule)
+  givens = usable_givens(lines, labels, seed)
+  listed = givens.map(line => "Given: {line.wording(typed.meant.labels)}")
+  view = viewer.view(picture_of("{listed.join("\n")}\n{typed.text}"))
+  expect is_wrapping_of(view.page.lines("given"), listed.join(" "))
+
+  all = List.filled_by(1 << labels, facts => u32(facts))
+  possible = all.filter(facts => keeps_all(givens, facts))
+  differing = all.filter(facts => first.passes(facts) != second.passes(facts))
+  agree = differing.all(facts => not keeps_all(givens, facts))
+  opening = if differing.is_empty() {
+    "The versions are equivalent: all {all.size.with_commas()} combinations of {labels} "
+  } else if agree {
+    "The versions agree in all {possible.size} possible combinations of {labels} "
+  } else {
+    "The versions differ."
+  }
+
+  expect view.page.lines(if agree { "good" } else { "bad" })[0].starts_with(opening)
+  expect view.page.all("reliance").is_empty() == (differing.is_empty() or not agree)
+  for version in [typed.meant.first, typed.meant.second] {
+    expect view.page.lines("warning").has("No possible case passes {version.name}.")
+      == possible.all(facts => not version.rule.passes(facts))
+  }
+
+  expect view.page.all("traced").is_empty() == agree
+  if agree { return }
+  for pair in view.page.all("pathway").chunks(2) {
+    facts = case_in_boxes(pair, typed.meant)
+    expect possible.has(facts) and differing.has(facts)
   }
 }
