@@ -11,8 +11,8 @@ def group(kind, *parts):
     return "{" + kind + ": " + " ".join(parts) + "}"
 
 
-def check(first, second, exit_code, cases):
-    text = f"## A\n{first}\n## B\n{second}\n"
+def check(first, second, exit_code, cases, givens=()):
+    text = "".join(f"Given: {line}\n" for line in givens) + f"## A\n{first}\n## B\n{second}\n"
     run = subprocess.run([os.environ["PROGRAM"]], input=text.encode(), capture_output=True, timeout=50)
     assert run.returncode == exit_code, run.stderr
     classes = [element.get("class", "") for element in xml.fromstring(run.stdout).iter()]
@@ -49,3 +49,17 @@ deep = LABELS[0]
 for depth in range(100):
     deep = group("all" if depth % 2 else "any", deep, LABELS[depth % 20])
 check(deep, deep, 0, 0)
+
+# Forty lines, of which the first 19 are needed to make c0 imply c19.
+chain = [f"c{n} implies c{n + 1}" for n in range(19)]
+shortcuts = [f"c{n} implies c{min(n + gap, 19)}" for gap in (2, 3) for n in range(19)][:21]
+anything = group("any", *LABELS, group("not", LABELS[0]))
+findings = check(group("any", LABELS[19], group("not", LABELS[0])), anything, 0, 0, chain + shortcuts)
+assert "agree in all 21 possible combinations of 20 conditions" in findings, findings
+assert [line for line in findings.splitlines() if "Relies" in line] == [f"Relies on: {line}." for line in chain]
+
+# Forty long lines that leave half of the combinations possible.
+meaning = ["c0 means " + " and ".join(f"c{n}" for n in range(1, 20))] * 40
+findings = check(LABELS[0], group("all", *LABELS[1:]), 0, 0, meaning)
+assert "agree in all 524,288 possible" in findings and findings.count("Relies on") == 1, findings
+check(group("all", *LABELS), group("any", *LABELS), 1, 2, meaning)
