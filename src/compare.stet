@@ -344,12 +344,13 @@ fn cases_passing_only(passed: Rule, failed: Rule, givens: [Given]) -> List<Facts
     }
   }
 
-  // A case that wasn't tried only adds conditions that neither rule mentions.
+  // A case that wasn't tried only adds conditions that no rule or line mentions.
   prove if cases.is_empty() {
     every facts: Facts { not passes_only(passed, failed, givens, facts) }
   } by {
     prove every facts: Facts { not passes_only(passed, failed, givens, facts) } by {
-      // Both rules treat it like the case without those conditions, which was tried.
+      // The rules and the lines treat it like the case without those conditions, which was tried.
+      given.unnamed_labels_are_ignored(givens, count, facts)
       other_labels_are_ignored(passed, count, facts)
       other_labels_are_ignored(failed, count, facts)
     }

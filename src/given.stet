@@ -1,5 +1,5 @@
 // What the drafter says of how conditions are related.
-import ./rule { Facts, Label, LabelCount, Rule, has_labels_below, holds, label_count }
+import ./rule { Facts, Label, LabelCount, Rule, first_facts, has_labels_below, holds, label_count }
 
 pub type Form = implies | means_any | means_all | at_most_one | exactly_one
 
@@ -55,12 +55,28 @@ pub fn all_allow(givens: [Given], facts: Facts) -> Bool {
   givens.all(line => line.allows(facts))
 }
 
+pub spec fn names_labels_below(givens: [Given], count: Int) -> Bool {
+  every line in givens {
+    every label in line.labels { label < count }
+  }
+}
+
+pub proof fn unnamed_labels_are_ignored(givens: [Given], count: LabelCount, facts: Facts) {
+  require names_labels_below(givens, count)
+  claim is_possible(givens, facts) == is_possible(givens, first_facts(facts, count))
+
+  spec cut = first_facts(facts, count)
+  prove every label: Label {
+    if label < count { holds(facts, label) == holds(cut, label) }
+  }
+
+  prove every line in givens { is_kept(line, facts) == is_kept(line, cut) }
+}
+
 // One more than the highest label that the rules or the lines mention.
 pub fn labels_to_try(first: Rule, second: Rule, givens: [Given]) -> LabelCount {
   claim has_labels_below(first, result) and has_labels_below(second, result)
-  claim every line in givens {
-    every label in line.labels { label < result }
-  }
+  claim names_labels_below(givens, result)
 
   var count: LabelCount = max(label_count(first), label_count(second))
   for line in givens {
@@ -72,6 +88,8 @@ pub fn labels_to_try(first: Rule, second: Rule, givens: [Given]) -> LabelCount {
 
 // Every combination of the first `count` labels.
 pub fn combinations(count: LabelCount) -> List<Facts> {
+  claim every facts: Facts { result.has(facts) == (facts < 1 << count) }
+
   List.filled_by(1 << count, facts => u32(facts))
 }
 

@@ -1,6 +1,6 @@
 // Whether the versions agree, and whether that's only because of what's given.
 import ./given { Given, combinations, is_possible }
-import ./rule { Facts, Rule, is_met }
+import ./rule { Facts, Rule, first_facts, is_met, other_labels_are_ignored }
 
 pub type Verdict = equivalent | agree_as_given(Agreement) | differ
 
@@ -32,19 +32,55 @@ pub fn of_agreeing(first: Rule, second: Rule, givens: [Given]) -> Verdict {
   }
 
   if givens.is_empty() { return :equivalent }
-  cases = combinations(given.labels_to_try(first, second, givens))
+  count = given.labels_to_try(first, second, givens)
+  cases = combinations(count)
   differing = cases.filter(facts => first.passes(facts) != second.passes(facts))
+  prove every facts: Facts {
+    differing.has(first_facts(facts, count)) == (is_met(first, facts) != is_met(second, facts))
+  } by {
+    // Both rules treat a case like the one without its other labels, which was tried.
+    other_labels_are_ignored(first, count, facts)
+    other_labels_are_ignored(second, count, facts)
+  }
+
   if differing.is_empty() { return :equivalent }
+  relies_on = needed(givens, differing)
+  prove every facts: Facts {
+    if is_possible(relies_on, facts) { is_met(first, facts) == is_met(second, facts) }
+  } by {
+    given.unnamed_labels_are_ignored(relies_on, count, facts)
+  }
+
   :agree_as_given(Agreement {
     possible: cases.count(facts => given.all_allow(givens, facts)),
-    relies_on: needed(givens, differing),
+    relies_on,
   })
+}
+
+spec fn rule_out(lines: [Given], cases: [Facts]) -> Bool {
+  every facts in cases { not is_possible(lines, facts) }
+}
+
+// Some case keeps all the lines but the one at `at`.
+spec fn is_needed(lines: [Given], at: Int, cases: [Facts]) -> Bool {
+  any facts in cases {
+    every other, line in lines { other == at or given.is_kept(line, facts) }
+  }
 }
 
 // The lines that it takes to rule out all of `cases`. Earlier ones are preferred.
 fn needed(givens: [Given], cases: [Facts]) -> List<Given> {
+  proved require rule_out(givens, cases)
+  claim rule_out(result, cases)
+  claim every at in 0..result.size { not rule_out(result[..at] + result[at + 1..], cases) }
+  claim every line in result { givens.has(line) }
+
   var kept = copy givens
   for at in reverse 0..givens.size {
+    invariant at <= kept.size and rule_out(kept, cases)
+    invariant every line in kept { givens.has(line) }
+    invariant every done in at..kept.size { is_needed(kept, done, cases) }
+
     others = kept[..at] + kept[at + 1..]
 
     // A case that this line allows is already ruled out by the others.
@@ -65,6 +101,15 @@ pub fn is_ruled_out(rule: Rule, givens: [Given]) -> Bool {
   claim result == (not givens.is_empty() and passes_none(rule, givens))
 
   if givens.is_empty() { return false }
-  cases = combinations(given.labels_to_try(rule, rule, givens))
+  count = given.labels_to_try(rule, rule, givens)
+  prove every facts: Facts {
+    is_met(rule, facts) == is_met(rule, first_facts(facts, count))
+      and is_possible(givens, facts) == is_possible(givens, first_facts(facts, count))
+  } by {
+    other_labels_are_ignored(rule, count, facts)
+    given.unnamed_labels_are_ignored(givens, count, facts)
+  }
+
+  cases = combinations(count)
   not cases.any(facts => given.all_allow(givens, facts) and rule.passes(facts))
 }
