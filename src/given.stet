@@ -96,22 +96,57 @@ pub fn combinations(count: LabelCount) -> List<Facts> {
 // A condition that's unable to hold or unable to fail, once the Given line at `line` is added.
 pub data Stuck { line: Size, label: Label, always_holds: Bool }
 
+// Some possible combination of the first `count` labels gives the condition this value.
+spec fn can_be(value: Bool, label: Label, givens: [Given], count: LabelCount) -> Bool {
+  any facts: Facts {
+    facts < 1 << count and is_possible(givens, facts) and holds(facts, label) == value
+  }
+}
+
+spec fn are_all_free(givens: [Given], count: LabelCount) -> Bool {
+  every label: Label {
+    if label < count {
+      can_be(true, label, givens, count) and can_be(false, label, givens, count)
+    }
+  }
+}
+
 // Looks at the first `count` labels. Lines that contradict each other leave all of them stuck.
 pub fn first_stuck(givens: [Given], count: LabelCount) -> Stuck? {
+  claim if result is none and not givens.is_empty() { are_all_free(givens, count) }
+  claim if result is some(stuck) {
+    stuck.line < givens.size
+      and not can_be(not stuck.always_holds, stuck.label, givens[..stuck.line + 1], count)
+      and (stuck.line == 0 or are_all_free(givens[..stuck.line], count))
+  }
+
   if givens.is_empty() { return none }
   var possible = combinations(count)
   for at, line in givens {
+    invariant every facts: Facts {
+      possible.has(facts) == (facts < 1 << count and is_possible(givens[..at], facts))
+    }
+
+    invariant at == 0 or are_all_free(givens[..at], count)
+
     possible.retain(facts => line.allows(facts))
 
     // The line's own labels come first, since the drafter will look for them there.
-    for label in line.labels + List.filled_by(count, label => Label(label)) {
-      for always_holds in [false, true] {
-        if possible.all(facts => holds(facts, label) == always_holds) {
-          return Stuck { line: at, label, always_holds }
-        }
+    labels = line.labels + List.filled_by(count, label => Label(label))
+    if labels.first_where(label => not varies(label, possible)) is some(label) {
+      return Stuck { line: at, label, always_holds: possible.any(facts => holds(facts, label)) }
+    }
+
+    prove every label: Label {
+      if label < count {
+        labels[line.labels.size + label] == label and varies(label, possible)
       }
     }
   }
 
   none
+}
+
+fn varies(label: Label, cases: [Facts]) -> Bool {
+  cases.any(facts => holds(facts, label)) and cases.any(facts => not holds(facts, label))
 }
