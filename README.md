@@ -8,7 +8,7 @@ passes one and fails the other.
     tmp/main examples/heating-grant.txt -o tmp/grant.svg    # the versions differ in two places
     tmp/main < examples/late-appeal.txt > tmp/appeal.svg    # they're worded differently, and agree
 
-The findings also go to standard error. The exit code is 0 if the versions are equivalent, 1 if they
+The findings also go to standard error. The exit code is 0 if the versions agree, 1 if they
 differ, and 2 if there's a problem, such as a mistake in the markup.
 
 ## Marking up a provision
@@ -51,11 +51,62 @@ matter how its accents are typed. Labels that differ only in case, such as `a` a
 `Masse`, are refused, since they could mean one condition or two.
 
 **The limit is 20 different labels** across both versions, which is 1,048,576 combinations. A label
-may be used any number of times, and groups may be nested 100 deep. Conditions are
-taken to be independent, so if one implies another ("over 70" and "over 65"), a traced case may be
-one that can't occur in life.
+may be used any number of times, and groups may be nested 100 deep. Conditions are taken to be
+independent, unless you say how they're related.
+
+## Saying how conditions are related
+
+Nobody is over 70 without being over 65. Say so in a Given line, as examples/old-age-allowance.txt
+does:
+
+    # Old Age Allowance Act, s. 3
+    Given: over70 implies over65
+
+    ## English
+    An allowance is payable to a person who {any: (a) [over70: is 70 or older], or
+    (b) {all: [over65: is 65 or older] and [lowincome: has a low income]}}.
+
+    ## Français
+    L’allocation est versée à la personne {all: [over65: âgée d’au moins 65 ans] qui
+    {any: [lowincome: a un faible revenu] ou [over70: a au moins 70 ans]}}.
+
+Without that line, the versions differ for someone who's over 70 but not over 65. With it, the
+command exits with 0 and says:
+
+    The versions agree in all 6 possible combinations of 3 conditions, but only because of what's given.
+    Relies on: over70 implies over65.
+
+Up to 40 Given lines go after any title and before the first version, and may have blank lines
+between them. Inside a version, such a line is only words.
+
+| Write | For |
+|-|-|
+| `Given: a implies b` | Whenever a holds, b does |
+| `Given: a means b or c` | a holds just when any of the others does |
+| `Given: a means b and c` | a holds just when all of the others do |
+| `Given: at most one of a, b` | No two hold together |
+| `Given: exactly one of a, b` | One holds, and no more |
+
+Each list has two labels or more, and any label can be named, even `or`. Spacing is free within the
+line. A combination, or a case, is *possible* if it keeps every Given line.
+
+- The versions are only called *equivalent* if every combination gives the same result, possible or
+  not. They *differ* if a possible one doesn't, and only possible cases are shown.
+- Otherwise they agree because of what's given, so **double-check each "Relies on" line.** To find
+  those, each Given line is dropped, from the last to the first, if the versions agree without it.
+- If there are Given lines and no possible case passes a version, a warning says so, as in
+  `No possible case passes English.` That catches "citizens and permanent residents" marked as all
+  required.
+- The picture has these findings too, and lists every Given line above the versions' text.
+
+A Given line is refused if it's in none of these forms, mixes `and` with `or`, names a label twice,
+or names one that neither version marks. Capitals must agree, as in markup. So is the first line
+that, with those above it, leaves some condition unable to hold or unable to fail, since lines that
+contradict each other would make any two versions agree.
 
 ## Which cases are traced
+
+Here a case is always a possible one, and an implied condition counts among those that hold.
 
 A list *pairs off* if both versions join it in the same way, and its items match one to one, in any
 order, with each pair using labels found nowhere else. It may be at any depth, or in an exception.
@@ -74,33 +125,45 @@ already shown are taken simplest first, and one is traced if a condition stops i
 before it. **Such slips can't always be told apart.** Two may share a case, even inside one pair,
 one may get several, and **one may be in no case at all**. "(a and b) or (c and d)" against the flat
 list "a or b or c or d" traces only a and b. So mend what's shown, and run the command again until
-the versions are equivalent.
+the versions agree.
 
 A version that alone passes some case always gets a traced one, and no trace is drawn twice.
 
 ## What's proved
 
-These hold of the finished comparison, for every pair of rules that the markup is read into. Their
-proofs begin after the markup is read and end before anything is worded or drawn, and they don't
+These hold of the finished comparison, for all the rules and Given lines that a provision is read
+into. Their proofs begin after it's read and end before anything is worded or drawn, and they don't
 show that a run finishes.
 
-- The versions are found equivalent exactly when every combination of conditions gives the same
-  result.
-- Each case chosen for tracing gets through the pathway that it names, and not through the other.
-  A case that's only given in words also passes just the version that it names.
-- If some case passes only one of the versions, such a case is chosen for tracing for that version.
+- The versions are found to agree exactly when every possible combination of conditions gives the
+  same result, and equivalent exactly when every combination does.
+- The lines that an agreement relies on are among those given. They're enough to make the versions
+  agree, and none can be spared. Which are chosen where there's a choice, their order, and the count
+  of possible combinations are only tested.
+- If there are Given lines, a version is picked for the "No possible case" warning exactly when no
+  possible case passes it.
+- Each case chosen for tracing is possible, and gets through the pathway that it names, and not
+  through the other. A case that's only given in words is also possible, and passes just the version
+  that it names.
+- If some possible case passes only one of the versions, such a case is chosen for tracing for that
+  version.
 - No two cases chosen for tracing take the same routes through both pathways. Working out a case's
   routes, and that the thick lines follow them, is only tested.
-- No pair that was found is passed over. If some case passes just one version because of the pair,
-  then so does a traced case, in the same direction. The one exception is where all such cases would
-  repeat a traced case's routes, and then one of them is given in words. Finding the pairs, and
-  which of them count as the list's other pairs, is only tested.
+- No pair that was found is passed over. If some possible case passes just one version because of
+  the pair, then so does a traced case, in the same direction. The one exception is where all such
+  cases would repeat a traced case's routes, and then one of them is given in words. Finding the
+  pairs, and which of them count as the list's other pairs, is only tested.
 - After rearranging, each pathway lets through exactly the cases that its version does. It has the
   same wordings under the same labels, each as many times as it was marked.
 
-One step of reading is proved too. A label is only given the number of one that's spelled the same,
-however its accents were typed, and no label's number changes. Picking the label out of the markup,
-and which labels are accepted, is only tested.
+Two steps of reading are proved too:
+
+- A label is only given the number of one that's spelled the same, however its accents were typed,
+  and no label's number changes. Picking the label out of the markup or a Given line, and which
+  labels are accepted, is only tested.
+- If Given lines leave a condition unable to hold or unable to fail, the first line that does so is
+  found. The condition that's found with it is indeed unable to. Turning that into a refusal is only
+  tested.
 
 ## What's only tested
 
@@ -122,6 +185,10 @@ They also test that a condition is counted or refused wherever it's marked, in A
 keyboard's brackets, and that `-o` doesn't replace the provision. The exit codes, the limits, the
 warnings, the "A slip in" line and refusing labels that differ only in case are tested on fixed
 provisions. That `«` and `»` stay with their words is tested on fixed phrases, at many widths.
+
+With Given lines, generated provisions of up to 10 labels test the picture's verdict, warnings, list
+of lines and cases. Those of 5 labels test the choice of cases and of "Relies on" lines against plain
+models. Reading Given lines, and refusing them, is tested on fixed ones.
 
 No test renders the picture. Text widths are estimated for Arial or Liberation Sans, so another font
 may fit less well.

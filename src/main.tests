@@ -5,6 +5,7 @@ import ./viewer
 
 const grant: Str = embed "../examples/heating-grant.txt"
 const appeal: Str = embed "../examples/late-appeal.txt"
+const allowance: Str = embed "../examples/old-age-allowance.txt"
 
 const grant_summary = """
   The versions differ.
@@ -364,6 +365,15 @@ test "versions that only differ in cases that aren't possible agree" with scenar
         ],
       )
     expect viewer.view(read_file("p.svg") else "").page.all("traced").is_empty()
+  })
+}
+
+test "the example in README.md" with scenarios {
+  with_tool(() => {
+    expect run_command("-o p.svg", input: allowance) == CommandResult {
+      stderr: "The versions agree in all 6 possible combinations of 3 conditions, "
+        + "but only because of what's given.\nRelies on: over70 implies over65.\n",
+    }
   })
 }
 
