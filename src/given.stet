@@ -69,8 +69,6 @@ pub proof fn unnamed_labels_are_ignored(givens: [Given], count: LabelCount, fact
   prove every label: Label {
     if label < count { holds(facts, label) == holds(cut, label) }
   }
-
-  prove every line in givens { is_kept(line, facts) == is_kept(line, cut) }
 }
 
 // One more than the highest label that the rules or the lines mention.

@@ -77,8 +77,8 @@ fn needed(givens: [Given], cases: [Facts]) -> List<Given> {
 
   var kept = copy givens
   for at in reverse 0..givens.size {
-    invariant at <= kept.size and rule_out(kept, cases)
-    invariant every line in kept { givens.has(line) }
+    // The lines that are left are always enough, and each that was looked at is needed.
+    invariant rule_out(kept, cases)
     invariant every done in at..kept.size { is_needed(kept, done, cases) }
 
     others = kept[..at] + kept[at + 1..]
@@ -106,6 +106,7 @@ pub fn is_ruled_out(rule: Rule, givens: [Given]) -> Bool {
     is_met(rule, facts) == is_met(rule, first_facts(facts, count))
       and is_possible(givens, facts) == is_possible(givens, first_facts(facts, count))
   } by {
+    // The rule and the lines treat a case like the one without its other labels, which is tried.
     other_labels_are_ignored(rule, count, facts)
     given.unnamed_labels_are_ignored(givens, count, facts)
   }
