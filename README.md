@@ -114,7 +114,8 @@ order, with each pair using labels found nowhere else. It may be at any depth, o
 Each pair that disagrees gets the case with the fewest conditions holding that passes just one
 version because of that pair, while the other pairs agree, in its list and in the lists around it.
 It gets one in each direction that has such a case. An inner pair's case also serves the pairs
-around it.
+around it. If Given lines only let a pair disagree when another does too, it has no case of its own,
+and is treated like a slip that doesn't pair off.
 
 Rarely, all of a pair's cases would draw the same thick lines as one that's already traced. Its case
 is then given in words, after the traced ones, in a line that begins "A slip in". That line is left
@@ -187,8 +188,8 @@ warnings, the "A slip in" line and refusing labels that differ only in case are 
 provisions. That `«` and `»` stay with their words is tested on fixed phrases, at many widths.
 
 With Given lines, generated provisions of up to 10 labels test the picture's verdict, warnings, list
-of lines and cases. Those of 5 labels test the choice of cases and of "Relies on" lines against plain
-models. Reading Given lines, and refusing them, is tested on fixed ones.
+of lines and cases. Those of 5 labels test the choice of cases and of "Relies on" lines against
+plain models. Reading Given lines, and refusing them, is tested on fixed ones.
 
 No test renders the picture. Text widths are estimated for Arial or Liberation Sans, so another font
 may fit less well.
