@@ -1,7 +1,10 @@
 # Notes
 
 ## Open questions
-None.
+The ticket for `--case` doesn't mention rules 2, 7 or 8, so they were kept where it clashes with them.
+- Should a drafter's case that breaks a Given line be tried anyway? It's refused, by rule 2.
+- Should a found case be drawn though the drafter's has the same thick lines? It's given in words, by
+  rule 7. By rule 8, its pair may then get another traced case, which is only in the picture.
 
 ## Rules that must always hold
 A combination of conditions, or a case, is *possible* if it keeps every Given line.
@@ -9,7 +12,8 @@ A combination of conditions, or a case, is *possible* if it keeps every Given li
 1. The versions are said to agree exactly when every possible combination gives the same result.
    They're called equivalent only if every combination does, possible or not.
 2. A case that's traced or given in words is possible. It passes exactly one version, and that's the
-   one that the picture names.
+   one that the picture names. Only the drafter's own case may pass both or neither, and then it
+   isn't traced.
 3. A drawn pathway lets through exactly the cases that its version does, however it was rearranged.
 4. Every condition is drawn once for each time that it's marked, in the drafter's own words.
 5. Versions that differ only in the order of their branches are drawn alike.
@@ -26,6 +30,9 @@ A combination of conditions, or a case, is *possible* if it keeps every Given li
 13. Wrapping never changes the wording.
 14. The "Relies on" lines are enough to make the versions agree, and none can be spared.
 15. Given lines are refused if they leave a condition unable to hold or unable to fail.
+16. What's said of the drafter's own case is what each version really gives it.
+17. A drafter's case that's accepted changes neither the verdict nor the exit code, and hides no
+    disagreement that's reported without it.
 
 ## Other rules
 - Cases that pass the first version are listed first, and then by how few conditions hold. In a tie,
@@ -53,7 +60,12 @@ A combination of conditions, or a case, is *possible* if it keeps every Given li
   then one in a version, then a label that isn't marked, and then a condition that's unable to hold
   or to fail. That condition is one of the line's own, if any of them is.
 - The findings come in this order: the verdict, "Relies on", "Marked only in", "No possible case
-  passes", and the cases. A warning doesn't change the exit code, and is given with any verdict.
+  passes", the drafter's case, and the cases that were found. A warning doesn't change the exit code,
+  and is given with any verdict.
+- A `--case` of nothing but spaces lists no labels. The argument after `--case` is always its list,
+  since a label may begin with `-`.
+- A mistake in the provision is reported before one in the list of `--case`. There the first bad item
+  is reported, and then the first Given line that the case breaks.
 - A line that has only markup on it isn't blank, so it starts no paragraph.
 - A title or a heading is taken as it's typed, with no escapes. It's refused if `:` or `：` comes
   between an opening bracket and the next bracket, since that looks like markup. The brackets are
