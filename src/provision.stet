@@ -224,7 +224,7 @@ fn Reader.givens(self, lines: [GivenLine]) -> List<Given> {
 
 fn Reader.given_of(self, line: GivenLine) -> Given {
   labels = line.names.map(name => {
-    @known_label(name)
+    known_label(@labels, name)
       else fail @input.error_at(line.start, "neither version marks the label \"{name}\"")
   })
 
@@ -325,7 +325,7 @@ fn Reader.label_named(edit self, name: Str, start: Size) -> Label? {
 
   claim @labels == old @labels or @labels == old @labels + [name]
 
-  if @known_label(name) is some(label) { return label }
+  if known_label(@labels, name) is some(label) { return label }
 
   // Statutes number both (a) and (A), so this could be a new condition or a slip of the shift key.
   key = unicode.name_key(name)
@@ -342,13 +342,13 @@ fn Reader.label_named(edit self, name: Str, start: Size) -> Label? {
   label
 }
 
-fn Reader.known_label(self, name: Str) -> Label? {
+pub fn known_label(labels: [Text], name: Str) -> Label? {
   claim if result is some(label) {
-    label < @labels.size and unicode.nfc(@labels[label]) == unicode.nfc(name)
+    label < labels.size and unicode.nfc(labels[label]) == unicode.nfc(name)
   }
 
   spelling = unicode.nfc(name)
-  Label(try @labels.find_where(known => unicode.nfc(known) == spelling))
+  Label(try labels.find_where(known => unicode.nfc(known) == spelling))
 }
 
 fn Reader.name_before_colon(edit self) -> Text? {
