@@ -5,11 +5,21 @@ import ./rule { Facts, holds, only }
 
 pub data Refusal { message: Text }
 
+// A case that breaks a Given line is refused, since it could tell apart versions that agree.
 pub fn parse(list: Str, provision: Provision) -> Facts {
+  facts = listed(list, provision.labels)
+  broken = provision.givens.first_where(line => not line.allows(facts)) else return facts
+  fail Refusal {
+    message: "this case isn't possible, since it breaks \"Given: {broken.wording(provision.labels)}\". "
+      + "List every condition that holds, even one that's implied",
+  }
+}
+
+fn listed(list: Str, labels: [Text]) -> Facts {
   var facts: Facts = 0
   for name in items(list) {
     if name.is_empty() { fail Refusal { message: "the list has an empty item" } }
-    label = known_label(provision.labels, name)
+    label = known_label(labels, name)
       else fail Refusal { message: "neither version marks the label \"{name}\"" }
 
     if holds(facts, label) {

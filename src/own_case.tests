@@ -1,9 +1,9 @@
-fn facts_of(list: Str) -> Facts {
-  parse(list, provision.parse("## A\n\{all: [card: x] [aîné: x]}\n## B\n[s.4: x]"))
+fn facts_of(list: Str, givens: Str = "") -> Facts {
+  parse(list, provision.parse("{givens}## A\n\{all: [card: x] [aîné: x]}\n## B\n[s.4: x]"))
 }
 
-fn refusal_of(list: Str) -> Text {
-  _ = facts_of(list) catch Refusal(refusal) { return refusal.message }
+fn refusal_of(list: Str, givens: Str = "") -> Text {
+  _ = facts_of(list, givens) catch Refusal(refusal) { return refusal.message }
   panic("the list was accepted")
 }
 
@@ -27,4 +27,13 @@ test "a label that's listed twice is named" {
 test "an empty item is refused" {
   expect refusal_of(each("card,,s.4", "card,", ",card", "card, ", ","))
     == "the list has an empty item"
+}
+
+test "a case that isn't possible is refused, with the first Given line that it breaks" {
+  givens = "Given: aîné implies card\nGiven: exactly one of card, s.4\n"
+  expect facts_of("aîné,card", givens) == 0b011
+  expect refusal_of(each("aîné", "aîné,s.4"), givens)
+    == `this case isn't possible, since it breaks "Given: aîné implies card". `
+      + "List every condition that holds, even one that's implied"
+  expect refusal_of(each("", "card,s.4"), givens).contains("Given: exactly one of card, s.4")
 }
