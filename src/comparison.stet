@@ -8,6 +8,15 @@ import ./provision { Provision }
 import ./rule { Facts, Rule, is_met, written }
 import ./verdict { Verdict, agree_under, are_just_enough, passes_none }
 
+// The drafter's own case, and what each version gives it.
+pub data OwnCase { facts: Facts, passes_first: Bool, passes_second: Bool }
+
+// It's none if the versions treat the case alike.
+pub fn OwnCase.difference(self) -> Difference? {
+  if @passes_first == @passes_second { return none }
+  Difference { passed: if @passes_first { :first } else { :second }, facts: @facts }
+}
+
 pub type Comparison {
   pub readonly provision: Provision,
   pub readonly first: Pathway,
@@ -17,6 +26,7 @@ pub type Comparison {
   pub readonly second_is_ruled_out: Bool,
   pub readonly differences: List<Difference>,
   pub readonly undrawn: List<Undrawn>,
+  pub readonly own_case: OwnCase?,
 }
   // Rearranging changed neither version's meaning or wording.
   claim stands_for(@first, @provision.first.rule) and stands_for(@second, @provision.second.rule)
@@ -76,7 +86,7 @@ spec fn stands_for(pathway: Pathway, rule: Rule) -> Bool {
     and every facts: Facts { lets_through(pathway, facts) == is_met(rule, facts) }
 }
 
-pub fn Comparison.of(provision: Provision) -> Comparison {
+pub fn Comparison.of(provision: Provision, own_facts: Facts? = none) -> Comparison {
   claim result.provision == provision
 
   // No two cases take the same routes through both pathways.
@@ -114,5 +124,10 @@ pub fn Comparison.of(provision: Provision) -> Comparison {
     second_is_ruled_out: verdict.is_ruled_out(second_rule, provision.givens),
     differences: found.traced,
     undrawn: found.undrawn,
+    own_case: own_facts.map(facts => OwnCase {
+      facts,
+      passes_first: first_rule.passes(facts),
+      passes_second: second_rule.passes(facts),
+    }),
   }
 }

@@ -1,4 +1,4 @@
-// provision [FILE] [-o SVG]
+// provision [FILE] [-o SVG] [--case LABELS]
 //
 // Like diff, it exits with 0 if the versions agree, 1 if they differ and 2 for trouble.
 import cli
@@ -6,6 +6,7 @@ import io
 import scan
 import system
 import ./comparison { Comparison }
+import ./own_case
 import ./picture
 import ./provision
 import ./report
@@ -15,9 +16,17 @@ import ./report
 data Options {
   file: cli.File?,  // the marked-up provision, with up to 20 labels (default: standard input)
   out: cli.File?,   // where to save the picture (default: standard output)
+
+  // try a case of your own, in which just these hold, as in damage,winter ("" for none)
+  cases: AtMostOnce,
 }
 
-Options is cli.Cli { file as "FILE", out as "-o --out SVG" }
+// It's a List so that a second --case is seen. `reject_repeats` would refuse a second -o too.
+type AtMostOnce = List<cli.AnyText> where it.size <= 1, "can only be given once"
+
+Options is cli.Cli {
+  file as "FILE", out as "-o --out SVG", cases as "--case LABELS"
+}
 
 fn run(options: Options) -> u8 {
   input = io.reader_or_stdin(options.file?.path())
@@ -26,7 +35,9 @@ fn run(options: Options) -> u8 {
     return complain("the picture would replace the provision")
   }
 
-  comparison = Comparison.of(provision.parse(text))
+  parsed = provision.parse(text)
+  own_facts = options.cases.first().map(list => own_case.parse(list.text(), parsed))
+  comparison = Comparison.of(parsed, own_facts)
   io.save_or_print(options.out?.path(), add => add(picture.svg(comparison)))
   io.print_error(report.summary(comparison))
   if comparison.differences.is_empty() { 0 } else { 1 }
@@ -41,11 +52,19 @@ fn has_contents(path: Path, text: Str) -> Bool {
 fn complain(message: Str) -> u8 { io.report(2, "provision: {system.unquoted_line(message)}") }
 
 fn main() -> u8 {
-  options = cli.read<Options>("provision") catch e { return cli.report(e) }
+  options = cli.read<Options>("provision", prints_help: false) catch e {
+    if e.reason is not :help { return cli.report(e) }
+
+    // cli says this of every List, but it isn't true of --case.
+    for line in e.help { Console.print("{line}".trim_suffix(" (can be repeated)")) }
+    return 0
+  }
+
   run(options) catch e {
     match e {
       scan.ParseError(error) =>
         complain("line {error.line}, column {error.column}: {error.message}")
+      own_case.Refusal(refusal) => complain("--case: {refusal.message}")
       io.Error(error) => complain("{error}")
     }
   }

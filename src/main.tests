@@ -6,6 +6,7 @@ import ./viewer
 const grant: Str = embed "../examples/heating-grant.txt"
 const appeal: Str = embed "../examples/late-appeal.txt"
 const allowance: Str = embed "../examples/old-age-allowance.txt"
+const tenancy: Str = embed "../examples/tenancy.txt"
 
 const grant_summary = """
   The versions differ.
@@ -518,5 +519,130 @@ test "Given lines that can't be used are refused" with scenarios {
       == `line 3, column 1: with those above it, this Given line leaves "over70" unable to hold`
     expect refusal_of("Given: over70 implies over60" + versions)
       == `line 1, column 1: neither version marks the label "over60"`
+  })
+}
+
+// The exit code, and the lines of the findings.
+fn run_case(list: Str, text: Str) -> (Int, List<Text>) {
+  result = run_command("--case '{list}' -o p.svg", input: text)
+  expect result.stdout == ""
+  (Int(result.exit_code), result.stderr.lines().map(line => Text(line)))
+}
+
+test "the drafter's case comes before those that are found" with scenarios {
+  with_tool(() => {
+    found = "This case passes Français but fails English. Holds: arrears, winter. Doesn't hold: damage, sublet."
+    expect run_case("damage,winter", tenancy)
+      == (
+        1,
+        [
+          "The versions differ.",
+          "Your case passes Français but fails English. Holds: damage, winter. Doesn't hold: arrears, sublet.",
+          found,
+        ],
+      )
+    expect run_case("sublet", tenancy)
+      == (
+        1,
+        [
+          "The versions differ.",
+          "Your case passes both versions. Holds: sublet. Doesn't hold: arrears, damage, winter.",
+          found,
+        ],
+      )
+  })
+}
+
+test "the drafter's case comes after the warnings, with its labels as they were marked"
+    with scenarios {
+  with_tool(() => {
+    fare = """
+      ## English
+      The fare is reduced for \{all: [card: a cardholder] who is \{any: \{all: \{any: [étudiant: a student]
+      or [aîné: a senior]} and [resident: lives here]}, or [veteran: a veteran]}}.
+      ## Français
+      Le tarif est réduit pour \{all: [card: le titulaire d’une carte] qui est \{any: [étudiant: étudiant]
+      ou [aîné: aîné]}}.
+      """
+    expect run_case(" ai\u{302}ne\u{301} , card", fare)
+      == (
+        1,
+        [
+          "The versions differ.",
+          "Marked only in English: resident, veteran.",
+          "Your case passes Français but fails English. Holds: card, aîné. Doesn't hold: étudiant, resident, veteran.",
+          "This case passes English but fails Français. Holds: card, veteran. Doesn't hold: étudiant, aîné, resident.",
+          "This case passes Français but fails English. Holds: card, étudiant. Doesn't hold: aîné, resident, veteran.",
+        ],
+      )
+  })
+}
+
+test "versions that agree still exit with 0, whatever they give the drafter's case" with scenarios {
+  with_tool(() => {
+    reordered = """
+      ## English
+      \{all: [adult: is an adult] and [resident: lives here]}
+      ## Français
+      \{all: [resident: réside ici] et [adult: est majeur]}
+      """
+    expect run_case("", reordered)
+      == (
+        0,
+        [
+          "The versions are equivalent: all 4 combinations of 2 conditions give the same result.",
+          "Your case fails both versions. Doesn't hold: adult, resident.",
+        ],
+      )
+    expect run_case("over65,over70", allowance)
+      == (
+        0,
+        [
+          "The versions agree in all 6 possible combinations of 3 conditions, but only because of what's given.",
+          "Relies on: over70 implies over65.",
+          "Your case passes both versions. Holds: over70, over65. Doesn't hold: lowincome.",
+        ],
+      )
+  })
+}
+
+test "the drafter's case may begin with a dash, as a label may" with scenarios {
+  with_tool(() => {
+    expect run_case("-o", "## A\n[-o: x]\n## B\n[-o: y]").1[1]
+      == "Your case passes both versions. Holds: -o."
+  })
+}
+
+test "a case that can't be used exits with 2, and gives no picture" with scenarios {
+  with_tool(() => {
+    out = each("", "-o p.svg")
+    expect run_command("--case damage,Winter {out}", input: tenancy)
+      == refused(`--case: neither version marks the label "Winter"`)
+    expect run_command("--case sublet,damage,sublet {out}", input: tenancy)
+      == refused(`--case: the label "sublet" is listed twice`)
+    expect run_command("--case damage,,winter {out}", input: tenancy)
+      == refused("--case: the list has an empty item")
+    expect run_command("--case over70 {out}", input: allowance) == refused(
+      `--case: this case isn't possible, since it breaks "Given: over70 implies over65". `
+        + "List every condition that holds, even one that's implied"
+    )
+
+    twice = run_command("--case damage --case={each("winter", "damage", "")} {out}", input: tenancy)
+    expect twice.exit_code == 2 and twice.stdout == ""
+    expect twice.stderr.contains("--case: can only be given once")
+    expect read_file("p.svg") is none
+  })
+}
+
+test "the help explains --case, and only -o may be repeated" with scenarios {
+  with_tool(() => {
+    help = run_command("--help")
+    expect help.exit_code == 0 and help.stderr == ""
+    expect help.stdout.lines().has(
+      `  --case LABELS  try a case of your own, in which just these hold, as in damage,winter ("" for none)`
+    )
+
+    expect run_command("appeal -o a.svg -o b.svg --case ''").exit_code == 0
+    expect read_file("a.svg") is none and read_file("b.svg") is not none
   })
 }

@@ -52,7 +52,7 @@ pub fn svg(comparison: Comparison) -> Text {
   if comparison.differences.is_empty() { page.add_pathways(comparison, none) }
   for difference in comparison.differences {
     page.write(report.outcome(provision, difference), Pen { style: :heading, class: "case" })
-    page.write(report.facts(provision, difference), Pen { style: :prose, class: "facts" })
+    page.write(report.facts(provision, difference.facts), Pen { style: :prose, class: "facts" })
     page.add_pathways(comparison, difference.facts)
   }
 
@@ -62,7 +62,7 @@ pub fn svg(comparison: Comparison) -> Text {
       class: "undrawn",
     })
 
-    page.write(report.facts(provision, undrawn.case), Pen { style: :prose, class: "facts" })
+    page.write(report.facts(provision, undrawn.case.facts), Pen { style: :prose, class: "facts" })
   }
 
   note_pen = Pen { style: :prose, class: "note" }

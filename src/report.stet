@@ -1,8 +1,8 @@
 // The findings in words.
 import ./compare { Difference, Undrawn }
-import ./comparison { Comparison }
+import ./comparison { Comparison, OwnCase }
 import ./provision { Provision }
-import ./rule { Label, holds }
+import ./rule { Facts, Label, holds }
 
 pub fn verdict(comparison: Comparison) -> Text {
   count = comparison.provision.labels.size
@@ -26,6 +26,17 @@ pub fn outcome(provision: Provision, difference: Difference) -> Text {
   "This case {passes_and_fails(provision, difference)}"
 }
 
+pub fn own_outcome(provision: Provision, own: OwnCase) -> Text {
+  match own.difference() {
+    some(difference) => "Your case {passes_and_fails(provision, difference)}"
+    none => "Your case {if own.passes_first { "passes" } else { "fails" }} both versions"
+  }
+}
+
+pub fn own_finding(provision: Provision, own: OwnCase) -> Text {
+  "{own_outcome(provision, own)}. {facts(provision, own.facts)}"
+}
+
 pub fn undrawn_outcome(provision: Provision, undrawn: Undrawn) -> Text {
   var names = List<Str>()
   for label, name in provision.labels {
@@ -46,10 +57,10 @@ fn passes_and_fails(provision: Provision, difference: Difference) -> Text {
 }
 
 // Says of every label whether it holds, as in "Holds: a, c. Doesn't hold: b."
-pub fn facts(provision: Provision, difference: Difference) -> Text {
+pub fn facts(provision: Provision, case: Facts) -> Text {
   var holding = List<Str>(), others = List<Str>()
   for label, name in provision.labels {
-    if holds(difference.facts, Label(label)) { holding.push(name) } else { others.push(name) }
+    if holds(case, Label(label)) { holding.push(name) } else { others.push(name) }
   }
 
   var sentences = List<Text>()
@@ -94,13 +105,14 @@ fn unmatched_labels(provision: Provision) -> List<Text> {
 
 pub fn summary(comparison: Comparison) -> Text {
   provision = comparison.provision
-  cases =
-    comparison.differences.map(found => "{outcome(provision, found)}. {facts(provision, found)}")
+  cases = comparison.differences.map(
+    found => "{outcome(provision, found)}. {facts(provision, found.facts)}"
+  )
   undrawn = comparison.undrawn.map(found => {
-    "{undrawn_outcome(provision, found)}. {facts(provision, found.case)}"
+    "{undrawn_outcome(provision, found)}. {facts(provision, found.case.facts)}"
   })
 
-  ([verdict(comparison)] + reliances(comparison) + warnings(comparison) + cases + undrawn).join(
-    "\n"
-  )
+  var lines = [verdict(comparison)] + reliances(comparison) + warnings(comparison)
+  if comparison.own_case is some(own) { lines.push(own_finding(provision, own)) }
+  (lines + cases + undrawn).join("\n")
 }
