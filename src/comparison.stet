@@ -2,6 +2,7 @@
 import ./arrange
 import ./compare { Difference, Undrawn, is_real, passes_only, shows_every_pair }
 import ./given { is_possible }
+import ./lineup { Lineup }
 import ./pairing
 import ./pathway { Pathway, drawn, lets_through }
 import ./provision { Provision }
@@ -27,6 +28,7 @@ pub type Comparison {
   pub readonly differences: List<Difference>,
   pub readonly undrawn: List<Undrawn>,
   pub readonly own_case: OwnCase?,
+  pub readonly lineup: Lineup,
 }
   // Rearranging changed neither version's meaning or wording.
   claim stands_for(@first, @provision.first.rule) and stands_for(@second, @provision.second.rule)
@@ -111,6 +113,12 @@ pub fn Comparison.of(provision: Provision, own_facts: Facts? = none) -> Comparis
   (first_rule, second_rule) = (provision.first.rule, provision.second.rule)
   (first, second) = arrange.to_match(pathway.of_rule(first_rule), pathway.of_rule(second_rule))
   found = compare.differences(first_rule, second_rule, provision.givens, (first, second))
+  own_case = own_facts.map(facts => OwnCase {
+    facts,
+    passes_first: first_rule.passes(facts),
+    passes_second: second_rule.passes(facts),
+  })
+
   Comparison {
     provision,
     first,
@@ -124,10 +132,10 @@ pub fn Comparison.of(provision: Provision, own_facts: Facts? = none) -> Comparis
     second_is_ruled_out: verdict.is_ruled_out(second_rule, provision.givens),
     differences: found.traced,
     undrawn: found.undrawn,
-    own_case: own_facts.map(facts => OwnCase {
-      facts,
-      passes_first: first_rule.passes(facts),
-      passes_second: second_rule.passes(facts),
-    }),
+    own_case,
+    lineup: match own_case?.difference() {
+      some(own) => lineup.led_by(own, found.traced, (first, second))
+      none => Lineup { traced: found.traced }
+    },
   }
 }

@@ -49,20 +49,29 @@ pub fn svg(comparison: Comparison) -> Text {
   }
 
   page.add_texts(provision.first, provision.second)
+  if comparison.own_case is some(own) and own.difference() is none {
+    page.write(report.own_finding(provision, own), Pen { style: :prose, class: "alike" })
+  }
+
   if comparison.differences.is_empty() { page.add_pathways(comparison, none) }
-  for difference in comparison.differences {
-    page.write(report.outcome(provision, difference), Pen { style: :heading, class: "case" })
-    page.write(report.facts(provision, difference.facts), Pen { style: :prose, class: "facts" })
+  for difference in comparison.lineup.traced {
+    heading = match comparison.own_case {
+      some(own) if own.facts == difference.facts => report.own_outcome(provision, own)
+      else => report.outcome(provision, difference)
+    }
+
+    page.write_case(heading, "case", report.facts(provision, difference.facts))
     page.add_pathways(comparison, difference.facts)
   }
 
-  for undrawn in comparison.undrawn {
-    page.write(report.undrawn_outcome(provision, undrawn), Pen {
-      style: :heading,
-      class: "undrawn",
-    })
+  for repeated in comparison.lineup.repeated {
+    heading = report.repeated_outcome(provision, repeated)
+    page.write_case(heading, "undrawn", report.facts(provision, repeated.facts))
+  }
 
-    page.write(report.facts(provision, undrawn.case.facts), Pen { style: :prose, class: "facts" })
+  for undrawn in comparison.undrawn {
+    heading = report.undrawn_outcome(provision, undrawn)
+    page.write_case(heading, "undrawn", report.facts(provision, undrawn.case.facts))
   }
 
   note_pen = Pen { style: :prose, class: "note" }
@@ -74,6 +83,11 @@ pub fn svg(comparison: Comparison) -> Text {
 // Writes a paragraph across both columns.
 fn Page.write(edit self, text: Str, pen: Pen) {
   @y = @canvas.paragraph(text, margin, @y, 2 * @column_width + gutter, pen) + 6
+}
+
+fn Page.write_case(edit self, heading: Str, class: Str, facts: Str) {
+  @write(heading, Pen { style: :heading, class })
+  @write(facts, Pen { style: :prose, class: "facts" })
 }
 
 // Adds a card for each version, both as tall as `height`, with its contents in front.

@@ -3,6 +3,7 @@ import random
 import ./areas { connects }
 import ./drafter
 import ./given { Given }
+import ./own_case
 import ./provision { Provision }
 import ./rule { Condition, LabelCount, Rule }
 import ./samples { Sketch, UpToLimit, any_givens, is_wrapping_of, keeps_all }
@@ -445,4 +446,125 @@ test "with Given lines, the picture's verdict, warnings and cases keep to what's
     facts = case_in_boxes(pair, typed.meant)
     expect possible.has(facts) and differing.has(facts)
   }
+}
+
+const tenancy: Str = embed "../examples/tenancy.txt"
+
+// What's on the page from the versions' text to the legend. A pair of pathways is given by their
+// endings.
+fn outline_with(list: Str, text: Str) -> List<Text> {
+  parsed = provision.parse(text)
+  page = viewer.view(svg(Comparison.of(parsed, own_case.parse(list, parsed)))).page
+  start = page.children.find_where(child => child.classes.has("card")) else panic("there are cards")
+  page.children[start..]
+    .filter(child => child.tag != "rect" and not child.classes.has("note"))
+    .map(child => {
+      if child.tag == "text" {
+        child.text
+      } else {
+        (child.lines("name") + child.lines("on-terminal")).join(" ")
+      }
+    })
+}
+
+test "the drafter's case is traced first" {
+  expect outline_with("damage,winter", tenancy) == [
+    "English",
+    "Français",
+    "Your case passes Français but fails English",
+    "Holds: damage, winter. Doesn't hold: arrears, sublet.",
+    "English Start Fails",
+    "Français Start Passes",
+    "This case passes Français but fails English",
+    "Holds: arrears, winter. Doesn't hold: damage, sublet.",
+    "English Start Fails",
+    "Français Start Passes",
+  ]
+}
+
+test "a case that's treated alike is only a line, before any pathways" {
+  expect outline_with("sublet", tenancy) == [
+    "English",
+    "Français",
+    "Your case passes both versions. Holds: sublet. Doesn't hold: arrears, damage, winter.",
+    "This case passes Français but fails English",
+    "Holds: arrears, winter. Doesn't hold: damage, sublet.",
+    "English Start Fails",
+    "Français Start Passes",
+  ]
+  expect outline_with("", "## A\n[a: x]\n## B\n[a: y]")
+    == ["A", "B", "Your case fails both versions. Doesn't hold: a.", "A Start Met", "B Start Met"]
+}
+
+test "a case that would repeat the drafter's thick lines is given in words" {
+  (list, facts) = each(
+    ("arrears,winter", "Holds: arrears, winter. Doesn't hold: damage, sublet."),
+    ("arrears,damage,winter", "Holds: arrears, damage, winter. Doesn't hold: sublet."),
+  )
+
+  expect outline_with(list, tenancy) == [
+    "English",
+    "Français",
+    "Your case passes Français but fails English",
+    facts,
+    "English Start Fails",
+    "Français Start Passes",
+    "This case passes Français but fails English, and isn't drawn because its thick lines would repeat your case's",
+    "Holds: arrears, winter. Doesn't hold: damage, sublet.",
+  ]
+}
+
+type SomeLabels = Int where 1 <= it <= 10
+
+// Half of the time it's a case that was found, or is one condition away, so that traces often
+// clash.
+fn any_own_case(plain: Comparison, seed: u64) -> Facts {
+  var rng = random.new(seed)
+  count = plain.provision.labels.size
+  if plain.differences.is_empty() or rng.chance(0.5) { return u32(rng.below(1 << count)) }
+  found = plain.differences[rng.below(plain.differences.size)].facts
+  if rng.chance(0.3) { found } else { found ^ (u32(1) << rng.below(count)) }
+}
+
+test "the drafter's case is said and drawn as it is, hides nothing and repeats no thick lines" (
+  labels: SomeLabels,
+  seed: u64,
+) {
+  typed = drafter.any_provision(labels, seed)
+  parsed = provision.parse(typed.text)
+  plain = Comparison.of(parsed)
+  facts = any_own_case(plain, seed)
+  comparison = Comparison.of(parsed, facts)
+  passes = [typed.meant.first.rule.passes(facts), typed.meant.second.rule.passes(facts)]
+  outcome = match passes {
+    [true, true] => "Your case passes both versions"
+    [true, false] => "Your case passes A but fails B"
+    [false, true] => "Your case passes B but fails A"
+    else => "Your case fails both versions"
+  }
+
+  line = "{outcome}. {holds_line(facts, typed.meant.labels)}"
+  var findings = report.summary(plain).lines().map(finding => Text(finding))
+  findings.insert(
+    findings.find_where(finding => finding.starts_with("This case")) else findings.size,
+    line,
+  )
+  expect report.summary(comparison) == findings.join("\n")
+
+  (source, plain_source) = (svg(comparison), svg(plain))
+  (view, plain_view) = (viewer.view(source), viewer.view(plain_source))
+  expect passages(plain_view, "facts").all(list => passages(view, "facts").has(list))
+  if passes[0] == passes[1] {
+    expect is_wrapping_of(view.page.lines("alike"), line)
+    expect pathways(source).map(thick_lines) == pathways(plain_source).map(thick_lines)
+    return
+  }
+
+  expect view.page.all("alike").is_empty()
+  expect view.page.lines("case").filter(heading => heading.starts_with("Your")) == [outcome]
+  expect view.page.lines("case")[0] == outcome
+  expect case_in_boxes(view.page.all("pathway")[..2], typed.meant) == facts
+  cases = pathways(source).map(thick_lines).chunks(2).list()
+  expect cases.all(case => cases.count(other => other == case) == 1)
+  expect pathways(plain_source).map(thick_lines).chunks(2).all(case => cases.has(case))
 }

@@ -37,6 +37,10 @@ pub fn own_finding(provision: Provision, own: OwnCase) -> Text {
   "{own_outcome(provision, own)}. {facts(provision, own.facts)}"
 }
 
+pub fn repeated_outcome(provision: Provision, difference: Difference) -> Text {
+  "{outcome(provision, difference)}, and isn't drawn because its thick lines would repeat your case's"
+}
+
 pub fn undrawn_outcome(provision: Provision, undrawn: Undrawn) -> Text {
   var names = List<Str>()
   for label, name in provision.labels {
