@@ -44,6 +44,8 @@ A combination of conditions, or a case, is *possible* if it keeps every Given li
   stands against "x or the list". A case that it settles in both versions is preferred.
 - If a pair's simplest case would repeat another pair's trace, it gets the next simplest. If all
   of them would, its simplest is given in words, unless it also causes a case that's already given.
+- If a pair's case gives way to the drafter's, and no traced case is due to that pair, it gets its
+  next simplest too. That's traced after all the others, and isn't in the findings.
 - If a provision is all one paired list, and its slips only change the result together, it gets just
   the simplest case in each direction.
 - A label may have letters, digits, `-`, `_` and `.`, and is shown as it was first marked. Two that

@@ -138,7 +138,7 @@ pub fn traces(pathways: (Pathway, Pathway), facts: Facts) -> (Trace, Trace) {
   (Trace.of(pathways.0, facts), Trace.of(pathways.1, facts))
 }
 
-fn has_new_trace(facts: Facts, chosen: [Difference], pathways: (Pathway, Pathway)) -> Bool {
+pub fn has_new_trace(facts: Facts, chosen: [Difference], pathways: (Pathway, Pathway)) -> Bool {
   claim result or any other in chosen { look_alike(pathways, other.facts, facts) }
 
   wanted = traces(pathways, facts)
@@ -319,7 +319,7 @@ fn obstacles(rule: Rule, facts: Facts, is_negated: Bool) -> LabelSet {
   }
 }
 
-fn cases_passing_only(passed: Rule, failed: Rule, givens: [Given]) -> List<Facts> {
+pub fn cases_passing_only(passed: Rule, failed: Rule, givens: [Given]) -> List<Facts> {
   claim every facts in result { passes_only(passed, failed, givens, facts) }
   claim if result.is_empty() {
     every facts: Facts { not passes_only(passed, failed, givens, facts) }

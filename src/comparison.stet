@@ -134,7 +134,8 @@ pub fn Comparison.of(provision: Provision, own_facts: Facts? = none) -> Comparis
     undrawn: found.undrawn,
     own_case,
     lineup: match own_case?.difference() {
-      some(own) => lineup.led_by(own, found.traced, (first, second))
+      some(own) =>
+        lineup.led_by(own, found.traced, first_rule, second_rule, provision.givens, (first, second))
       none => Lineup { traced: found.traced }
     },
   }

@@ -568,3 +568,30 @@ test "the drafter's case is said and drawn as it is, hides nothing and repeats n
   expect cases.all(case => cases.count(other => other == case) == 1)
   expect pathways(plain_source).map(thick_lines).chunks(2).all(case => cases.has(case))
 }
+
+// Each case in the picture: whose it is and whether it's traced, and what holds in it.
+fn cases_with(list: Str, text: Str) -> List<Text> {
+  lines = outline_with(list, text).filter(line => line.contains("case") or line.contains("Holds"))
+  lines.chunks(2).map(case => {
+    whose = if case[0].contains("isn't drawn") { "Undrawn" } else { case[0].cut(' ').0 }
+    "{whose}: {case[1].trim_prefix("Holds: ").cut('.').0}"
+  })
+}
+
+const two_slips: Str = """
+  ## A
+  \{all: \{all: [a: x] [b: x]} \{all: [c: x] [d: x]}}
+  ## B
+  \{all: \{any: [a: x] [b: x]} \{any: [c: x] [d: x]}}
+  """
+
+test "a pair whose case gives way to the drafter's gets its next simplest" {
+  expect cases_with("a,c", two_slips)
+    == ["Your: a, c", "This: a, b, c", "This: b, c, d", "Undrawn: a, c, d"]
+}
+
+test "it gets none if the drafter's case is due to it too, or if it has no other possible one" {
+  expect cases_with("a,c,d", two_slips) == ["Your: a, c, d", "This: a, b, c", "Undrawn: a, c, d"]
+  expect cases_with("a,c", "Given: b implies a\n{two_slips}")
+    == ["Your: a, c", "This: a, b, c", "Undrawn: a, c, d"]
+}
