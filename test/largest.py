@@ -11,9 +11,10 @@ def group(kind, *parts):
     return "{" + kind + ": " + " ".join(parts) + "}"
 
 
-def check(first, second, exit_code, cases, givens=()):
+def check(first, second, exit_code, cases, givens=(), own=None):
     text = "".join(f"Given: {line}\n" for line in givens) + f"## A\n{first}\n## B\n{second}\n"
-    run = subprocess.run([os.environ["PROGRAM"]], input=text.encode(), capture_output=True, timeout=50)
+    options = [] if own is None else ["--case", ",".join(f"c{n}" for n in own)]
+    run = subprocess.run([os.environ["PROGRAM"], *options], input=text.encode(), capture_output=True, timeout=50)
     assert run.returncode == exit_code, run.stderr
     classes = [element.get("class", "") for element in xml.fromstring(run.stdout).iter()]
     assert classes.count("pathway passes") == classes.count("pathway fails") == cases, run.stderr
@@ -63,3 +64,16 @@ meaning = ["c0 means " + " and ".join(f"c{n}" for n in range(1, 20))] * 40
 findings = check(LABELS[0], group("all", *LABELS[1:]), 0, 0, meaning)
 assert "agree in all 524,288 possible" in findings and findings.count("Relies on") == 1, findings
 check(group("all", *LABELS), group("any", *LABELS), 1, 2, meaning)
+
+# The drafter's case lists every label, or has new thick lines, or has those of a case that was found.
+every, some = group("all", *LABELS), group("any", *LABELS)
+assert "Your case passes both versions." in check(every, some, 1, 2, meaning, own=range(20))
+check(every, some, 1, 3, own=range(2, 20))
+check(every, some, 1, 2, own=range(1, 20))
+check(every, some, 1, 2, meaning, own=[1, 19])
+
+# It has the thick lines of the first of ten paragraphs' cases, but has the slip in all ten. So that
+# paragraph gets another case.
+tight, loose = ([group(kind, *LABELS[n:n + 2]) for n in range(0, 20, 2)] for kind in ("all", "any"))
+findings = check(group("all", *tight), group("all", *loose), 1, 11, own=range(0, 20, 2))
+assert findings.count("This case") == 10, findings
