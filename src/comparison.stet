@@ -14,6 +14,11 @@ pub data OwnCase { facts: Facts, passes_first: Bool, passes_second: Bool }
 
 // It's none if the versions treat the case alike.
 pub fn OwnCase.difference(self) -> Difference? {
+  claim (result is none) == (@passes_first == @passes_second)
+  claim if result is some(case) {
+    case.facts == @facts and (case.passed == :first) == @passes_first
+  }
+
   if @passes_first == @passes_second { return none }
   Difference { passed: if @passes_first { :first } else { :second }, facts: @facts }
 }
@@ -83,13 +88,32 @@ pub type Comparison {
     }
   }
 
+  // The drafter's case is possible, and what's said of it is what each version gives it.
+  claim if @own_case is some(own) {
+    is_possible(@provision.givens, own.facts)
+      and own.passes_first == is_met(@provision.first.rule, own.facts)
+      and own.passes_second == is_met(@provision.second.rule, own.facts)
+  }
+
 spec fn stands_for(pathway: Pathway, rule: Rule) -> Bool {
   is_permutation(drawn(pathway), written(rule))
     and every facts: Facts { lets_through(pathway, facts) == is_met(rule, facts) }
 }
 
 pub fn Comparison.of(provision: Provision, own_facts: Facts? = none) -> Comparison {
+  proved require if own_facts is some(facts) { is_possible(provision.givens, facts) }
   claim result.provision == provision
+  claim result.own_case?.facts == own_facts
+
+  // The drafter's case has no part in which cases are found.
+  claim if compare.differences(
+    provision.first.rule,
+    provision.second.rule,
+    provision.givens,
+    (result.first, result.second),
+  ) returns found {
+    result.differences == found.traced and result.undrawn == found.undrawn
+  }
 
   // No two cases take the same routes through both pathways.
   claim every at, case in result.differences {

@@ -1,13 +1,16 @@
 // Reads the drafter's own case, which is a list of the conditions that hold.
 import unicode
+import ./given { is_possible }
 import ./provision { Provision, known_label }
-import ./rule { Facts, holds, only }
+import ./rule { Facts, Label, holds, only }
 
 pub data Refusal { message: Text }
 
 // A case that breaks a Given line is refused, since it could tell apart versions that agree.
 pub fn parse(list: Str, provision: Provision) -> Facts {
-  facts = listed(list, provision.labels)
+  claim if succeeds { is_possible(provision.givens, result) }
+
+  facts = listed(items(list), provision.labels)
   broken = provision.givens.first_where(line => not line.allows(facts)) else return facts
   fail Refusal {
     message: "this case isn't possible, since it breaks \"Given: {broken.wording(provision.labels)}\". "
@@ -15,9 +18,20 @@ pub fn parse(list: Str, provision: Provision) -> Facts {
   }
 }
 
-fn listed(list: Str, labels: [Text]) -> Facts {
+fn listed(names: [Str], labels: [Text]) -> Facts {
+  // Just the conditions that are named hold.
+  claim if succeeds {
+    every label: Label {
+      holds(result, label) == any name in names { known_label(labels, name) == label }
+    }
+  }
+
   var facts: Facts = 0
-  for name in items(list) {
+  for at, name in names {
+    invariant every label: Label {
+      holds(facts, label) == any done in names[..at] { known_label(labels, done) == label }
+    }
+
     if name.is_empty() { fail Refusal { message: "the list has an empty item" } }
     label = known_label(labels, name)
       else fail Refusal { message: "neither version marks the label \"{name}\"" }
