@@ -86,7 +86,7 @@ spec fn is_shown(
     or (is_in_words and any other in traced { look_alike(pathways, other.facts, case.facts) })
 }
 
-spec fn look_alike(pathways: (Pathway, Pathway), one: Facts, other: Facts) -> Bool {
+pub spec fn look_alike(pathways: (Pathway, Pathway), one: Facts, other: Facts) -> Bool {
   traces(pathways, one) == traces(pathways, other)
 }
 
@@ -360,7 +360,7 @@ pub fn cases_passing_only(passed: Rule, failed: Rule, givens: [Given]) -> List<F
 }
 
 // No label holds that's numbered higher than all of those in the two rules.
-spec fn is_within_labels(facts: Facts, one: Rule, other: Rule) -> Bool {
+pub spec fn is_within_labels(facts: Facts, one: Rule, other: Rule) -> Bool {
   every count: LabelCount {
     if has_labels_below(one, count) and has_labels_below(other, count) { facts < 1 << count }
   }

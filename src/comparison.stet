@@ -95,6 +95,23 @@ pub type Comparison {
       and own.passes_second == is_met(@provision.second.rule, own.facts)
   }
 
+  // If the versions treat it differently it's traced first. If not, just the usual cases are.
+  claim if @own_case is some(own) and own.passes_first != own.passes_second {
+    @lineup.traced.first()?.facts == own.facts
+  } else {
+    @lineup.traced == @differences and @lineup.repeated is none
+  }
+
+  // It hides no case that was found, and whatever is traced with it is possible, and gets through
+  // just the pathway that it names.
+  claim every case in @differences { @lineup.traced.has(case) or @lineup.repeated == case }
+  claim if @lineup.repeated is some(case) { @differences.has(case) }
+  claim every case in @lineup.traced {
+    is_possible(@provision.givens, case.facts)
+      and lets_through(@first, case.facts) == (case.passed == :first)
+      and lets_through(@second, case.facts) == (case.passed == :second)
+  }
+
 spec fn stands_for(pathway: Pathway, rule: Rule) -> Bool {
   is_permutation(drawn(pathway), written(rule))
     and every facts: Facts { lets_through(pathway, facts) == is_met(rule, facts) }
@@ -126,12 +143,36 @@ pub fn Comparison.of(provision: Provision, own_facts: Facts? = none) -> Comparis
     }
   }
 
+  // That's still so with the drafter's case, and only one that takes its routes gives way to it.
+  claim every at, case in result.lineup.traced {
+    every earlier in result.lineup.traced[..at] {
+      if compare.traces((result.first, result.second), case.facts) returns routes {
+        if compare.traces((result.first, result.second), earlier.facts) returns earlier_routes {
+          routes != earlier_routes
+        }
+      }
+    }
+  }
+
+  claim if result.lineup.repeated is some(case) {
+    own_facts is some(facts)
+      and compare.look_alike((result.first, result.second), case.facts, facts)
+  }
+
   // No pair that changes the result is passed over.
   claim if pairing.pairs(provision.first.rule, provision.second.rule) returns pairs {
     (one, other, givens) = (provision.first.rule, provision.second.rule, provision.givens)
     (traced, pathways) = (result.differences, (result.first, result.second))
     shows_every_pair(:first, one, other, givens, pairs, traced, result.undrawn, pathways)
       and shows_every_pair(:second, other, one, givens, pairs, traced, result.undrawn, pathways)
+  }
+
+  // Nor is one once the drafter's case has been traced.
+  claim if pairing.pairs(provision.first.rule, provision.second.rule) returns pairs {
+    (one, other, givens) = (provision.first.rule, provision.second.rule, provision.givens)
+    (traced, pathways) = (result.lineup.traced, (result.first, result.second))
+    undrawn = lineup.in_words(result.lineup, result.undrawn)
+    lineup.shows_pairs(one, other, givens, pairs, traced, undrawn, pathways)
   }
 
   (first_rule, second_rule) = (provision.first.rule, provision.second.rule)
@@ -158,8 +199,10 @@ pub fn Comparison.of(provision: Provision, own_facts: Facts? = none) -> Comparis
     undrawn: found.undrawn,
     own_case,
     lineup: match own_case?.difference() {
-      some(own) =>
-        lineup.led_by(own, found.traced, first_rule, second_rule, provision.givens, (first, second))
+      some(own) => {
+        pairs = pairing.pairs(first_rule, second_rule)
+        lineup.led_by(own, found, first_rule, second_rule, provision.givens, pairs, (first, second))
+      }
       none => Lineup { traced: found.traced }
     },
   }

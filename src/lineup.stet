@@ -1,35 +1,89 @@
 // Makes room for the drafter's own case among those that the picture traces.
-import ./compare { Difference, cases_passing_only, has_new_trace, traces }
+import ./compare {
+  Difference, Differences, Side, Undrawn, is_within_labels, passes_only, cases_passing_only,
+  has_new_trace, is_real, look_alike, shows_every_pair, traces,
+}
 import ./given { Given }
-import ./pairing { Pair, Reach }
+import ./pairing { Pair, Reach, is_due_to }
 import ./pathway { Pathway }
 import ./rule { Facts, Rule }
 
-// `repeated` has any case that was found, and would only draw the drafter's thick lines again.
-pub data Lineup { traced: List<Difference>, repeated: List<Difference> = [] }
+// `repeated` is a case that was found, and would only draw the drafter's thick lines again.
+pub data Lineup { traced: List<Difference>, repeated: Difference? = none }
 
-pub fn led_by(
-  own: Difference,
-  found: [Difference],
+// The cases that the picture gives in words. It doesn't matter here which slip a line names.
+pub spec fn in_words(lineup: Lineup, undrawn: [Undrawn]) -> [Undrawn] {
+  case = lineup.repeated else return undrawn
+  undrawn + [Undrawn { case, slip: 0 }]
+}
+
+// Covers the cases in both directions.
+pub spec fn shows_pairs(
   first: Rule,
   second: Rule,
   givens: [Given],
+  pairs: [Pair],
+  traced: [Difference],
+  undrawn: [Undrawn],
+  pathways: (Pathway, Pathway),
+) -> Bool {
+  shows_every_pair(:first, first, second, givens, pairs, traced, undrawn, pathways)
+    and shows_every_pair(:second, second, first, givens, pairs, traced, undrawn, pathways)
+}
+
+pub fn led_by(
+  own: Difference,
+  found: Differences,
+  first: Rule,
+  second: Rule,
+  givens: [Given],
+  pairs: [Pair],
   pathways: (Pathway, Pathway),
 ) -> Lineup {
-  taken = traces(pathways, own.facts)
-  var traced = [own] + found.filter(case => traces(pathways, case.facts) != taken)
-  repeated = found.filter(case => traces(pathways, case.facts) == taken)
-  if repeated is [lost] {
-    cases = match lost.passed {
-      :first => cases_passing_only(first, second, givens)
-      :second => cases_passing_only(second, first, givens)
-    }
-
-    simplest_first = cases.sorted_by(facts => facts.count_ones())
-    add_stand_ins(edit traced, lost, simplest_first, pairing.pairs(first, second), pathways)
+  proved require is_real(own, first, second, givens)
+  proved require every case in found.traced { is_real(case, first, second, givens) }
+  proved require found.traced.all_distinct(case => (case.passed, traces(pathways, case.facts)))
+  proved require shows_pairs(first, second, givens, pairs, found.traced, found.undrawn, pathways)
+  claim result.traced.first() == own
+  claim every case in result.traced { is_real(case, first, second, givens) }
+  claim result.traced.all_distinct(case => (case.passed, traces(pathways, case.facts)))
+  claim every case in found.traced { result.traced.has(case) or result.repeated == case }
+  claim if result.repeated is some(case) {
+    found.traced.has(case) and look_alike(pathways, case.facts, own.facts)
   }
 
-  Lineup { traced, repeated }
+  claim shows_pairs(
+    first,
+    second,
+    givens,
+    pairs,
+    result.traced,
+    in_words(result, found.undrawn),
+    pathways,
+  )
+
+  taken = traces(pathways, own.facts)
+  at = found.traced.find_where(
+    case => case.passed == own.passed and traces(pathways, case.facts) == taken
+  ) else return Lineup { traced: [own] + found.traced }
+
+  lost = found.traced[at]
+  var traced = [own] + found.traced[..at] + found.traced[at + 1..]
+  cases = match lost.passed {
+    :first => cases_passing_only(first, second, givens)
+    :second => cases_passing_only(second, first, givens)
+  }
+
+  simplest_first = cases.sorted_by(facts => facts.count_ones())
+  add_stand_ins(edit traced, lost, simplest_first, pairs, pathways)
+  lineup = Lineup { traced, repeated: lost }
+  proof pairs_stay_shown(
+    :first, first, second, givens, pairs, found, lineup, simplest_first, pathways,
+  )
+  proof pairs_stay_shown(
+    :second, second, first, givens, pairs, found, lineup, simplest_first, pathways,
+  )
+  lineup
 }
 
 // The same thick lines may be due to different pairs. So each pair that's left with no traced case,
@@ -41,8 +95,25 @@ fn add_stand_ins(
   pairs: [Pair],
   pathways: (Pathway, Pathway),
 ) {
-  for reach in Reach.all {
-    for pair in pairs {
+  proved require traced.all_distinct(case => (case.passed, traces(pathways, case.facts)))
+  claim traced.all_distinct(case => (case.passed, traces(pathways, case.facts)))
+  claim traced.size >= old traced.size and traced[..old traced.size] == old traced
+  claim every case in traced {
+    (old traced).has(case) or (case.passed == lost.passed and cases.has(case.facts))
+  }
+
+  claim every reach: Reach {
+    are_made_up_for(lost, cases, pairs, reach, pairs, traced, pathways)
+  }
+
+  for round, reach in Reach.all {
+    for at, pair in pairs {
+      invariant every done in Reach.all[..round] {
+        are_made_up_for(lost, cases, pairs, done, pairs, traced, pathways)
+      }
+
+      invariant are_made_up_for(lost, cases, pairs[..at], reach, pairs, traced, pathways)
+
       is_served =
         traced.any(case => case.passed == lost.passed and pair.causes(case.facts, reach, pairs))
       if is_served or not pair.causes(lost.facts, reach, pairs) { continue }
@@ -53,4 +124,71 @@ fn add_stand_ins(
       traced.push(Difference { passed: lost.passed, facts: stand_in })
     }
   }
+}
+
+// Each of `some_pairs` that `lost` is due to has a traced case, unless all of its cases would
+// repeat one.
+spec fn are_made_up_for(
+  lost: Difference,
+  cases: [Facts],
+  some_pairs: [Pair],
+  reach: Reach,
+  pairs: [Pair],
+  traced: [Difference],
+  pathways: (Pathway, Pathway),
+) -> Bool {
+  every pair in some_pairs {
+    if is_due_to(pair, lost.facts, reach, pairs) {
+      (any case in traced {
+        case.passed == lost.passed and is_due_to(pair, case.facts, reach, pairs)
+      })
+        or every facts in cases {
+          if is_due_to(pair, facts, reach, pairs) {
+            any case in traced { look_alike(pathways, case.facts, facts) }
+          }
+        }
+    }
+  }
+}
+
+// Only the repeated case is no longer traced, and its thick lines are still drawn. So a pair that
+// it showed has a stand-in or is given in words, and any other is shown as it was.
+proof fn pairs_stay_shown(
+  side: Side,
+  passed: Rule,
+  failed: Rule,
+  givens: [Given],
+  pairs: [Pair],
+  found: Differences,
+  lineup: Lineup,
+  cases: [Facts],
+  pathways: (Pathway, Pathway),
+) {
+  require shows_every_pair(
+    side, passed, failed, givens, pairs, found.traced, found.undrawn, pathways,
+  )
+  require every case in found.traced { lineup.traced.has(case) or lineup.repeated == case }
+  require lineup.repeated is some(lost)
+    and (any case in lineup.traced { look_alike(pathways, case.facts, lost.facts) })
+    and (every reach: Reach {
+      are_made_up_for(lost, cases, pairs, reach, pairs, lineup.traced, pathways)
+    })
+    and every facts: Facts {
+      if lost.passed == side
+          and passes_only(passed, failed, givens, facts)
+          and is_within_labels(facts, passed, failed) {
+        cases.has(facts)
+      }
+    }
+
+  claim shows_every_pair(
+    side,
+    passed,
+    failed,
+    givens,
+    pairs,
+    lineup.traced,
+    in_words(lineup, found.undrawn),
+    pathways,
+  )
 }

@@ -64,7 +64,7 @@ pub fn svg(comparison: Comparison) -> Text {
     page.add_pathways(comparison, difference.facts)
   }
 
-  for repeated in comparison.lineup.repeated {
+  if comparison.lineup.repeated is some(repeated) {
     heading = report.repeated_outcome(provision, repeated)
     page.write_case(heading, "undrawn", report.facts(provision, repeated.facts))
   }
