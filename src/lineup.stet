@@ -1,7 +1,7 @@
 // Makes room for the drafter's own case among those that the picture traces.
 import ./compare {
-  Difference, Differences, Side, Undrawn, is_within_labels, passes_only, cases_passing_only,
-  has_new_trace, is_real, look_alike, shows_every_pair, traces,
+  Difference, Differences, Side, Undrawn, cases_passing_only, has_new_trace, is_real,
+  is_within_labels, look_alike, passes_only, shows_every_pair, traces,
 }
 import ./given { Given }
 import ./pairing { Pair, Reach, is_due_to }
@@ -31,6 +31,7 @@ pub spec fn shows_pairs(
     and shows_every_pair(:second, second, first, givens, pairs, traced, undrawn, pathways)
 }
 
+// Traces `own` first, and then the cases that were found, but for one with the same thick lines.
 pub fn led_by(
   own: Difference,
   found: Differences,
@@ -77,6 +78,8 @@ pub fn led_by(
   simplest_first = cases.sorted_by(facts => facts.count_ones())
   add_stand_ins(edit traced, lost, simplest_first, pairs, pathways)
   lineup = Lineup { traced, repeated: lost }
+
+  // Giving up `lost` has passed over no pair, in either direction.
   proof pairs_stay_shown(
     :first, first, second, givens, pairs, found, lineup, simplest_first, pathways,
   )

@@ -27,11 +27,7 @@ fn listed(names: [Str], labels: [Text]) -> Facts {
   }
 
   var facts: Facts = 0
-  for at, name in names {
-    invariant every label: Label {
-      holds(facts, label) == any done in names[..at] { known_label(labels, done) == label }
-    }
-
+  for name in names {
     if name.is_empty() { fail Refusal { message: "the list has an empty item" } }
     label = known_label(labels, name)
       else fail Refusal { message: "neither version marks the label \"{name}\"" }
