@@ -104,6 +104,37 @@ or names one that neither version marks. Capitals must agree, as in markup. So i
 that, with those above it, leaves some condition unable to hold or unable to fail, since lines that
 contradict each other would make any two versions agree.
 
+## Trying a case of your own
+
+`--case` lists the conditions that hold, with commas between them. No other condition holds, so in
+`--case ""` none does. Order doesn't matter, nor do spaces around a label. Accents may be typed
+either way, but capitals must agree.
+
+    tmp/main examples/tenancy.txt --case damage,winter -o tmp/tenancy.svg
+
+The findings get one more line, before the cases that the program finds. The verdict, the exit code
+and the other lines stay as they are.
+
+    The versions differ.
+    Your case passes Français but fails English. Holds: damage, winter. Doesn't hold: arrears, sublet.
+    This case passes Français but fails English. Holds: arrears, winter. Doesn't hold: damage, sublet.
+
+The picture traces your case first. If the versions treat it alike, the line begins `Your case passes
+both versions.` or `Your case fails both versions.`, and the picture only has that line, above the
+pathways.
+
+No trace is drawn twice, so a case that would repeat your case's thick lines is given in words, below
+the traced ones. If that leaves a pair (see below) with no traced case, the picture also traces the
+simplest of that pair's cases that has new thick lines, if it has any.
+
+These are refused, with exit code 2 and no picture:
+
+- A label that neither version marks, or that's listed twice.
+- An empty item, as in `a,,b` or `a,`.
+- A second `--case`.
+- A case that breaks a Given line. **List implied conditions too:** with `Given: over70 implies
+  over65`, write `--case over70,over65`.
+
 ## Which cases are traced
 
 Here a case is always a possible one, and an implied condition counts among those that hold.
@@ -156,8 +187,13 @@ show that a run finishes.
   pairs, and which of them count as the list's other pairs, is only tested.
 - After rearranging, each pathway lets through exactly the cases that its version does. It has the
   same wordings under the same labels, each as many times as it was marked.
+- What each version is found to give your own case is what it really gives it. That case is possible,
+  and it's chosen for tracing, first, just if the versions treat it differently.
+- Your case changes neither whether the versions agree nor which cases are found. Each of those is
+  still chosen for tracing, unless it takes the same routes as yours, and then it's kept to be given
+  in words. What's said above of traced cases, their routes and the pairs holds with yours among them.
 
-Two steps of reading are proved too:
+Three steps of reading are proved too:
 
 - A label is only given the number of one that's spelled the same, however its accents were typed,
   and no label's number changes. Picking the label out of the markup or a Given line, and which
@@ -165,6 +201,8 @@ Two steps of reading are proved too:
 - If Given lines leave a condition unable to hold or unable to fail, the first line that does so is
   found. The condition that's found with it is indeed unable to. Turning that into a refusal is only
   tested.
+- If a `--case` list is accepted, just the labels that were matched to its items hold, and it keeps
+  every Given line. Splitting the list, and that a good one is accepted, is only tested.
 
 ## What's only tested
 
@@ -190,6 +228,10 @@ provisions. That `«` and `»` stay with their words is tested on fixed phrases,
 With Given lines, generated provisions of up to 10 labels test the picture's verdict, warnings, list
 of lines and cases. Those of 5 labels test the choice of cases and of "Relies on" lines against
 plain models. Reading Given lines, and refusing them, is tested on fixed ones.
+
+With `--case`, generated provisions of up to 10 labels test the wording of your case, its boxes, that
+the findings get just that line, and that the picture loses no case and repeats no thick lines. The
+exit code, the refusals and which other case a pair gets are tested on fixed ones.
 
 No test renders the picture. Text widths are estimated for Arial or Liberation Sans, so another font
 may fit less well.
