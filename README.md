@@ -163,46 +163,55 @@ A version that alone passes some case always gets a traced one, and no trace is 
 
 ## What's proved
 
-These hold of the finished comparison, for all the rules and Given lines that a provision is read
-into. Their proofs begin after it's read and end before anything is worded or drawn, and they don't
-show that a run finishes.
+The proofs cover the comparison itself, for every provision. Reading the provision, wording the
+findings and drawing the picture are only tested, apart from the three steps of reading at the end
+of this section. It isn't proved that a run finishes.
+
+The verdict:
 
 - The versions are found to agree exactly when every possible combination of conditions gives the
-  same result, and equivalent exactly when every combination does.
-- The lines that an agreement relies on are among those given. They're enough to make the versions
-  agree, and none can be spared. Which are chosen where there's a choice, their order, and the count
-  of possible combinations are only tested.
-- If there are Given lines, a version is picked for the "No possible case" warning exactly when no
-  possible case passes it.
-- Each case chosen for tracing is possible, and gets through the pathway that it names, and not
-  through the other. A case that's only given in words is also possible, and passes just the version
-  that it names.
-- If some possible case passes only one of the versions, such a case is chosen for tracing for that
-  version.
-- No two cases chosen for tracing take the same routes through both pathways. Working out a case's
-  routes, and that the thick lines follow them, is only tested.
-- No pair that was found is passed over. If some possible case passes just one version because of
-  the pair, then so does a traced case, in the same direction. The one exception is where all such
-  cases would repeat a traced case's routes, and then one of them is given in words. Finding the
-  pairs, and which of them count as the list's other pairs, is only tested.
-- After rearranging, each pathway lets through exactly the cases that its version does. It has the
-  same wordings under the same labels, each as many times as it was marked.
-- What each version is found to give your own case is what it really gives it. That case is possible,
-  and it's chosen for tracing, first, just if the versions treat it differently.
-- Your case changes neither whether the versions agree nor which cases are found. Each of those is
-  still chosen for tracing, unless it takes the same routes as yours, and then it's kept to be given
-  in words. What's said above of traced cases, their routes and the pairs holds with yours among them.
+  same result. They're found equivalent exactly when every combination does.
+- The "Relies on" lines are among your Given lines. They're enough to make the versions agree, and
+  none can be spared. Which are chosen where there's a choice, their order, and the count of
+  possible combinations are only tested.
+- If there are Given lines, a version gets the "No possible case" warning exactly when no possible
+  case passes it.
 
-Three steps of reading are proved too:
+The pathways:
 
-- A label is only given the number of one that's spelled the same, however its accents were typed,
-  and no label's number changes. Picking the label out of the markup or a Given line, and which
-  labels are accepted, is only tested.
-- If Given lines leave a condition unable to hold or unable to fail, the first line that does so is
-  found. The condition that's found with it is indeed unable to. Turning that into a refusal is only
+- After rearranging, each pathway lets through exactly the cases that its version does.
+- It has the same wordings under the same labels, each as many times as it was marked.
+
+The cases that the program finds:
+
+- Each is possible, and passes just the version that it names, whether it's traced or given in words.
+- If some possible case passes only one version, that version gets such a case traced.
+- No two traced cases take the same routes through both pathways.
+- If some possible case passes only one version because of a pair, then so does a traced case, for
+  the same version. If all such cases would repeat a traced case's routes, one may be given in words
+  instead.
+
+Your own case:
+
+- What each version is found to give it is what that version really gives it.
+- It's possible, and it's traced, first, exactly when the versions treat it differently.
+- It changes neither whether the versions agree nor which cases are found. Each of those is still
+  traced, or is given in words if it takes the same routes as yours.
+- The four rules above for the program's cases still hold with yours among them.
+
+These rules take the routes and the pairs on trust. Working out a case's routes, finding the pairs,
+and telling which other pairs have to agree for a case to be due to one, are only tested.
+
+Three steps of reading:
+
+- Two labels are matched as one condition only if they're spelled the same, however their accents
+  were typed. That such labels are always matched is only tested, as is picking them out of the text.
+- If Given lines leave a condition unable to hold or unable to fail, that's always noticed, no later
+  than the first line that does it. The refusal itself, and that sound lines are accepted, are only
   tested.
-- If a `--case` list is accepted, just the labels that were matched to its items hold, and it keeps
-  every Given line. Splitting the list, and that a good one is accepted, is only tested.
+- A `--case` list that's accepted keeps every Given line. Once it's split into items, just the
+  conditions that they name are taken to hold. Splitting it, handing the case on to the comparison,
+  and that a good list is accepted are only tested.
 
 ## What's only tested
 
