@@ -50,3 +50,87 @@ README.md or NOTES.md allows each of these, but they could hurt a user. The wors
 One smaller thing may puzzle a reader. With examples/tenancy.txt and `--case arrears,winter`, the
 picture traces that case, and then says of the very same case that it "isn't drawn". A line that
 begins "A slip in" can do the same.
+
+## 2027-01-09, a second review
+
+**Two bugs were found, both in the picture.** The verdict and the exit code are right in each.
+
+### Bugs
+
+1. **Versions that are written in the same order are drawn in different orders,** if a label is
+   repeated and one paragraph lacks it.
+
+       ## English
+       A grant is payable to {any: (a) {all: [resident: a resident] who [senior: is 65 or older]},
+       (b) {all: [resident: a resident] who [disabled: has a disability]}, or
+       (c) {all: [resident: a resident] who [veteran: is a veteran]}}.
+       ## Français
+       L’aide est versée {any: a) {all: [resident: au résident] [senior: âgé d’au moins 65 ans]},
+       b) [disabled: à la personne handicapée] ou
+       c) {all: [resident: au résident] [veteran: ancien combattant]}}.
+
+   *The right answer:* both pathways have their branches in one order, such as senior, disabled,
+   veteran. SPEC.md says that they're reordered "so that the versions correspond", and here they
+   correspond as they're written.
+
+   *What it did:* English is drawn as senior, disabled, veteran, and Français as senior, **veteran,
+   disabled**. So (b) stands opposite c), and (c) opposite b), though (c) and c) are the same. The
+   picture's legend still says that any reordering is so that the versions correspond.
+
+   It's common. With three to six such paragraphs, it happened whenever the one that lacks
+   `resident` wasn't the last, which is 14 of 18 provisions. It also happens with a repeated
+   exception, and where English has `resident` just once, before the list. README.md says that
+   finding a shared order is tested only where no label is repeated, but neither it nor NOTES.md
+   says that an order which already matches may be broken.
+
+2. **An invisible character in a version's name can make a case's heading read the wrong way round.**
+   It takes a right-to-left embedding or isolate (U+202B or U+2067) that isn't closed, as pasted text
+   may have, so it's rare. Here one comes before the Arabic name:
+
+       printf '## עברית\n{all: [a: x] [b: y]}\n## \342\200\253العربية\n[a: x]\n' | tmp/main > p.svg
+
+   *The right answer:* the heading shows that the case passes the Arabic version and fails the Hebrew
+   one, or else the name is refused. By rule 2 in NOTES.md, the version that's passed is "the one
+   that the picture names".
+
+   *What it did:* in Chromium the heading reads "This case passes *(Hebrew)* but fails *(Arabic)*",
+   above pathways that show the opposite. There's no warning, though standard error has the names in
+   the right order, with the character as `\xe2\x80\xab`. With `## English` as the first version, the
+   heading reads "This case passes but fails English *(Arabic)*". It's right if the embedding is
+   closed, or if the name has just the mark U+200F.
+
+### For the owner to decide
+The four questions of the first review still stand. These are new, and the worse is first.
+
+1. **Labels with a colon in them become one condition, which can give "equivalent" with exit 0 and no
+   warning.** Finnish and Swedish drafters cite a chapter and section as 3:1.
+
+       ## Suomi
+       {all: [3:1: asuu Suomessa] ja [3:2: on täyttänyt 65 vuotta]}
+       ## Svenska
+       {any: [3:1: bor i Finland] eller [3:2: har fyllt 65 år]}
+
+   Each label is read as `3`, and the rest as wording. The only hint in the findings is "all 2
+   combinations of 1 condition". NOTES.md allows no colon in a label, but README.md only asks for
+   "one word". Should this be refused as unclear, by rule 6?
+2. **A label that only one version has can shift the branches that match.** "x or a or b" against
+   "y or a or b", as when a label is mistyped, is drawn as x, a, b against a, b, y. So no branch
+   stands opposite its match, though the "Marked only in" warnings do name x and y. Should such a
+   branch keep its place?
+
+### What was tried
+All of it went through the built program, and nothing else was found.
+
+- The order of the drawn branches where the versions differ, with repeated and unmatched labels.
+- 20,000 random provisions of up to 13 labels, with boxes of mixed heights. No box overlapped another
+  or left its card, and no wire crossed a box. The cases were real and in the order that NOTES.md
+  gives. Each provision was also run with its versions swapped, and with up to two of its found
+  cases as `--case`.
+- 200 pictures in Chromium, in nine scripts, with each line of text measured. None overflowed its
+  box or card. There's still no font here for Chinese, Thai or the Indic scripts.
+- Right-to-left names and labels in the program's own sentences, with and without direction marks.
+- About 70 commands with odd files and arguments: other spellings of the provision's path for `-o`,
+  dangling and looping links, names that aren't UTF-8, a save cut short, eight saves at once, closed
+  streams, UTF-16 and lines that end in just CR. `-o` never replaced the provision.
+- A search for slow provisions, which kept changing the slowest so far, with up to 20 labels and 40
+  boxes a version. The slowest of about 4,800 took 1.5 s. Wordings of up to 2 MB took under 1 s.
