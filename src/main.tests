@@ -290,6 +290,30 @@ test "labels that differ only in case are refused" with scenarios {
   })
 }
 
+test "a label with a colon is refused" with scenarios {
+  with_tool(() => {
+    finnish = """
+      ## Suomi
+      \{all: [3:1: asuu Suomessa] ja [3:2: on täyttänyt 65 vuotta]}
+      ## Svenska
+      \{any: [3:1: bor i Finland] eller [3:2: har fyllt 65 år]}
+      """
+    expect refusal_of(finnish)
+      == "line 2, column 7: a label can't have a colon. "
+        + "If the second colon is part of the wording, put a space after the first"
+  })
+}
+
+test "wording may have colons, and may touch its label's colon if it has none" with scenarios {
+  with_tool(() => {
+    expect cases_of(
+      `{all:[3.1:is filed] [late: 17:00 or later: see the schedule]}`,
+      "\{all: [late\u{a0}:\u{a0}à 17:00 ou après] [3.1:est déposé]}",
+    ).is_empty()
+    expect (read_file("p.svg") else "").contains("all 4 combinations of 2 conditions")
+  })
+}
+
 test "a label is the same however its accents were typed" with scenarios {
   with_tool(() => {
     expect cases_of(
