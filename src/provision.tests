@@ -156,6 +156,48 @@ test "two labels are one condition if they're spelled the same, and refused if o
   }
 }
 
+table Piece  | typed: Str | is_allowed: Bool {
+  digit      | "3"        | true
+  letter     | "ä"        | true
+  stop       | "."        | true
+  dash       | "-"        | true
+  colon      | ":"        | false
+  wide_colon | "："       | false
+  slash      | "/"        | false
+  section    | "§"        | false
+  comma      | ","        | false
+  bracketed  | "(a)"      | false
+}
+
+// The ends of a label are letters or digits, but a citation may have anything between them.
+type Middle = List<Piece> where it.size <= 4
+
+test "a label is read whole, or refused with its line" (middle: Middle) {
+  label = "3{middle.map(piece => piece.typed).join("")}1"
+  (colon, gap) = (each(":", " :", "："), each("", " ", "\u{a0}", "\n"))
+  wording = each("x", "x\ny", `\] x`)
+  text = with_first("If\n[{label}{colon}{gap}{wording}]")
+  if middle.all(piece => piece.is_allowed) and colon != "：" {
+    expect parse(text).labels == [label, "a"]
+  } else {
+    expect refusal(text).starts_with("3:1 ")
+  }
+}
+
+test "after a space of any kind, wording may have colons" {
+  gap = each(" ", "\t", "\n", "\r\n", "\u{a0}", "\u{202f}", "\u{2009}", "\u{3000}")
+  wording = each("17:00", "注：x", ": x")
+  provision = parse(with_first("[late:{gap}{wording}] Note: y"))
+  expect provision.labels == ["late", "a"]
+  expect provision.first.rule is :condition(marked) and marked.wording.ends_with(wording)
+}
+
+test "with no space, only a colon before the condition's own ] is refused" {
+  expect parse(with_first("[a:x] Note: y")).first.rule == condition(0, "x")
+  body = each("[3::x]", "[3:1 x\ny: z]", `[3:1 \] x：y]`, "[\n3:1: x]", "[3:\u{200b}1: x]")
+  expect refusal(with_first(body)).starts_with("2:1 a label can't have a colon.")
+}
+
 test "the limit on labels counts both versions" {
   twenty = List.filled_by(20, n => "[c{n}: x]").join(" ")
   expect parse("## A\n\{all: {twenty}}\n## B\n\{any: {twenty}}").labels.size == 20
