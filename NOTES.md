@@ -51,6 +51,8 @@ A combination of conditions, or a case, is *possible* if it keeps every Given li
 - A label may have letters, digits, `-`, `_` and `.`, and is shown as it was first marked. Two that
   differ only in case are refused, with both spellings and the line where the second first appears.
   Case is Unicode's default, so Turkish `ı` and `I` are two labels, as are `i` and `İ`.
+- After a label's colon, a tab, a line break or any of Unicode's spaces counts as a space, but a
+  zero-width character doesn't. With only one colon, `[3:1 text]` has the label `3`.
 - The versions' names are compared without regard to case or to how an accent was typed.
 - A label that only one version has is named in a warning, and is compared like any other.
 - Given lines don't change how lists pair off, the order of labels or branches, or the "Marked only

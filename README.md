@@ -50,6 +50,10 @@ label's sense the same everywhere: `unless {not: [jailed: in prison]}` matches
 matter how its accents are typed. Labels that differ only in case, such as `a` and `A` or `Maße` and
 `Masse`, are refused, since they could mean one condition or two.
 
+**A label can't have a colon,** so cite section 3:1 as `[3.1: …]`. A condition is refused if no space
+follows its first colon and it has another `:` or `：`, as in `[3:1: …]`. `[a:x]` and
+`[late: 17:00 or later]` are fine.
+
 **The limit is 20 different labels** across both versions, which is 1,048,576 combinations. A label
 may be used any number of times, and groups may be nested 100 deep. Conditions are taken to be
 independent, unless you say how they're related.
@@ -230,7 +234,8 @@ These are tested on generated provisions of up to 20 labels:
 
 Smaller generated provisions test the rule for slips that don't pair off, against a plain model.
 They also test that a condition is counted or refused wherever it's marked, in ASCII or in a Chinese
-keyboard's brackets, and that `-o` doesn't replace the provision. The exit codes, the limits, the
+keyboard's brackets, that a label with punctuation is read whole or refused, and that `-o` doesn't
+replace the provision. The exit codes, the limits, the
 warnings, the "A slip in" line and refusing labels that differ only in case are tested on fixed
 provisions. That `«` and `»` stay with their words is tested on fixed phrases, at many widths.
 

@@ -276,6 +276,7 @@ fn Reader.group(edit self, depth: Int) -> Rule {
   kind = GroupKind.from_name(@name_before_colon() else "")
     else fail @input.error_at(start, "a group begins with \{all:, \{any: or \{not:")
 
+  _ = @input.eat(" ")
   parts = @parts(depth)
   if not @input.eat("}") { fail @input.error_at(start, "this group has no closing }") }
   if parts.is_empty() {
@@ -304,9 +305,20 @@ fn Reader.condition(edit self) -> Condition {
     "the limit is {max_labels} different labels, and this is one more",
   )
 
+  is_spaced = @input.peek() is some(char) and char.is_space()
+  _ = @input.eat(" ")
   words = @words()
   if not @input.eat("]") {
     fail @input.error_at(start, "this condition has no closing ]")
+  }
+
+  // Otherwise [3:1: …] and [3:2: …] would be one condition, labeled 3.
+  if not is_spaced and words.chars.any(is_colon) {
+    fail @input.error_at(
+      start,
+      "a label can't have a colon. "
+        + "If the second colon is part of the wording, put a space after the first",
+    )
   }
 
   wording = single_spaced(words)
@@ -354,7 +366,6 @@ pub fn known_label(labels: [Text], name: Str) -> Label? {
 fn Reader.name_before_colon(edit self) -> Text? {
   name = eat_name(edit @input)
   if name.is_empty() or not @input.eat(":") { return none }
-  _ = @input.eat(" ")
   name
 }
 
