@@ -68,6 +68,22 @@ test "a provision on standard input isn't replaced by its picture" with scenario
   })
 }
 
+fn not_replaced(name: Str) -> CommandResult {
+  refused(
+    "\"{name}\" wasn't replaced, since -o only replaces a file that's empty or begins with <svg"
+  )
+}
+
+test "nor is one that's piped through a filter, or another provision" with scenarios {
+  with_tool(() => {
+    filtered = run_command("-o grant", input: grant.replace("\n", "\r\n"))
+    expect read_file("grant") == grant and filtered == not_replaced("grant")
+    other = run_command("appeal -o grant")
+    expect read_file("grant") == grant and other == not_replaced("grant")
+    expect run_command("grant -o g.svg") == CommandResult { exit_code: 1, stderr: grant_summary }
+  })
+}
+
 type Source = named | standard_input
 
 // What -o may name. `lookalike` is as long as the provision, and `longer` begins with it.
