@@ -1,5 +1,6 @@
 // These tests run the real main on a simulated machine.
-import server/scenarios { CommandResult, read_file, run_command, write_file }
+import sim
+import server/scenarios { CommandResult, read_file, read_file_bytes, run_command, write_file }
 import ./drafter
 import ./viewer
 
@@ -84,12 +85,23 @@ test "nor is one that's piped through a filter, or another provision" with scena
   })
 }
 
-type Source = named | standard_input
+type Source = named | standard_input | filtered
 
 // What -o may name. `lookalike` is as long as the provision, and `longer` begins with it.
-type Target = the_provision | missing | empty | old_picture | lookalike | longer
+table Target        | is_replaced: Bool {
+  the_provision     | false
+  missing           | true
+  empty             | true
+  old_picture       | true
+  start_of_picture  | true
+  lookalike         | false
+  longer            | false
+  another_provision | false
+  almost_a_picture  | false
+  not_text          | false
+}
 
-test "-o saves the picture over anything but the provision" (
+test "-o only saves over a picture or an empty file, however the provision arrived" (
   seed: u64,
   source: Source,
   target: Target,
@@ -102,22 +114,41 @@ test "-o saves the picture over anything but the provision" (
       :the_provision | :missing => {}
       :empty => write_file("out", "")
       :old_picture => write_file("out", printed.stdout + "\n")
+      :start_of_picture => write_file("out", "<svg")
       :lookalike => write_file("out", text[..text.size - 1] + ".")
       :longer => write_file("out", text + ".")
+      :another_provision => write_file("out", "# <svg\n{drafter.any_provision(3, seed).text}")
+      :almost_a_picture => write_file("out", sim.one_of([
+        "<sv",
+        "\n",
+        " <svg>",
+        "<SVG>",
+        "\u{feff}<svg>",
+        "<?xml?><svg>",
+      ]))
+      :not_text => write_file("out", [u8(0xff), 0, 0xe9, 0, 0])
     }
 
     out = if target == :the_provision { "p" } else { "out" }
+    before = read_file_bytes(out)
     result = match source {
       :named => run_command("p -o {out}")
       :standard_input => run_command("-o {out}", input: text)
+      :filtered => run_command("-o {out}", input: "\u{feff}{text}")
     }
 
     expect read_file("p") == text
-    if target == :the_provision {
-      expect result == refused("the picture would replace the provision")
-    } else {
+    if target.is_replaced {
       expect result == CommandResult { ..printed, stdout: "" }
       expect read_file("out") == printed.stdout
+    } else {
+      expect read_file_bytes(out) == before
+      expect result
+        == if target == :the_provision and source != :filtered {
+          refused("the picture would replace the provision")
+        } else {
+          not_replaced(out)
+        }
     }
   })
 }

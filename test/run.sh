@@ -30,6 +30,7 @@ expect_text out '</svg>'
 
 # However the provision is read, and whatever -o calls it, it isn't replaced.
 cp "$examples/heating-grant.txt" provision
+cp "$examples/tenancy.txt" other
 ln -s provision soft
 ln provision hard
 for name in provision ./provision soft hard; do
@@ -44,6 +45,16 @@ for name in provision ./provision soft hard; do
     expect_text err 'the picture would replace the provision'
     cmp "$name" "$examples/heating-grant.txt"
   done
+
+  for command in \
+    'sed "s/$/ /" provision | "$PROGRAM" -o "$0"' \
+    '"$PROGRAM" other -o "$0"' \
+    '"$PROGRAM" other -o "$0" >> provision'
+  do
+    expect_exit 2 sh -c "$command" "$name"
+    expect_text err "\"$name\" wasn't replaced"
+    cmp "$name" "$examples/heating-grant.txt"
+  done
 done
 
 # -o may name a pipe, which mustn't be read.
@@ -52,6 +63,16 @@ timeout 20 cat pipe > piped.svg &
 expect_exit 1 timeout 20 "$PROGRAM" -o pipe < provision
 wait
 cmp piped.svg grant.svg
+
+# So may a device. A standard stream is added to, even if it goes to a file that's no picture.
+expect_exit 1 "$PROGRAM" provision -o /dev/null
+ln -s /dev/stdout stream
+for name in /dev/stdout /dev/fd/1 /proc/self/fd/1 /dev/stderr /dev/fd/2 stream; do
+  echo earlier > log
+  expect_exit 1 sh -c '"$PROGRAM" provision -o "$0" >> log 2>&1' "$name"
+  expect_text log earlier
+  expect_text log '</svg>'
+done
 
 expect_exit 2 "$PROGRAM" missing
 expect_text err 'no such file or folder'
