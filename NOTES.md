@@ -23,7 +23,7 @@ A combination of conditions, or a case, is *possible* if it keeps every Given li
    traced case of its own. If all of those cases would repeat a trace, and so break rule 7, its case
    is given in words.
 9. A version that alone passes some possible case gets a traced one.
-10. The picture is never saved over the provision that it was drawn from.
+10. `-o` never destroys a provision, however the input arrived.
 11. Two labels are one condition only if they're spelled the same, however their accents were typed.
 12. A condition or group that's marked with any of `[ ] { } ｛ ｝ ［ ］ 【 】` is counted or refused with
     its line, and never passed over.
@@ -88,5 +88,7 @@ A combination of conditions, or a case, is *possible* if it keeps every Given li
 - A traced case takes the first branch that lets it through. If none does, it's stopped in each.
 - Wording that's mostly in a right-to-left script is set right to left. The program's own words
   are in English.
-- A provision that's refused writes no picture. `-o` knows the provision's file by its having just
-  the text that was read. Any other file is replaced, even one that was piped in through a filter.
+- A provision that's refused writes no picture. If the file after `-o` has just the text that was
+  read, the refusal says that it's the provision, and comes before any mistake in it. Any other file
+  that can't be replaced is named, after any mistake in the provision or in `--case`.
+- `-o /dev/stdout` or `-o /dev/stderr` adds to that stream, even if it's redirected to a file.

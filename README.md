@@ -11,6 +11,9 @@ passes one and fails the other.
 The findings also go to standard error. The exit code is 0 if the versions agree, 1 if they
 differ, and 2 if there's a problem, such as a mistake in the markup.
 
+`-o` only replaces an ordinary file if it's empty or begins with `<svg`, so it can't destroy a
+provision. Any other is refused and left as it is. A new file, a device or a pipe is always fine.
+
 ## Marking up a provision
 
 Put the original text of each version under a `##` heading, and mark it in place. The title is
@@ -234,10 +237,10 @@ These are tested on generated provisions of up to 20 labels:
 
 Smaller generated provisions test the rule for slips that don't pair off, against a plain model.
 They also test that a condition is counted or refused wherever it's marked, in ASCII or in a Chinese
-keyboard's brackets, that a label with punctuation is read whole or refused, and that `-o` doesn't
-replace the provision. The exit codes, the limits, the
-warnings, the "A slip in" line and refusing labels that differ only in case are tested on fixed
-provisions. That `«` and `»` stay with their words is tested on fixed phrases, at many widths.
+keyboard's brackets, that a label with punctuation is read whole or refused, and that `-o` only
+replaces a picture or an empty file. The exit codes, the limits, the warnings, the "A slip in" line
+and refusing labels that differ only in case are tested on fixed provisions.
+That `«` and `»` stay with their words is tested on fixed phrases, at many widths.
 
 With Given lines, generated provisions of up to 10 labels test the picture's verdict, warnings, list
 of lines and cases. Those of 5 labels test the choice of cases and of "Relies on" lines against

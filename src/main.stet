@@ -2,6 +2,7 @@
 //
 // Like diff, it exits with 0 if the versions agree, 1 if they differ and 2 for trouble.
 import cli
+import file_details
 import io
 import scan
 import system
@@ -38,6 +39,12 @@ fn run(options: Options) -> u8 {
   parsed = provision.parse(text)
   own_facts = options.cases.first().map(list => own_case.parse(list.text(), parsed))
   comparison = Comparison.of(parsed, own_facts)
+  if options.out is some(out) and not may_write_to(out.path()) {
+    return complain(
+      "\"{out.text()}\" wasn't replaced, since -o only replaces a file that's empty or begins with <svg"
+    )
+  }
+
   io.save_or_print(options.out?.path(), add => add(picture.svg(comparison)))
   io.print_error(report.summary(comparison))
   if comparison.differences.is_empty() { 0 } else { 1 }
@@ -47,6 +54,24 @@ fn run(options: Options) -> u8 {
 fn has_contents(path: Path, text: Str) -> Bool {
   stat = io.stat(path) else return false
   stat.kind == :file and stat.size == text.size and io.read(path) == text.bytes
+}
+
+// No provision begins with <svg, so this keeps them all, whichever was read.
+fn may_write_to(path: Path) -> Bool {
+  stat = io.stat(path) else return true
+  if stat.kind != :file or stat.size == 0 or is_standard_stream(path) { return true }
+  io.open(path).read_exact(0, 4) is some(start) and start == "<svg".bytes
+}
+
+const standard_streams: List<Text> = [
+  "/dev/stdout", "/dev/stderr", "/dev/fd/1", "/dev/fd/2", "/proc/self/fd/1", "/proc/self/fd/2",
+]
+
+// One that's redirected looks like an ordinary file, but it's added to and not replaced.
+fn is_standard_stream(path: Path) -> Bool {
+  if standard_streams.has(path.display()) { return true }
+  file_details.metadata(path, follow: false)?.kind == :link
+    and standard_streams.has(file_details.link_target(path).utf8_lossy())
 }
 
 fn complain(message: Str) -> u8 { io.report(2, "provision: {system.unquoted_line(message)}") }

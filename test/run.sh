@@ -67,7 +67,7 @@ cmp piped.svg grant.svg
 # So may a device. A standard stream is added to, even if it goes to a file that's no picture.
 expect_exit 1 "$PROGRAM" provision -o /dev/null
 ln -s /dev/stdout stream
-for name in /dev/stdout /dev/fd/1 /proc/self/fd/1 /dev/stderr /dev/fd/2 stream; do
+for name in /dev/stdout /dev/stderr /dev/fd/1 /dev/fd/2 /proc/self/fd/1 /proc/self/fd/2 stream; do
   echo earlier > log
   expect_exit 1 sh -c '"$PROGRAM" provision -o "$0" >> log 2>&1' "$name"
   expect_text log earlier
