@@ -361,6 +361,15 @@ test "wording may have colons, and may touch its label's colon if it has none" w
   })
 }
 
+test "a name that could turn a case's heading around is refused" with scenarios {
+  with_tool(() => {
+    text = "## עברית\n\{all: [adult: בגיר] [resident: תושב]}\n## \u{202b}العربية\n[adult: بالغ]\n"
+    expect refusal_of(text)
+      == "line 3, column 4: a version's name can't have the invisible character U+202B, "
+        + "which could reverse the words around the name"
+  })
+}
+
 test "a label is the same however its accents were typed" with scenarios {
   with_tool(() => {
     expect cases_of(
