@@ -118,6 +118,43 @@ test "there have to be two versions, with different names" {
     == "5:1 a provision has just two versions, so nothing can follow the second"
 }
 
+// Unicode's explicit embeddings, overrides and isolates, and the two characters that close them.
+const steering: List<Text> = [
+  "202A", "202B", "202C", "202D", "202E", "2066", "2067", "2068", "2069",
+]
+
+// Every invisible formatting character, and the spaces and punctuation that lie among them.
+fn invisible_chars() -> List<Char> {
+  List
+    .filled_by(0x10000, code => Char.of(u32(code)))
+    .filter_map(char => char)
+    .filter(char => unicode.category(char) is :format or char is '\u{2000}'..='\u{206f}')
+}
+
+test "no character in a name can steer the words around it, and any other is kept" {
+  (before, after) = each(("", "عربي"), ("ع", "ربي"), ("عربي", ""), ("", "عربي\u{202c}\u{2069}"))
+  for char in invisible_chars() {
+    name = "{before}{char}{after}"
+    codes = name.chars.map(one => Int(one).hex(4).upper_ascii())
+    in_first = "# T\n## {name}\n[a: x]\n## B\n[a: x]"
+    in_second = "# T\n## A\n[a: x]\n## {name}\n[a: x]"
+    if codes.find_where(code => steering.has(code)) is some(at) {
+      said = "{4 + at} a version's name can't have the invisible character U+{codes[at]},"
+      expect refusal(in_first).starts_with("2:{said}")
+      expect refusal(in_second).starts_with("4:{said}")
+    } else {
+      expect parse(in_first).first.name == name and parse(in_second).second.name == name
+    }
+  }
+}
+
+test "a title or wording may have any of them" {
+  for char in invisible_chars() {
+    provision = parse("# x{char}y\n" + with_first("{char}[a: x{char}y]"))
+    expect provision.title == "x{char}y" and provision.first.rule == condition(0, "x{char}y")
+  }
+}
+
 // Labels with the same `letters` differ at most in case, and those with the same `spelling` only in
 // how an accent was typed.
 table Name          | typed: Str        | letters: Int | spelling: Int {
