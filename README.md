@@ -18,6 +18,8 @@ provision. Any other is refused and left as it is. A new file, a device or a pip
 
 Put the original text of each version under a `##` heading, and mark it in place. The title is
 optional, and a blank line starts a new paragraph. Nothing can be marked in a title or a heading.
+A version's name can't have the invisible characters U+202A to U+202E or U+2066 to U+2069, which
+could make a case read the wrong way round. The marks U+200E and U+200F are allowed.
 
     # Reduced fare
 
@@ -239,8 +241,8 @@ Smaller generated provisions test the rule for slips that don't pair off, agains
 They also test that a condition is counted or refused wherever it's marked, in ASCII or in a Chinese
 keyboard's brackets, that a label with punctuation is read whole or refused, and that `-o` only
 replaces a picture or an empty file. The exit codes, the limits, the warnings, the "A slip in" line
-and refusing labels that differ only in case are tested on fixed provisions.
-That `«` and `»` stay with their words is tested on fixed phrases, at many widths.
+and refusing labels that differ only in case or names with invisible characters are tested on fixed
+provisions. That `«` and `»` stay with their words is tested on fixed phrases, at many widths.
 
 With Given lines, generated provisions of up to 10 labels test the picture's verdict, warnings, list
 of lines and cases. Those of 5 labels test the choice of cases and of "Relies on" lines against

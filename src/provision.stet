@@ -77,10 +77,12 @@ fn Reader.refuse_unprintable(self) {
     char = ahead.next() else return
     is_control = unicode.category(char) is :control and char is not '\t' | '\r' | '\n'
     if is_control or char is '\u{fffe}' | '\u{ffff}' {
-      fail ahead.error_at(at, "the character U+{Int(char).hex(4).upper_ascii()} can't be drawn")
+      fail ahead.error_at(at, "the character {code_of(char)} can't be drawn")
     }
   }
 }
+
+fn code_of(char: Char) -> Text { "U+{Int(char).hex(4).upper_ascii()}" }
 
 fn Reader.title(edit self) -> Text? {
   @input.skip_while(spaces)
@@ -238,6 +240,7 @@ fn Reader.version(edit self) -> Version {
     fail @input.error("expected a heading such as \"## English\" for each of two versions")
   }
 
+  @refuse_steering_in_name()
   name = @heading()
   @prose.clear()
   parts = @parts(0)
@@ -250,6 +253,23 @@ fn Reader.version(edit self) -> Version {
     else fail @input.error_at(start, "put this version's conditions in one \{all: …} or \{any: …}")
 
   Version { name, paragraphs: paragraphs(@prose), rule }
+}
+
+// These embed, override or isolate a direction of writing, or end one that does.
+fn steers_direction(char: Char) -> Bool {
+  char is '\u{202a}'..='\u{202e}' | '\u{2066}'..='\u{2069}'
+}
+
+// A name is set inside the program's own sentences, as in "passes A but fails B".
+fn Reader.refuse_steering_in_name(self) {
+  var ahead = copy @input
+  _ = ahead.eat_chars_while(char => not steers_direction(char) and char != '\n')
+  if ahead.peek() is some(char) and steers_direction(char) {
+    fail ahead.error(
+      "a version's name can't have the invisible character {code_of(char)}, "
+        + "which could reverse the words around the name"
+    )
+  }
 }
 
 // Reads conditions, groups and the words between them, as far as a }, a heading or the end.
