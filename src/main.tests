@@ -370,6 +370,16 @@ test "a name that could turn a case's heading around is refused" with scenarios 
   })
 }
 
+test "both headings may be indented" with scenarios {
+  with_tool(() => {
+    text = "  ## English\n  [resident: lives in building\n  #3]\n"
+      + " \t## Français\n  [resident: habite l’immeuble 3]\n"
+    expect run_command("-o p.svg", input: text) == CommandResult {
+      stderr: "The versions are equivalent: all 2 combinations of 1 condition give the same result.\n",
+    }
+  })
+}
+
 test "a label is the same however its accents were typed" with scenarios {
   with_tool(() => {
     expect cases_of(
