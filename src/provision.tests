@@ -258,6 +258,39 @@ test "a provision reads back through escapes and odd spacing" (labels: UpToLimit
   expect parse(typed.text) == typed.meant
 }
 
+type Blank = space | tab
+type Indent = List<Blank> where 1 <= it.size <= 4
+
+fn indentation(indent: Indent) -> Text {
+  indent.map(blank => if blank == :space { " " } else { "\t" }).join("")
+}
+
+// Leaves out a mistake's column, which an indent moves.
+fn reading(text: Str) -> Text {
+  provision = parse(text) catch e { return "{e.line} {e.message}" }
+  "{provision.first} {provision.second}"
+}
+
+test "wherever a heading is, it's read the same if it's indented" (seed: u64, indent: Indent) {
+  typed = drafter.any_provision(2, seed)
+  heading = "\n{indentation(indent)}## "
+  expect parse("\n{typed.text}".replace("\n## ", heading)) == typed.meant
+
+  // A third heading is a mistake, in a group or a condition as well as between them.
+  for (at, _) in unicode.char_indices(typed.text + " ") {
+    text = typed.text[..at] + "\n## C\n" + typed.text[at..]
+    expect reading(text.replace("\n## ", heading)) == reading(text)
+  }
+}
+
+test "any other indented # is a word" {
+  line = each("  # B", "\t#3", " ##B", " ##\tB", " ##", " ### B", ` \## B`, " - ## B", "\u{a0}## B")
+  words = single_spaced(line.replace(`\`, ""))
+  provision = parse(with_first("If\n{line}\n[a: x\n{line}\n] ## B"))
+  expect provision.first.rule == condition(0, "x {words}")
+  expect provision.first.paragraphs == ["If {words} x {words} ## B"]
+}
+
 test "if any one bracket or brace is left out, it's refused" (labels: UpToLimit, seed: u64) {
   typed = drafter.any_provision(labels, seed)
   at = typed.marks[Sim.below(typed.marks.size)]
