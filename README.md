@@ -18,6 +18,7 @@ provision. Any other is refused and left as it is. A new file, a device or a pip
 
 Put the original text of each version under a `##` heading, and mark it in place. The title is
 optional, and a blank line starts a new paragraph. Nothing can be marked in a title or a heading.
+A heading may be indented with spaces or tabs, and any other indented `#` in a version is a word.
 A version's name can't have the invisible characters U+202A to U+202E or U+2066 to U+2069, which
 could make a case read the wrong way round. The marks U+200E and U+200F are allowed.
 

@@ -32,6 +32,7 @@ const max_nesting = 100
 const max_givens = 40
 
 const spaces = ascii_set(" \t\r\n")
+const indent_chars = ascii_set(" \t")
 
 // A Chinese keyboard types these wide brackets in place of braces and square brackets. They're
 // never markup, but they mustn't be taken for words where they were meant as markup.
@@ -408,7 +409,7 @@ fn is_name_char(char: Char) -> Bool {
   unicode.is_letter(char) or is_mark or unicode.is_digit(char) or char is '-' | '_' | '.'
 }
 
-// Reads plain words, as far as a [ ] { or }, a # that begins a line, or the end.
+// Reads plain words, as far as a [ ] { or }, a heading, or the end.
 fn Reader.words(edit self) -> Text {
   var words = ""
   loop {
@@ -434,11 +435,21 @@ fn Reader.words(edit self) -> Text {
       }
 
       words.push_char(char)
-    } else if not @input.text_since(0).ends_with("\n") and @input.eat("#") {
+    } else if not @is_at_heading() and @input.eat("#") {
       words.add("#")
     } else {
       return words
     }
+  }
+}
+
+// Any # that begins a line is taken for a heading. After an indent, only "## " is.
+fn Reader.is_at_heading(self) -> Bool {
+  before = @input.text_since(0)
+  if @input.rest.starts_with("## ") {
+    before.trim_end_chars(indent_chars).ends_with("\n")
+  } else {
+    before.ends_with("\n") and @input.rest.starts_with("#")
   }
 }
 
