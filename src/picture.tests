@@ -47,6 +47,49 @@ test "boxes correspond, and the text above them keeps its order" {
   expect texts(source, "warning") == ["MUST NOT HOLD", "MUST NOT HOLD"]
 }
 
+// The labels in each pathway of the first pair, in the order that they're drawn.
+fn drawn_labels(text: Str) -> List<Text> {
+  pathways(picture_of(text))[..2].map(drawing => texts(drawing, "label").join(" "))
+}
+
+test "paragraphs stay opposite each other if one lacks a repeated label" {
+  text = """
+    ## English
+    A grant is payable to \{any: (a) \{all: [resident: a resident] who [senior: is 65 or older]},
+    (b) \{all: [resident: a resident] who [disabled: has a disability]}, or
+    (c) \{all: [resident: a resident] who [veteran: is a veteran]}}.
+    ## Français
+    L’aide est versée \{any: a) \{all: [resident: au résident] [senior: âgé d’au moins 65 ans]},
+    b) [disabled: à la personne handicapée] ou
+    c) \{all: [resident: au résident] [veteran: ancien combattant]}}.
+    """
+  expect drawn_labels(text) == [
+    "resident senior resident disabled resident veteran",
+    "resident senior disabled resident veteran",
+  ]
+  expect report.summary(Comparison.of(provision.parse(text))).lines() == [
+    "The versions differ.",
+    "This case passes Français but fails English. Holds: disabled. Doesn't hold: resident, senior, veteran.",
+  ]
+}
+
+test "so do branches if a label is mistyped" {
+  text = """
+    ## English
+    \{any: [student: a student], [senior: a senior] or [veteran: a veteran]}
+    ## Français
+    \{any: [studnet: un étudiant], [senior: un aîné] ou [veteran: un ancien combattant]}
+    """
+  expect drawn_labels(text) == ["student senior veteran", "studnet senior veteran"]
+  expect report.summary(Comparison.of(provision.parse(text))).lines() == [
+    "The versions differ.",
+    "Marked only in English: student.",
+    "Marked only in Français: studnet.",
+    "This case passes English but fails Français. Holds: student. Doesn't hold: senior, veteran, studnet.",
+    "This case passes Français but fails English. Holds: studnet. Doesn't hold: student, senior, veteran.",
+  ]
+}
+
 test "French quotation marks stay with their words" {
   source = picture_of("""
     ## English
