@@ -33,6 +33,8 @@ A combination of conditions, or a case, is *possible* if it keeps every Given li
 16. What's said of the drafter's own case is what each version really gives it.
 17. A drafter's case that's accepted changes neither the verdict nor the exit code, and hides no
     disagreement that's reported without it.
+18. If the labels that each version marks exactly once can be drawn in the same order, they are.
+19. In a list that pairs off, the pairs are drawn in the same order in both pathways.
 
 ## Other rules
 - Cases that pass the first version are listed first, and then by how few conditions hold. In a tie,
@@ -84,7 +86,10 @@ A combination of conditions, or a case, is *possible* if it keeps every Given li
 - An exception with several conditions is drawn as the ways to escape it: "unless a and b" is "not
   a" beside "not b".
 - Either version may be reordered, and steps in a sequence move as well as alternatives. The first
-  version's order is preferred. The full text above the pathways is never reordered.
+  version's order is preferred, but a box whose label is repeated may move toward that label's first
+  use. The full text above the pathways is never reordered.
+- A branch or a step with only labels that the first version lacks is usually drawn last in its
+  group, unless it's in a pair.
 - A traced case takes the first branch that lets it through. If none does, it's stopped in each.
 - Wording that's mostly in a right-to-left script is set right to left. The program's own words
   are in English.

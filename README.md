@@ -64,6 +64,18 @@ follows its first colon and it has another `:` or `：`, as in `[3:1: …]`. `[a
 may be used any number of times, and groups may be nested 100 deep. Conditions are taken to be
 independent, unless you say how they're related.
 
+## How the pathways are lined up
+
+Read a pathway's steps from top to bottom, and its branches from left to right, finishing each before
+the next.
+
+- Take the labels that each version marks exactly once. If any arrangement has those in the same
+  order in both pathways, the picture does, whatever other labels are repeated or missing. That's the
+  first version's order, if the second can follow it.
+- In a list that pairs off (see below), the pairs come in the same order in both pathways, even a
+  pair that shares no label.
+- Versions that differ only in order are drawn alike.
+
 ## Saying how conditions are related
 
 Nobody is over 70 without being over 65. Say so in a Given line, as examples/old-age-allowance.txt
@@ -229,8 +241,8 @@ These are tested on generated provisions of up to 20 labels:
 
 - Reading the markup, with escapes and odd spacing, and refusing a mistake with its line.
 - Finding the lists that pair off, and that each pair's case is its own, and its simplest.
-- That versions which differ only in order are drawn alike, and that if no label is repeated and
-  one order suits both versions, it's found.
+- The three rules for lining up the pathways. That the first version's order is kept is tested on
+  smaller ones, against a plain model that lists every arrangement.
 - The picture, read back from its SVG and its style sheet. Each box has its own version's wording,
   with its spaces, and is dashed and says "MUST NOT HOLD" just if it's an exception. The lines
   connect as the rule does, the thick ones get through just the version that's passed, and the green

@@ -1,7 +1,8 @@
 // Reorders the steps and branches of two pathways, so that they correspond.
 import ./order
+import ./pairing { Pair }
 import ./pathway { Pathway, drawn, lets_through }
-import ./rule { Condition, Facts, Label }
+import ./rule { Condition, Facts, Label, LabelSet, holds }
 
 // The same cases get through, and the same wordings are there under the same labels.
 pub spec fn is_rearrangement(after: Pathway, before: Pathway) -> Bool {
@@ -9,14 +10,16 @@ pub spec fn is_rearrangement(after: Pathway, before: Pathway) -> Bool {
     and every facts: Facts { lets_through(after, facts) == lets_through(before, facts) }
 }
 
-pub fn to_match(first: Pathway, second: Pathway) -> (Pathway, Pathway) {
+pub fn to_match(first: Pathway, second: Pathway, pairs: [Pair]) -> (Pathway, Pathway) {
   claim is_rearrangement(result.0, first) and is_rearrangement(result.1, second)
 
-  labels = order.shared(first, second)
-  (in_order(first, labels), in_order(second, labels))
+  labels = order.shared(first, second, pairs)
+  anchors = order.used_once(first) & order.used_once(second)
+  (in_order(first, labels, anchors), in_order(second, labels, anchors))
 }
 
-fn in_order(pathway: Pathway, labels: [Label]) -> Pathway {
+// `anchors` are the labels that each version marks exactly once.
+fn in_order(pathway: Pathway, labels: [Label], anchors: LabelSet) -> Pathway {
   claim is_rearrangement(result, pathway)
 
   :sequence(parts) | :choice(parts) = pathway else return pathway
@@ -25,11 +28,11 @@ fn in_order(pathway: Pathway, labels: [Label]) -> Pathway {
     invariant arranged.size == at
     invariant every i in 0..at { is_rearrangement(arranged[i], parts[i]) }
 
-    arranged.push(in_order(part, labels))
+    arranged.push(in_order(part, labels, anchors))
   }
 
   spec unsorted = arranged
-  arranged.sort_by(part => (mean_position(part, labels), shape(part)))
+  sort_parts(edit arranged, labels, anchors)
   proof permutation_flat_map(unsorted, parts, part => drawn(part))
   proof reordering_keeps_wording(arranged, unsorted)
   proof permutation_has_same_items(arranged, unsorted)
@@ -59,11 +62,33 @@ proof fn counts_add_up(parts: [Pathway], condition: Condition) {
     == parts.sum(part => drawn(part).count_of(condition))
 }
 
-fn mean_position(pathway: Pathway, labels: [Label]) -> F64 {
-  gates = pathway.gates()
-  total = gates.sum(gate => labels.find(gate.condition.label) else panic("every label has a place"))
-  F64(total) / F64(gates.size)
+// Each part is placed somewhere among its own labels, so a pair's parts go where that pair does.
+fn sort_parts(edit parts: List<Pathway>, labels: [Label], anchors: LabelSet) {
+  claim is_permutation(parts, old parts)
+
+  parts.sort_by(part => (mean(positions(part, labels)), shape(part)))
+
+  // Other labels may have pulled the anchors out of order. If so, only the anchors count. A part
+  // that has none goes by its last label, since those before it may be repeated from other parts.
+  if parts.filter_map(part => anchor_position(part, labels, anchors)).is_sorted() { return }
+  parts.sort_by(part => {
+    anchor_position(part, labels, anchors)
+      else F64(positions(part, labels).max() else panic("a part has a gate"))
+  })
 }
+
+fn anchor_position(pathway: Pathway, labels: [Label], anchors: LabelSet) -> F64? {
+  anchored = positions(pathway, labels).filter(at => holds(anchors, labels[at]))
+  if anchored.is_empty() { none } else { mean(anchored) }
+}
+
+// Where each gate's label is in `labels`.
+fn positions(pathway: Pathway, labels: [Label]) -> List<Int> {
+  pathway.gates()
+    .map(gate => labels.find(gate.condition.label) else panic("every label has a place"))
+}
+
+fn mean(numbers: [Int]) -> F64 { F64(numbers.sum()) / F64(numbers.size) }
 
 // Breaks ties without regard to wording or written order, so both versions break them alike.
 fn shape(pathway: Pathway) -> Text {

@@ -6,7 +6,7 @@ import ./rule { Rule, holds, max_labels }
 import ./samples { Sketch, UpToLimit, leaf, outline }
 
 fn matched(first: Rule, second: Rule) -> (Pathway, Pathway) {
-  to_match(pathway.of_rule(first), pathway.of_rule(second))
+  to_match(pathway.of_rule(first), pathway.of_rule(second), pairing.pairs(first, second))
 }
 
 fn outlines(first: Rule, second: Rule) -> (Text, Text) {
@@ -30,6 +30,22 @@ test "where groups cross, the first version's stay together" {
   first: Rule = :any_of([:all_of([leaf(0), leaf(1)]), :all_of([leaf(2), leaf(3)])])
   second: Rule = :any_of([:all_of([leaf(3), leaf(1)]), :all_of([leaf(2), leaf(0)])])
   expect outlines(first, second) == ("((0 & 1) | (3 & 2))", "((0 & 2) | (1 & 3))")
+}
+
+test "the first version doesn't move to suit a label that's repeated or missing" {
+  paragraphs = List.filled_by(3, at => Rule.all_of([leaf(0), leaf(Label(at + 1))]))
+  expect outlines(:any_of(paragraphs), :any_of([leaf(1), leaf(2), paragraphs[2]]))
+    == ("((0 & 1) | (0 & 2) | (0 & 3))", "(1 | 2 | (0 & 3))")
+
+  flat: Rule = :any_of([leaf(0), leaf(1), leaf(2)])
+  expect outlines(flat, :any_of([:all_of([leaf(3), leaf(0)]), leaf(1)]))
+    == ("(0 | 1 | 2)", "((0 & 3) | 1)")
+}
+
+test "a repeated label stays last if the other version has it after the list" {
+  first: Rule = :any_of([:all_of([leaf(0), leaf(1)]), :all_of([leaf(2), leaf(1)])])
+  second: Rule = :all_of([:any_of([leaf(0), leaf(2)]), leaf(1)])
+  expect outlines(first, second) == ("((0 & 1) | (2 & 1))", "((0 | 2) & 1)")
 }
 
 fn shuffled(rule: Rule, edit rng: random.Rng) -> Rule {

@@ -176,7 +176,9 @@ pub fn Comparison.of(provision: Provision, own_facts: Facts? = none) -> Comparis
   }
 
   (first_rule, second_rule) = (provision.first.rule, provision.second.rule)
-  (first, second) = arrange.to_match(pathway.of_rule(first_rule), pathway.of_rule(second_rule))
+  pairs = pairing.pairs(first_rule, second_rule)
+  (first, second) =
+    arrange.to_match(pathway.of_rule(first_rule), pathway.of_rule(second_rule), pairs)
   found = compare.differences(first_rule, second_rule, provision.givens, (first, second))
   own_case = own_facts.map(facts => OwnCase {
     facts,
@@ -199,10 +201,8 @@ pub fn Comparison.of(provision: Provision, own_facts: Facts? = none) -> Comparis
     undrawn: found.undrawn,
     own_case,
     lineup: match own_case?.difference() {
-      some(own) => {
-        pairs = pairing.pairs(first_rule, second_rule)
+      some(own) =>
         lineup.led_by(own, found, first_rule, second_rule, provision.givens, pairs, (first, second))
-      }
       none => Lineup { traced: found.traced }
     },
   }

@@ -33,6 +33,9 @@ pairs = [group("all", LABELS[n], LABELS[n + 1]) for n in (14, 16, 18)]
 threes = [group("all", *LABELS[n::2]) for n in (14, 15)]
 check(group("any", *LABELS[:14], *pairs), group("any", *LABELS[:14], *threes), 1, 4)
 
+# The same, with the other labels repeated, so that they're placed around those six.
+check(group("any", *LABELS[:14], *LABELS[:14], *pairs), group("any", *LABELS[:14], *threes), 1, 4)
+
 # Each of ten paragraphs has the same slip.
 tight = [group("all", *LABELS[n:n + 2]) for n in range(0, 20, 2)]
 loose = [group("any", *LABELS[n:n + 2]) for n in range(0, 20, 2)]
