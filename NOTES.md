@@ -1,10 +1,7 @@
 # Notes
 
 ## Open questions
-The ticket for `--case` doesn't mention rules 2, 7 or 8, so they were kept where it clashes with them.
-- Should a drafter's case that breaks a Given line be tried anyway? It's refused, by rule 2.
-- Should a found case be drawn though the drafter's has the same thick lines? It's given in words, by
-  rule 7. By rule 8, its pair may then get another traced case, which is only in the picture.
+None.
 
 ## Rules that must always hold
 A combination of conditions, or a case, is *possible* if it keeps every Given line.
@@ -25,8 +22,10 @@ A combination of conditions, or a case, is *possible* if it keeps every Given li
 9. A version that alone passes some possible case gets a traced one.
 10. `-o` never destroys a provision, however the input arrived.
 11. Two labels are one condition only if they're spelled the same, however their accents were typed.
-12. A condition or group that's marked with any of `[ ] { } ｛ ｝ ［ ］ 【 】` is counted or refused with
-    its line, and never passed over.
+12. A condition or group that's marked with `[ ] { }` is counted or refused with its line, and never
+    passed over. In a version's text, `｛`, `［` or `【` is refused with its line if one word that could
+    be a label follows it, and then `:` or `：`. Otherwise it's only a word, even if it was meant as
+    markup.
 13. Wrapping never changes the wording.
 14. The "Relies on" lines are enough to make the versions agree, and none can be spared.
 15. Given lines are refused if they leave a condition unable to hold or unable to fail.
@@ -75,8 +74,8 @@ A combination of conditions, or a case, is *possible* if it keeps every Given li
 - A line that has only markup on it isn't blank, so it starts no paragraph.
 - A title or a heading is taken as it's typed, with no escapes. It's refused if `:` or `：` comes
   between an opening bracket and the next bracket, since that looks like markup. The brackets are
-  those of rule 12. It's also refused if its last one is followed by a word and a colon that run on
-  to a later line, and `｝`, `］` or `】` comes anywhere after that.
+  `[ ] { } ｛ ｝ ［ ］ 【 】`. It's also refused if its last one is followed by a word and a colon that
+  run on to a later line, and `｝`, `］` or `】` comes anywhere after that.
 - Runs of spaces and line breaks in wording become one space. No-break spaces are kept. A control
   character is refused, since SVG can't hold it.
 - Wherever text is wrapped, a `«` with any kind of space after it stays with the next word, and a `»`
