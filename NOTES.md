@@ -1,7 +1,10 @@
 # Notes
 
 ## Open questions
-None.
+- Where two matches of lists exclude each other, should the one with shared labels pair off? Today
+  the one that begins first in the first version does, and only its pairs are lined up. In
+  "(p or q) and (x or a or b)" against "y or a or (b and (r or s))", that's p, q with r, s, so x isn't
+  drawn opposite y. It was left, since the other choice would change which cases are found.
 
 ## Rules that must always hold
 A combination of conditions, or a case, is *possible* if it keeps every Given line.

@@ -12,7 +12,7 @@ The findings also go to standard error. The exit code is 0 if the versions agree
 differ, and 2 if there's a problem, such as a mistake in the markup.
 
 `-o` only replaces an ordinary file if it's empty or begins with `<svg`, so it can't destroy a
-provision. Any other is refused and left as it is. A new file, a device or a pipe is always fine.
+provision. Any other is refused and left as it is. `-o` may also name a new file, a device or a pipe.
 
 ## Marking up a provision
 
@@ -163,6 +163,8 @@ Here a case is always a possible one, and an implied condition counts among thos
 
 A list *pairs off* if both versions join it in the same way, and its items match one to one, in any
 order, with each pair using labels found nowhere else. It may be at any depth, or in an exception.
+Lists that share few labels or none can be matched in ways that exclude each other, and then only
+the one that begins first in the first version pairs off.
 
 Each pair that disagrees gets the case with the fewest conditions holding that passes just one
 version because of that pair, while the other pairs agree, in its list and in the lists around it.
