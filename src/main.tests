@@ -736,3 +736,104 @@ test "the help explains --case, and only -o may be repeated" with scenarios {
     expect read_file("a.svg") is none and read_file("b.svg") is not none
   })
 }
+
+test "a case in words is the same in the picture as in the findings" with scenarios {
+  with_tool(() => {
+    (code, findings) = run_with(
+      "",
+      `{all: unless {not: [exempt: is exempt]}, {all: [resident: lives here] and [student: studies]}}`,
+      `{all: [exempt: est exempté], {all: {all: [resident: réside ici] et [adult: est majeur]} et `
+        + `{all: [student: étudie] et [fulltime: à temps plein]}} et [applied: a fait une demande]}`,
+    )
+
+    slip = "A slip in student, fulltime also gives a case that passes English but fails Français, {not_drawn}"
+    facts = "Holds: resident, student, adult. Doesn't hold: exempt, fulltime, applied."
+    expect code == 1 and findings.last() == "{slip}. {facts}"
+    page = viewer.view(read_file("p.svg") else "").page
+    expect page.lines("undrawn").join(" ") == slip and page.lines("facts").last() == facts
+  })
+}
+
+test "a case that gives way to the drafter's in the picture is still in the findings"
+    with scenarios {
+  with_tool(() => {
+    expect run_case("arrears,damage,winter", tenancy)
+      == (
+        1,
+        [
+          "The versions differ.",
+          "Your case passes Français but fails English. Holds: arrears, damage, winter. Doesn't hold: sublet.",
+          "This case passes Français but fails English. Holds: arrears, winter. Doesn't hold: damage, sublet.",
+        ],
+      )
+    page = viewer.view(read_file("p.svg") else "").page
+    expect page.lines("case") == ["Your case passes Français but fails English"]
+    expect page.lines("undrawn")[0].starts_with("This case passes Français but fails English, and")
+  })
+}
+
+test "of two matches of lists that exclude each other, the one that begins first pairs off"
+    with scenarios {
+  with_tool(() => {
+    expect cases_of(
+      `{all: {any: [citizen: a citizen] or [resident: a resident]} who is `
+        + `{any: [student: a student], [senior: a senior] or [veteran: a veteran]}}`,
+      `{any: [pupil: un élève], [senior: un aîné] ou {all: [veteran: un ancien combattant] `
+        + `{any: [wounded: blessé] ou [retired: retraité]}}}`,
+    )
+      == [
+        "passes English but fails Français. Holds: citizen, veteran. Doesn't hold: resident, student, senior, pupil, wounded, retired.",
+        "passes English but fails Français. Holds: resident, veteran. Doesn't hold: citizen, student, senior, pupil, wounded, retired.",
+        "passes English but fails Français. Holds: citizen, student, wounded. Doesn't hold: resident, senior, veteran, pupil, retired.",
+        "passes Français but fails English. Holds: senior. Doesn't hold: citizen, resident, student, veteran, pupil, wounded, retired.",
+        "passes Français but fails English. Holds: pupil. Doesn't hold: citizen, resident, student, senior, veteran, wounded, retired.",
+        "passes Français but fails English. Holds: veteran, wounded. Doesn't hold: citizen, resident, student, senior, pupil, retired.",
+        "passes Français but fails English. Holds: veteran, retired. Doesn't hold: citizen, resident, student, senior, pupil, wounded.",
+      ]
+  })
+}
+
+test "a provision may have a byte order mark and CR LF" with scenarios {
+  with_tool(() => {
+    lines = [
+      "\u{feff}## English",
+      `{all: [late: A late appeal] is heard unless {not: {all: [notified: notice was given] and [able: the appellant could act]}}}.`,
+      "## Français",
+      `{all: [late: L’appel tardif] est entendu si {any: l’appelant ne {not: [able: pouvait agir]} ou n’a pas {not: [notified: été avisé]}}}.`,
+    ]
+
+    expect run_command("-o p.svg", input: lines.join("\r\n") + "\r\n") == CommandResult {
+      stderr: "The versions are equivalent: all 8 combinations of 3 conditions give the same result.\n",
+    }
+  })
+}
+
+test "a 21st label is refused, though it's the second version's" with scenarios {
+  with_tool(() => {
+    twenty = List.filled_by(20, at => "[c{at + 1}: item {at + 1}]").join(" ")
+    french = "\{any: [c1: article 1] ou\n[c21: article 21]}"
+    expect refusal_of("## English\n\{any: {twenty}}\n## Français\n{french}\n")
+      == "line 5, column 1: the limit is 20 different labels, and this is one more"
+  })
+}
+
+test "-o that names the provision is refused before any mistake in it" with scenarios {
+  with_tool(() => {
+    text = "## English\n[adult: is an adult\n## Français\n[adult: est majeur]\n"
+    write_file("p.txt", text)
+    expect run_command("p.txt -o p.txt") == refused("the picture would replace the provision")
+    expect read_file("p.txt") == text
+  })
+}
+
+test "a mistake in the provision is reported before one in --case or -o" with scenarios {
+  with_tool(() => {
+    text = "Given: adult implies over16\n## English\n[adult: is an adult]\n"
+      + "## Français\n[adult: est majeur\n"
+    write_file("p.txt", text)
+    write_file("notes.txt", "Check section 4.\n")
+    expect run_command("p.txt --case minor -o notes.txt")
+      == refused("line 5, column 1: this condition has no closing ]")
+    expect read_file("p.txt") == text and read_file("notes.txt") == "Check section 4.\n"
+  })
+}
