@@ -1,8 +1,8 @@
 // All that's found out about a provision. The report and the picture are both made from this.
 import ./arrange
-import ./compare { Difference, Undrawn, is_real, passes_only, shows_every_pair }
+import ./selection { Difference, Undrawn, is_real, passes_only, shows_every_pair }
 import ./given { is_possible }
-import ./lineup { Lineup }
+import ./own_trace { Lineup }
 import ./pairing
 import ./pathway { Pathway, drawn, lets_through }
 import ./provision { Provision }
@@ -123,7 +123,7 @@ pub fn Comparison.of(provision: Provision, own_facts: Facts? = none) -> Comparis
   claim result.own_case?.facts == own_facts
 
   // The drafter's case has no part in which cases are found.
-  claim if compare.differences(
+  claim if selection.choose(
     provision.first.rule,
     provision.second.rule,
     provision.givens,
@@ -135,8 +135,8 @@ pub fn Comparison.of(provision: Provision, own_facts: Facts? = none) -> Comparis
   // No two cases take the same routes through both pathways.
   claim every at, case in result.differences {
     every earlier in result.differences[..at] {
-      if compare.traces((result.first, result.second), case.facts) returns routes {
-        if compare.traces((result.first, result.second), earlier.facts) returns earlier_routes {
+      if selection.traces((result.first, result.second), case.facts) returns routes {
+        if selection.traces((result.first, result.second), earlier.facts) returns earlier_routes {
           routes != earlier_routes
         }
       }
@@ -146,8 +146,8 @@ pub fn Comparison.of(provision: Provision, own_facts: Facts? = none) -> Comparis
   // That's still so with the drafter's case, and only one that takes its routes gives way to it.
   claim every at, case in result.lineup.traced {
     every earlier in result.lineup.traced[..at] {
-      if compare.traces((result.first, result.second), case.facts) returns routes {
-        if compare.traces((result.first, result.second), earlier.facts) returns earlier_routes {
+      if selection.traces((result.first, result.second), case.facts) returns routes {
+        if selection.traces((result.first, result.second), earlier.facts) returns earlier_routes {
           routes != earlier_routes
         }
       }
@@ -156,7 +156,7 @@ pub fn Comparison.of(provision: Provision, own_facts: Facts? = none) -> Comparis
 
   claim if result.lineup.repeated is some(case) {
     own_facts is some(facts)
-      and compare.look_alike((result.first, result.second), case.facts, facts)
+      and selection.look_alike((result.first, result.second), case.facts, facts)
   }
 
   // No pair that changes the result is passed over.
@@ -171,15 +171,15 @@ pub fn Comparison.of(provision: Provision, own_facts: Facts? = none) -> Comparis
   claim if pairing.pairs(provision.first.rule, provision.second.rule) returns pairs {
     (one, other, givens) = (provision.first.rule, provision.second.rule, provision.givens)
     (traced, pathways) = (result.lineup.traced, (result.first, result.second))
-    undrawn = lineup.in_words(result.lineup, result.undrawn)
-    lineup.shows_pairs(one, other, givens, pairs, traced, undrawn, pathways)
+    undrawn = own_trace.in_words(result.lineup, result.undrawn)
+    own_trace.shows_pairs(one, other, givens, pairs, traced, undrawn, pathways)
   }
 
   (first_rule, second_rule) = (provision.first.rule, provision.second.rule)
   pairs = pairing.pairs(first_rule, second_rule)
   (first, second) =
     arrange.to_match(pathway.of_rule(first_rule), pathway.of_rule(second_rule), pairs)
-  found = compare.differences(first_rule, second_rule, provision.givens, (first, second))
+  found = selection.choose(first_rule, second_rule, provision.givens, (first, second))
   own_case = own_facts.map(facts => OwnCase {
     facts,
     passes_first: first_rule.passes(facts),
@@ -201,8 +201,15 @@ pub fn Comparison.of(provision: Provision, own_facts: Facts? = none) -> Comparis
     undrawn: found.undrawn,
     own_case,
     lineup: match own_case?.difference() {
-      some(own) =>
-        lineup.led_by(own, found, first_rule, second_rule, provision.givens, pairs, (first, second))
+      some(own) => own_trace.led_by(
+        own,
+        found,
+        first_rule,
+        second_rule,
+        provision.givens,
+        pairs,
+        (first, second),
+      )
       none => Lineup { traced: found.traced }
     },
   }

@@ -1,6 +1,6 @@
 // These tests plant slips in paragraphs that are known to pair off, and ask which are traced.
 import random
-import ./compare { Side }
+import ./selection { Side }
 import ./provision { Version }
 import ./rule { Label, max_labels }
 import ./samples { leaf }

@@ -1,5 +1,5 @@
 // The findings in words.
-import ./compare { Difference, Undrawn }
+import ./selection { Difference, Undrawn }
 import ./comparison { Comparison, OwnCase }
 import ./provision { Provision }
 import ./rule { Facts, Label, holds }

@@ -1,6 +1,6 @@
 // Makes room for the drafter's own case among those that the picture traces.
-import ./compare {
-  Difference, Differences, Side, Undrawn, cases_passing_only, has_new_trace, is_real,
+import ./selection {
+  Difference, Selection, Side, Undrawn, cases_passing_only, has_new_trace, is_real,
   is_within_labels, look_alike, passes_only, shows_every_pair, traces,
 }
 import ./given { Given }
@@ -34,7 +34,7 @@ pub spec fn shows_pairs(
 // Traces `own` first, and then the cases that were found, but for one with the same thick lines.
 pub fn led_by(
   own: Difference,
-  found: Differences,
+  found: Selection,
   first: Rule,
   second: Rule,
   givens: [Given],
@@ -162,7 +162,7 @@ proof fn pairs_stay_shown(
   failed: Rule,
   givens: [Given],
   pairs: [Pair],
-  found: Differences,
+  found: Selection,
   lineup: Lineup,
   cases: [Facts],
   pathways: (Pathway, Pathway),

@@ -7,7 +7,7 @@ fn pathways_of(first: Rule, second: Rule) -> (Pathway, Pathway) {
 }
 
 fn differences_of(first: Rule, second: Rule, givens: [Given] = []) -> List<Difference> {
-  differences(first, second, givens, pathways_of(first, second)).traced
+  choose(first, second, givens, pathways_of(first, second)).traced
 }
 
 test "an and that reaches further in one version" {
@@ -214,7 +214,7 @@ test "with Given lines, the model chooses from the possible cases" (
 fn expect_no_slip_is_missed(first: Sketch, second: Sketch) -> Int {
   (first_rule, second_rule) = (first.rule(), second.rule())
   pairs = pairing.pairs(first_rule, second_rule)
-  found = differences(first_rule, second_rule, [], pathways_of(first_rule, second_rule))
+  found = choose(first_rule, second_rule, [], pathways_of(first_rule, second_rule))
   given = found.traced + found.undrawn.map(undrawn => undrawn.case)
   for facts in 0..sketch_cases {
     if first.is_true(facts) == second.is_true(facts) { continue }

@@ -1,4 +1,5 @@
-// Decides whether two versions agree, by trying every possible combination of their conditions.
+// Selects the few cases that show where two versions differ. It tries every possible combination of
+// their conditions, so it selects none only if they agree.
 import ./given { Given, is_possible }
 import ./pairing { Pair, Reach, is_due_to }
 import ./pathway { Pathway }
@@ -30,7 +31,7 @@ pub spec fn is_real(case: Difference, first: Rule, second: Rule, givens: [Given]
 // labels.
 pub data Undrawn { case: Difference, slip: LabelSet }
 
-pub data Differences { traced: List<Difference>, undrawn: List<Undrawn> }
+pub data Selection { traced: List<Difference>, undrawn: List<Undrawn> }
 
 // Covers all the possible cases that pass just the rule on `side`.
 pub spec fn shows_every_pair(
@@ -92,12 +93,12 @@ pub spec fn look_alike(pathways: (Pathway, Pathway), one: Facts, other: Facts) -
 
 // Returns possible cases that show where the versions differ, so none if they agree. They'll be
 // traced through `pathways`.
-pub fn differences(
+pub fn choose(
   first: Rule,
   second: Rule,
   givens: [Given],
   pathways: (Pathway, Pathway),
-) -> Differences {
+) -> Selection {
   claim result.traced.is_empty() == agree_under(givens, first, second)
 
   claim every case in result.traced { is_real(case, first, second, givens) }
@@ -128,7 +129,7 @@ pub fn differences(
   pairs = pairing.pairs(first, second)
   only_first = telling_cases(:first, first, second, givens, pairs, pathways)
   only_second = telling_cases(:second, second, first, givens, pairs, pathways)
-  Differences {
+  Selection {
     traced: only_first.traced + only_second.traced,
     undrawn: only_first.undrawn + only_second.undrawn,
   }
@@ -154,7 +155,7 @@ fn telling_cases(
   givens: [Given],
   pairs: [Pair],
   pathways: (Pathway, Pathway),
-) -> Differences {
+) -> Selection {
   claim result.traced.all_distinct(case => traces(pathways, case.facts))
   claim every case in result.traced {
     case.passed == side and passes_only(passed, failed, givens, case.facts)
@@ -173,7 +174,7 @@ fn telling_cases(
   )
 
   cases = cases_passing_only(passed, failed, givens).sorted_by(facts => facts.count_ones())
-  if cases.is_empty() { return Differences { traced: [], undrawn: [] } }
+  if cases.is_empty() { return Selection { traced: [], undrawn: [] } }
 
   // Leaving out the pairs that always agree saves searching every case for each of them.
   slips = pairs.filter(pair => pair.ever_disagrees())
@@ -214,7 +215,7 @@ fn telling_cases(
     are_shown(side, cases, slips, reach, slips, chosen, undrawn, pathways)
   }
 
-  Differences { traced: chosen, undrawn }
+  Selection { traced: chosen, undrawn }
 }
 
 // For each traced case, `owners` has the position of the pair that it was chosen for.
