@@ -1,8 +1,8 @@
 // All that's found out about a provision. The report and the picture are both made from this.
 import ./arrange
-import ./selection { Difference, Undrawn, is_real, passes_only, shows_every_pair }
+import ./selection { Difference, Selection, is_real, passes_only, shows_every_pair }
 import ./given { is_possible }
-import ./own_trace { Lineup }
+import ./own_trace { gave_way }
 import ./pairing
 import ./pathway { Pathway, drawn, lets_through }
 import ./provision { Provision }
@@ -30,10 +30,9 @@ pub type Comparison {
   pub readonly verdict: Verdict,
   pub readonly first_is_ruled_out: Bool,
   pub readonly second_is_ruled_out: Bool,
-  pub readonly differences: List<Difference>,
-  pub readonly undrawn: List<Undrawn>,
   pub readonly own_case: OwnCase?,
-  pub readonly lineup: Lineup,
+  pub readonly found: Selection,     // the program's own cases, which the findings give
+  pub readonly pictured: Selection,  // the same, once room has been made for the drafter's case
 }
   // Rearranging changed neither version's meaning or wording.
   claim stands_for(@first, @provision.first.rule) and stands_for(@second, @provision.second.rule)
@@ -42,7 +41,7 @@ pub type Comparison {
   // and just then there's no case to trace.
   claim (@verdict is not :differ)
     == agree_under(@provision.givens, @provision.first.rule, @provision.second.rule)
-  claim @differences.is_empty() == (@verdict is not :differ)
+  claim @found.traced.is_empty() == (@verdict is not :differ)
 
   // They're called equivalent exactly when every combination does, possible or not.
   claim (@verdict is :equivalent) == every facts: Facts {
@@ -62,29 +61,29 @@ pub type Comparison {
     == (not @provision.givens.is_empty() and passes_none(@provision.second.rule, @provision.givens))
 
   // A traced case is possible.
-  claim every case in @differences { is_possible(@provision.givens, case.facts) }
+  claim every case in @found.traced { is_possible(@provision.givens, case.facts) }
 
   // A traced case gets through the pathway that it names, and not through the other.
-  claim every case in @differences {
+  claim every case in @found.traced {
     lets_through(@first, case.facts) == (case.passed == :first)
       and lets_through(@second, case.facts) == (case.passed == :second)
   }
 
   // A case that's only given in words is also possible, and passes just the version that it names.
-  claim every undrawn in @undrawn {
+  claim every undrawn in @found.undrawn {
     is_real(undrawn.case, @provision.first.rule, @provision.second.rule, @provision.givens)
   }
 
   // A version that alone passes some possible case gets a traced one.
   claim every facts: Facts {
     if passes_only(@provision.first.rule, @provision.second.rule, @provision.givens, facts) {
-      @differences.any(case => case.passed == :first)
+      @found.traced.any(case => case.passed == :first)
     }
   }
 
   claim every facts: Facts {
     if passes_only(@provision.second.rule, @provision.first.rule, @provision.givens, facts) {
-      @differences.any(case => case.passed == :second)
+      @found.traced.any(case => case.passed == :second)
     }
   }
 
@@ -97,20 +96,25 @@ pub type Comparison {
 
   // If the versions treat it differently it's traced first. If not, just the usual cases are.
   claim if @own_case is some(own) and own.passes_first != own.passes_second {
-    @lineup.traced.first()?.facts == own.facts
+    @pictured.traced.first()?.facts == own.facts
   } else {
-    @lineup.traced == @differences and @lineup.repeated is none
+    @pictured == @found
   }
 
   // It hides no case that was found, and whatever is traced with it is possible, and gets through
   // just the pathway that it names.
-  claim every case in @differences { @lineup.traced.has(case) or @lineup.repeated == case }
-  claim if @lineup.repeated is some(case) { @differences.has(case) }
-  claim every case in @lineup.traced {
+  claim every case in @found.traced {
+    @pictured.traced.has(case) or gave_way(case, @found, @pictured)
+  }
+  claim @pictured.undrawn == @found.undrawn
+    or any case in @found.traced { gave_way(case, @found, @pictured) }
+  claim every case in @pictured.traced {
     is_possible(@provision.givens, case.facts)
       and lets_through(@first, case.facts) == (case.passed == :first)
       and lets_through(@second, case.facts) == (case.passed == :second)
   }
+
+pub fn Comparison.agrees(self) -> Bool { @verdict is not :differ }
 
 spec fn stands_for(pathway: Pathway, rule: Rule) -> Bool {
   is_permutation(drawn(pathway), written(rule))
@@ -129,12 +133,12 @@ pub fn Comparison.of(provision: Provision, own_facts: Facts? = none) -> Comparis
     provision.givens,
     (result.first, result.second),
   ) returns found {
-    result.differences == found.traced and result.undrawn == found.undrawn
+    result.found == found
   }
 
   // No two cases take the same routes through both pathways.
-  claim every at, case in result.differences {
-    every earlier in result.differences[..at] {
+  claim every at, case in result.found.traced {
+    every earlier in result.found.traced[..at] {
       if selection.traces((result.first, result.second), case.facts) returns routes {
         if selection.traces((result.first, result.second), earlier.facts) returns earlier_routes {
           routes != earlier_routes
@@ -144,8 +148,8 @@ pub fn Comparison.of(provision: Provision, own_facts: Facts? = none) -> Comparis
   }
 
   // That's still so with the drafter's case, and only one that takes its routes gives way to it.
-  claim every at, case in result.lineup.traced {
-    every earlier in result.lineup.traced[..at] {
+  claim every at, case in result.pictured.traced {
+    every earlier in result.pictured.traced[..at] {
       if selection.traces((result.first, result.second), case.facts) returns routes {
         if selection.traces((result.first, result.second), earlier.facts) returns earlier_routes {
           routes != earlier_routes
@@ -154,24 +158,27 @@ pub fn Comparison.of(provision: Provision, own_facts: Facts? = none) -> Comparis
     }
   }
 
-  claim if result.lineup.repeated is some(case) {
-    own_facts is some(facts)
+  claim result.pictured.undrawn == result.found.undrawn or any case in result.found.traced {
+    gave_way(case, result.found, result.pictured)
+      and own_facts is some(facts)
       and selection.look_alike((result.first, result.second), case.facts, facts)
   }
 
   // No pair that changes the result is passed over.
   claim if pairing.pairs(provision.first.rule, provision.second.rule) returns pairs {
     (one, other, givens) = (provision.first.rule, provision.second.rule, provision.givens)
-    (traced, pathways) = (result.differences, (result.first, result.second))
-    shows_every_pair(:first, one, other, givens, pairs, traced, result.undrawn, pathways)
-      and shows_every_pair(:second, other, one, givens, pairs, traced, result.undrawn, pathways)
+    (traced, pathways) = (result.found.traced, (result.first, result.second))
+    shows_every_pair(:first, one, other, givens, pairs, traced, result.found.undrawn, pathways)
+      and shows_every_pair(
+        :second, other, one, givens, pairs, traced, result.found.undrawn, pathways,
+      )
   }
 
   // Nor is one once the drafter's case has been traced.
   claim if pairing.pairs(provision.first.rule, provision.second.rule) returns pairs {
     (one, other, givens) = (provision.first.rule, provision.second.rule, provision.givens)
-    (traced, pathways) = (result.lineup.traced, (result.first, result.second))
-    undrawn = own_trace.in_words(result.lineup, result.undrawn)
+    (traced, pathways) = (result.pictured.traced, (result.first, result.second))
+    undrawn = result.pictured.undrawn
     own_trace.shows_pairs(one, other, givens, pairs, traced, undrawn, pathways)
   }
 
@@ -197,10 +204,9 @@ pub fn Comparison.of(provision: Provision, own_facts: Facts? = none) -> Comparis
     },
     first_is_ruled_out: verdict.is_ruled_out(first_rule, provision.givens),
     second_is_ruled_out: verdict.is_ruled_out(second_rule, provision.givens),
-    differences: found.traced,
-    undrawn: found.undrawn,
     own_case,
-    lineup: match own_case?.difference() {
+    found,
+    pictured: match own_case?.difference() {
       some(own) => own_trace.led_by(
         own,
         found,
@@ -210,7 +216,7 @@ pub fn Comparison.of(provision: Provision, own_facts: Facts? = none) -> Comparis
         pairs,
         (first, second),
       )
-      none => Lineup { traced: found.traced }
+      none => found
     },
   }
 }

@@ -96,7 +96,7 @@ fn traced(first: Rule, second: Rule, side: Side) -> List<Facts> {
     second: Version { name: "B", paragraphs: [], rule: second },
   })
 
-  comparison.differences.filter(case => case.passed == side).map(case => case.facts)
+  comparison.found.traced.filter(case => case.passed == side).map(case => case.facts)
 }
 
 type Paragraphs = Int where 2 <= it <= 4

@@ -47,7 +47,7 @@ fn run(options: Options) -> u8 {
 
   io.save_or_print(options.out?.path(), add => add(picture.svg(comparison)))
   io.print_error(report.summary(comparison))
-  if comparison.differences.is_empty() { 0 } else { 1 }
+  if comparison.agrees() { 0 } else { 1 }
 }
 
 // A provision that's piped in has no name, so its file can only be known by what's in it.

@@ -8,13 +8,9 @@ import ./pairing { Pair, Reach, is_due_to }
 import ./pathway { Pathway }
 import ./rule { Facts, Rule }
 
-// `repeated` is a case that was found, and would only draw the drafter's thick lines again.
-pub data Lineup { traced: List<Difference>, repeated: Difference? = none }
-
-// The cases that the picture gives in words. It doesn't matter here which slip a line names.
-pub spec fn in_words(lineup: Lineup, undrawn: [Undrawn]) -> [Undrawn] {
-  case = lineup.repeated else return undrawn
-  undrawn + [Undrawn { case, slip: 0 }]
+// The only change to the cases in words is that `case` is now the first of them.
+pub spec fn gave_way(case: Difference, before: Selection, after: Selection) -> Bool {
+  after.undrawn == [Undrawn { case, reason: :repeats_own_case }] + before.undrawn
 }
 
 // Covers the cases in both directions.
@@ -40,7 +36,7 @@ pub fn led_by(
   givens: [Given],
   pairs: [Pair],
   pathways: (Pathway, Pathway),
-) -> Lineup {
+) -> Selection {
   proved require is_real(own, first, second, givens)
   proved require every case in found.traced { is_real(case, first, second, givens) }
   proved require found.traced.all_distinct(case => (case.passed, traces(pathways, case.facts)))
@@ -48,25 +44,17 @@ pub fn led_by(
   claim result.traced.first() == own
   claim every case in result.traced { is_real(case, first, second, givens) }
   claim result.traced.all_distinct(case => (case.passed, traces(pathways, case.facts)))
-  claim every case in found.traced { result.traced.has(case) or result.repeated == case }
-  claim if result.repeated is some(case) {
-    found.traced.has(case) and look_alike(pathways, case.facts, own.facts)
+  claim every case in found.traced { result.traced.has(case) or gave_way(case, found, result) }
+  claim result.undrawn == found.undrawn or any case in found.traced {
+    gave_way(case, found, result) and look_alike(pathways, case.facts, own.facts)
   }
 
-  claim shows_pairs(
-    first,
-    second,
-    givens,
-    pairs,
-    result.traced,
-    in_words(result, found.undrawn),
-    pathways,
-  )
+  claim shows_pairs(first, second, givens, pairs, result.traced, result.undrawn, pathways)
 
   taken = traces(pathways, own.facts)
   at = found.traced.find_where(
     case => case.passed == own.passed and traces(pathways, case.facts) == taken
-  ) else return Lineup { traced: [own] + found.traced }
+  ) else return Selection { ..found, traced: [own] + found.traced }
 
   lost = found.traced[at]
   var traced = [own] + found.traced[..at] + found.traced[at + 1..]
@@ -77,16 +65,17 @@ pub fn led_by(
 
   simplest_first = cases.sorted_by(facts => facts.count_ones())
   add_stand_ins(edit traced, lost, simplest_first, pairs, pathways)
-  lineup = Lineup { traced, repeated: lost }
+  undrawn = [Undrawn { case: lost, reason: :repeats_own_case }] + found.undrawn
+  pictured = Selection { traced, undrawn }
 
   // Giving up `lost` has passed over no pair, in either direction.
   proof pairs_stay_shown(
-    :first, first, second, givens, pairs, found, lineup, simplest_first, pathways,
+    :first, first, second, givens, pairs, found, pictured, lost, simplest_first, pathways,
   )
   proof pairs_stay_shown(
-    :second, second, first, givens, pairs, found, lineup, simplest_first, pathways,
+    :second, second, first, givens, pairs, found, pictured, lost, simplest_first, pathways,
   )
-  lineup
+  pictured
 }
 
 // The same thick lines may be due to different pairs. So each pair that's left with no traced case,
@@ -163,18 +152,19 @@ proof fn pairs_stay_shown(
   givens: [Given],
   pairs: [Pair],
   found: Selection,
-  lineup: Lineup,
+  pictured: Selection,
+  lost: Difference,
   cases: [Facts],
   pathways: (Pathway, Pathway),
 ) {
   require shows_every_pair(
     side, passed, failed, givens, pairs, found.traced, found.undrawn, pathways,
   )
-  require every case in found.traced { lineup.traced.has(case) or lineup.repeated == case }
-  require lineup.repeated is some(lost)
-    and (any case in lineup.traced { look_alike(pathways, case.facts, lost.facts) })
+  require every case in found.traced { pictured.traced.has(case) or case == lost }
+  require gave_way(lost, found, pictured)
+    and (any case in pictured.traced { look_alike(pathways, case.facts, lost.facts) })
     and (every reach: Reach {
-      are_made_up_for(lost, cases, pairs, reach, pairs, lineup.traced, pathways)
+      are_made_up_for(lost, cases, pairs, reach, pairs, pictured.traced, pathways)
     })
     and every facts: Facts {
       if lost.passed == side
@@ -185,13 +175,6 @@ proof fn pairs_stay_shown(
     }
 
   claim shows_every_pair(
-    side,
-    passed,
-    failed,
-    givens,
-    pairs,
-    lineup.traced,
-    in_words(lineup, found.undrawn),
-    pathways,
+    side, passed, failed, givens, pairs, pictured.traced, pictured.undrawn, pathways,
   )
 }

@@ -34,7 +34,7 @@ pub fn svg(comparison: Comparison) -> Text {
 
   title = provision.title else "{provision.first.name} · {provision.second.name}"
   page.write(title, Pen { style: :title, class: "title" }.directed_by(title))
-  verdict_class = if comparison.differences.is_empty() { "good" } else { "bad" }
+  verdict_class = if comparison.agrees() { "good" } else { "bad" }
   page.write(report.verdict(comparison), Pen { style: :heading, class: verdict_class })
   for line in report.reliances(comparison) {
     page.write(line, Pen { style: :prose, class: "reliance" })
@@ -53,8 +53,8 @@ pub fn svg(comparison: Comparison) -> Text {
     page.write(report.own_finding(provision, own), Pen { style: :prose, class: "alike" })
   }
 
-  if comparison.differences.is_empty() { page.add_pathways(comparison, none) }
-  for difference in comparison.lineup.traced {
+  if comparison.agrees() { page.add_pathways(comparison, none) }
+  for difference in comparison.pictured.traced {
     heading = match comparison.own_case {
       some(own) if own.facts == difference.facts => report.own_outcome(provision, own)
       else => report.outcome(provision, difference)
@@ -64,19 +64,14 @@ pub fn svg(comparison: Comparison) -> Text {
     page.add_pathways(comparison, difference.facts)
   }
 
-  if comparison.lineup.repeated is some(repeated) {
-    heading = report.repeated_outcome(provision, repeated)
-    page.write_case(heading, "undrawn", report.facts(provision, repeated.facts))
-  }
-
-  for undrawn in comparison.undrawn {
+  for undrawn in comparison.pictured.undrawn {
     heading = report.undrawn_outcome(provision, undrawn)
     page.write_case(heading, "undrawn", report.facts(provision, undrawn.case.facts))
   }
 
   note_pen = Pen { style: :prose, class: "note" }
   page.write(legend.replace("\n", " "), note_pen)
-  if not comparison.differences.is_empty() { page.write(trace_legend.replace("\n", " "), note_pen) }
+  if not comparison.agrees() { page.write(trace_legend.replace("\n", " "), note_pen) }
   page.canvas.svg(title, 2 * (margin + column_width) + gutter, page.y + margin)
 }
 

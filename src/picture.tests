@@ -564,8 +564,8 @@ type SomeLabels = Int where 1 <= it <= 10
 fn any_own_case(plain: Comparison, seed: u64) -> Facts {
   var rng = random.new(seed)
   count = plain.provision.labels.size
-  if plain.differences.is_empty() or rng.chance(0.5) { return u32(rng.below(1 << count)) }
-  found = plain.differences[rng.below(plain.differences.size)].facts
+  if plain.found.traced.is_empty() or rng.chance(0.5) { return u32(rng.below(1 << count)) }
+  found = plain.found.traced[rng.below(plain.found.traced.size)].facts
   if rng.chance(0.3) { found } else { found ^ (u32(1) << rng.below(count)) }
 }
 

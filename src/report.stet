@@ -37,18 +37,20 @@ pub fn own_finding(provision: Provision, own: OwnCase) -> Text {
   "{own_outcome(provision, own)}. {facts(provision, own.facts)}"
 }
 
-pub fn repeated_outcome(provision: Provision, difference: Difference) -> Text {
-  "{outcome(provision, difference)}, and isn't drawn because its thick lines would repeat your case's"
-}
-
 pub fn undrawn_outcome(provision: Provision, undrawn: Undrawn) -> Text {
-  var names = List<Str>()
-  for label, name in provision.labels {
-    if holds(undrawn.slip, Label(label)) { names.push(name) }
-  }
+  why = "isn't drawn because its thick lines would repeat"
+  match undrawn.reason {
+    :repeats_own_case => "{outcome(provision, undrawn.case)}, and {why} your case's"
+    :slip(labels) => {
+      var names = List<Str>()
+      for label, name in provision.labels {
+        if holds(labels, Label(label)) { names.push(name) }
+      }
 
-  "A slip in {names.join(", ")} also gives a case that {passes_and_fails(provision, undrawn.case)}"
-    + ", which isn't drawn because its thick lines would repeat another's"
+      "A slip in {names.join(", ")} also gives a case that "
+        + "{passes_and_fails(provision, undrawn.case)}, which {why} another's"
+    }
+  }
 }
 
 fn passes_and_fails(provision: Provision, difference: Difference) -> Text {
@@ -109,10 +111,10 @@ fn unmatched_labels(provision: Provision) -> List<Text> {
 
 pub fn summary(comparison: Comparison) -> Text {
   provision = comparison.provision
-  cases = comparison.differences.map(
+  cases = comparison.found.traced.map(
     found => "{outcome(provision, found)}. {facts(provision, found.facts)}"
   )
-  undrawn = comparison.undrawn.map(found => {
+  undrawn = comparison.found.undrawn.map(found => {
     "{undrawn_outcome(provision, found)}. {facts(provision, found.case.facts)}"
   })
 

@@ -27,9 +27,11 @@ pub spec fn is_real(case: Difference, first: Rule, second: Rule, givens: [Given]
   }
 }
 
-// A pair's case that can't be drawn, as its trace would repeat another. `slip` has the pair's
-// labels.
-pub data Undrawn { case: Difference, slip: LabelSet }
+// A case that's given in words, as its trace would repeat another.
+pub data Undrawn { case: Difference, reason: Reason }
+
+// Either it was a pair's case, and `slip` has that pair's labels, or it gave way to the drafter's.
+pub type Reason = slip(LabelSet) | repeats_own_case
 
 pub data Selection { traced: List<Difference>, undrawn: List<Undrawn> }
 
@@ -259,7 +261,7 @@ fn cases_for_pairs(
       } else if not traced.any(case => pair.causes(case.facts, reach, pairs))
           and not undrawn.any(other => pair.causes(other.case.facts, reach, pairs)) {
         case = Difference { passed: side, facts: cases[simplest] }
-        undrawn.push(Undrawn { case, slip: pair.labels() })
+        undrawn.push(Undrawn { case, reason: :slip(pair.labels()) })
       }
     }
   }
