@@ -1,12 +1,13 @@
 // All that's found out about a provision. The report and the picture are both made from this.
 import ./arrange
-import ./selection { Difference, Selection, is_real, passes_only, shows_every_pair }
 import ./given { is_possible }
+import ./matchup { Difference, Matchup, Side, is_real, look_alike, passes_only, traces }
 import ./own_trace { gave_way }
 import ./pairing
 import ./pathway { Pathway, drawn, lets_through }
 import ./provision { Provision }
 import ./rule { Facts, Rule, is_met, written }
+import ./selection { Selection, shows_pairs }
 import ./verdict { Verdict, agree_under, are_just_enough, passes_none }
 
 // The drafter's own case, and what each version gives it.
@@ -70,20 +71,12 @@ pub type Comparison {
   }
 
   // A case that's only given in words is also possible, and passes just the version that it names.
-  claim every undrawn in @found.undrawn {
-    is_real(undrawn.case, @provision.first.rule, @provision.second.rule, @provision.givens)
-  }
+  claim every undrawn in @found.undrawn { is_real(undrawn.case, @provision) }
 
   // A version that alone passes some possible case gets a traced one.
-  claim every facts: Facts {
-    if passes_only(@provision.first.rule, @provision.second.rule, @provision.givens, facts) {
-      @found.traced.any(case => case.passed == :first)
-    }
-  }
-
-  claim every facts: Facts {
-    if passes_only(@provision.second.rule, @provision.first.rule, @provision.givens, facts) {
-      @found.traced.any(case => case.passed == :second)
+  claim every side: Side {
+    every facts: Facts {
+      if passes_only(side, @provision, facts) { @found.traced.any(case => case.passed == side) }
     }
   }
 
@@ -127,20 +120,16 @@ pub fn Comparison.of(provision: Provision, own_facts: Facts? = none) -> Comparis
   claim result.own_case?.facts == own_facts
 
   // The drafter's case has no part in which cases are found.
-  claim if selection.choose(
-    provision.first.rule,
-    provision.second.rule,
-    provision.givens,
-    (result.first, result.second),
-  ) returns found {
-    result.found == found
+  claim if pairing.pairs(provision.first.rule, provision.second.rule) returns pairs {
+    matchup = Matchup { provision, pairs, pathways: (result.first, result.second) }
+    if selection.choose(matchup) returns found { result.found == found }
   }
 
   // No two cases take the same routes through both pathways.
   claim every at, case in result.found.traced {
     every earlier in result.found.traced[..at] {
-      if selection.traces((result.first, result.second), case.facts) returns routes {
-        if selection.traces((result.first, result.second), earlier.facts) returns earlier_routes {
+      if traces((result.first, result.second), case.facts) returns routes {
+        if traces((result.first, result.second), earlier.facts) returns earlier_routes {
           routes != earlier_routes
         }
       }
@@ -150,8 +139,8 @@ pub fn Comparison.of(provision: Provision, own_facts: Facts? = none) -> Comparis
   // That's still so with the drafter's case, and only one that takes its routes gives way to it.
   claim every at, case in result.pictured.traced {
     every earlier in result.pictured.traced[..at] {
-      if selection.traces((result.first, result.second), case.facts) returns routes {
-        if selection.traces((result.first, result.second), earlier.facts) returns earlier_routes {
+      if traces((result.first, result.second), case.facts) returns routes {
+        if traces((result.first, result.second), earlier.facts) returns earlier_routes {
           routes != earlier_routes
         }
       }
@@ -161,42 +150,35 @@ pub fn Comparison.of(provision: Provision, own_facts: Facts? = none) -> Comparis
   claim result.pictured.undrawn == result.found.undrawn or any case in result.found.traced {
     gave_way(case, result.found, result.pictured)
       and own_facts is some(facts)
-      and selection.look_alike((result.first, result.second), case.facts, facts)
+      and look_alike((result.first, result.second), case.facts, facts)
   }
 
-  // No pair that changes the result is passed over.
+  // No pair that changes the result is passed over, with or without the drafter's case.
   claim if pairing.pairs(provision.first.rule, provision.second.rule) returns pairs {
-    (one, other, givens) = (provision.first.rule, provision.second.rule, provision.givens)
-    (traced, pathways) = (result.found.traced, (result.first, result.second))
-    shows_every_pair(:first, one, other, givens, pairs, traced, result.found.undrawn, pathways)
-      and shows_every_pair(
-        :second, other, one, givens, pairs, traced, result.found.undrawn, pathways,
-      )
-  }
-
-  // Nor is one once the drafter's case has been traced.
-  claim if pairing.pairs(provision.first.rule, provision.second.rule) returns pairs {
-    (one, other, givens) = (provision.first.rule, provision.second.rule, provision.givens)
-    (traced, pathways) = (result.pictured.traced, (result.first, result.second))
-    undrawn = result.pictured.undrawn
-    own_trace.shows_pairs(one, other, givens, pairs, traced, undrawn, pathways)
+    matchup = Matchup { provision, pairs, pathways: (result.first, result.second) }
+    shows_pairs(result.found, matchup) and shows_pairs(result.pictured, matchup)
   }
 
   (first_rule, second_rule) = (provision.first.rule, provision.second.rule)
   pairs = pairing.pairs(first_rule, second_rule)
-  (first, second) =
-    arrange.to_match(pathway.of_rule(first_rule), pathway.of_rule(second_rule), pairs)
-  found = selection.choose(first_rule, second_rule, provision.givens, (first, second))
+  pathways = arrange.to_match(pathway.of_rule(first_rule), pathway.of_rule(second_rule), pairs)
+  matchup = Matchup { provision, pairs, pathways }
+  found = selection.choose(matchup)
   own_case = own_facts.map(facts => OwnCase {
     facts,
     passes_first: first_rule.passes(facts),
     passes_second: second_rule.passes(facts),
   })
 
+  pictured = match own_case?.difference() {
+    some(own) => own_trace.led_by(own, found, matchup)
+    none => found
+  }
+
   Comparison {
     provision,
-    first,
-    second,
+    first: pathways.0,
+    second: pathways.1,
     verdict: if found.traced.is_empty() {
       verdict.of_agreeing(first_rule, second_rule, provision.givens)
     } else {
@@ -206,17 +188,6 @@ pub fn Comparison.of(provision: Provision, own_facts: Facts? = none) -> Comparis
     second_is_ruled_out: verdict.is_ruled_out(second_rule, provision.givens),
     own_case,
     found,
-    pictured: match own_case?.difference() {
-      some(own) => own_trace.led_by(
-        own,
-        found,
-        first_rule,
-        second_rule,
-        provision.givens,
-        pairs,
-        (first, second),
-      )
-      none => found
-    },
+    pictured,
   }
 }

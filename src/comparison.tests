@@ -1,9 +1,7 @@
 // These tests plant slips in paragraphs that are known to pair off, and ask which are traced.
 import random
-import ./selection { Side }
-import ./provision { Version }
 import ./rule { Label, max_labels }
-import ./samples { leaf }
+import ./samples { leaf, provision_of }
 
 // Both versions of a paragraph or a list of them.
 type Draft = paragraph(Rule, Rule) | list(is_all: Bool, List<Draft>) | exception(Draft)
@@ -89,13 +87,7 @@ fn passing_only(passed: Rule, failed: Rule, labels: Int) -> List<Facts> {
 }
 
 fn traced(first: Rule, second: Rule, side: Side) -> List<Facts> {
-  comparison = Comparison.of(Provision {
-    title: none,
-    labels: [],
-    first: Version { name: "A", paragraphs: [], rule: first },
-    second: Version { name: "B", paragraphs: [], rule: second },
-  })
-
+  comparison = Comparison.of(provision_of(first, second))
   comparison.found.traced.filter(case => case.passed == side).map(case => case.facts)
 }
 

@@ -1,8 +1,9 @@
 // The findings in words.
-import ./selection { Difference, Undrawn }
 import ./comparison { Comparison, OwnCase }
+import ./matchup { Difference }
 import ./provision { Provision }
 import ./rule { Facts, Label, holds }
+import ./selection { Undrawn }
 
 pub fn verdict(comparison: Comparison) -> Text {
   count = comparison.provision.labels.size

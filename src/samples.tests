@@ -2,10 +2,22 @@
 import random
 import ./given { Form, Given }
 import ./pathway { Pathway }
+import ./provision { Provision, Version }
 import ./rule { Condition, Label, Rule, max_labels }
 
 pub fn leaf(label: Label) -> Rule {
   :condition(Condition { label, wording: "condition {label}" })
+}
+
+// It has only what the comparison looks at.
+pub fn provision_of(first: Rule, second: Rule, givens: [Given] = []) -> Provision {
+  Provision {
+    title: none,
+    givens,
+    labels: [],
+    first: Version { name: "A", paragraphs: [], rule: first },
+    second: Version { name: "B", paragraphs: [], rule: second },
+  }
 }
 
 // A number of labels.

@@ -1,13 +1,23 @@
 import random
+import ./given { Given }
+import ./pathway { Pathway }
 import ./rule { Label, max_labels }
-import ./samples { FewLabels, Sketch, any_givens, keeps_all, leaf, sketch_cases }
+import ./samples { FewLabels, Sketch, any_givens, keeps_all, leaf, provision_of, sketch_cases }
+import ./trace { Trace }
 
 fn pathways_of(first: Rule, second: Rule) -> (Pathway, Pathway) {
   (pathway.of_rule(first), pathway.of_rule(second))
 }
 
+fn selection_of(first: Rule, second: Rule, givens: [Given] = []) -> Selection {
+  provision = provision_of(first, second, givens)
+  pairs = pairing.pairs(first, second)
+  pathways = pathways_of(first, second)
+  choose(Matchup { provision, pairs, pathways })
+}
+
 fn differences_of(first: Rule, second: Rule, givens: [Given] = []) -> List<Difference> {
-  choose(first, second, givens, pathways_of(first, second)).traced
+  selection_of(first, second, givens).traced
 }
 
 test "an and that reaches further in one version" {
@@ -214,7 +224,7 @@ test "with Given lines, the model chooses from the possible cases" (
 fn expect_no_slip_is_missed(first: Sketch, second: Sketch) -> Int {
   (first_rule, second_rule) = (first.rule(), second.rule())
   pairs = pairing.pairs(first_rule, second_rule)
-  found = choose(first_rule, second_rule, [], pathways_of(first_rule, second_rule))
+  found = selection_of(first_rule, second_rule)
   given = found.traced + found.undrawn.map(undrawn => undrawn.case)
   for facts in 0..sketch_cases {
     if first.is_true(facts) == second.is_true(facts) { continue }

@@ -1,0 +1,105 @@
+// The two versions set against each other, and the cases that tell them apart.
+import ./given { is_possible }
+import ./pairing { Pair }
+import ./pathway { Pathway }
+import ./provision { Provision }
+import ./rule { Facts, LabelCount, Rule, has_labels_below, is_met, other_labels_are_ignored }
+import ./trace { Trace }
+
+// The first version's and the second's, as they're drawn.
+pub type Pathways = (Pathway, Pathway)
+
+// All that the choice of cases depends on. They'll be traced through `pathways`.
+pub data Matchup { provision: read Provision, pairs: [Pair], pathways: read Pathways }
+
+pub type Side = first | second
+
+// A case that passes the version on one side, and fails the other.
+pub data Difference { passed: Side, facts: Facts }
+
+// A case that isn't possible doesn't count.
+pub spec fn passes_only(side: Side, provision: Provision, facts: Facts) -> Bool {
+  is_possible(provision.givens, facts)
+    and is_met(provision.first.rule, facts) == (side == :first)
+    and is_met(provision.second.rule, facts) == (side == :second)
+}
+
+pub spec fn is_real(case: Difference, provision: Provision) -> Bool {
+  passes_only(case.passed, provision, case.facts)
+}
+
+// No label holds that's numbered higher than all of those in the two versions.
+pub spec fn is_within_labels(facts: Facts, provision: Provision) -> Bool {
+  every count: LabelCount {
+    if has_labels_below(provision.first.rule, count)
+        and has_labels_below(provision.second.rule, count) {
+      facts < 1 << count
+    }
+  }
+}
+
+pub fn Matchup.rule_passed(self, side: Side) -> read Rule {
+  if side == :first { @provision.first.rule } else { @provision.second.rule }
+}
+
+pub fn Matchup.rule_failed(self, side: Side) -> read Rule {
+  if side == :first { @provision.second.rule } else { @provision.first.rule }
+}
+
+pub fn Matchup.cases_passing_only(self, side: Side) -> List<Facts> {
+  claim every facts in result { passes_only(side, @provision, facts) }
+  claim if result.is_empty() {
+    every facts: Facts { not passes_only(side, @provision, facts) }
+  }
+
+  claim every facts: Facts {
+    if passes_only(side, @provision, facts) and is_within_labels(facts, @provision) {
+      result.has(facts)
+    }
+  }
+
+  passed = @rule_passed(side)
+  failed = @rule_failed(side)
+  givens = @provision.givens
+  count = given.labels_to_try(passed, failed, givens)
+  end = u32(1) << count
+  var cases = List<Facts>()
+  for facts in 0..end {
+    invariant every tried in 0..facts {
+      if passes_only(side, @provision, tried) { cases.has(tried) }
+    }
+
+    if passed.passes(facts) and not failed.passes(facts) and given.all_allow(givens, facts) {
+      cases.push(facts)
+    }
+  }
+
+  // A case that wasn't tried only adds conditions that no rule or line mentions.
+  prove if cases.is_empty() {
+    every facts: Facts { not passes_only(side, @provision, facts) }
+  } by {
+    prove every facts: Facts { not passes_only(side, @provision, facts) } by {
+      // The rules and the lines treat it like the case without those conditions, which was tried.
+      given.unnamed_labels_are_ignored(givens, count, facts)
+      other_labels_are_ignored(passed, count, facts)
+      other_labels_are_ignored(failed, count, facts)
+    }
+  }
+
+  cases
+}
+
+pub fn traces(pathways: Pathways, facts: Facts) -> (Trace, Trace) {
+  (Trace.of(pathways.0, facts), Trace.of(pathways.1, facts))
+}
+
+pub spec fn look_alike(pathways: Pathways, one: Facts, other: Facts) -> Bool {
+  traces(pathways, one) == traces(pathways, other)
+}
+
+pub fn Matchup.has_new_trace(self, facts: Facts, traced: [Difference]) -> Bool {
+  claim result or any other in traced { look_alike(@pathways, other.facts, facts) }
+
+  wanted = traces(@pathways, facts)
+  traced.all(other => traces(@pathways, other.facts) != wanted)
+}
