@@ -1,6 +1,6 @@
 // The two versions set against each other, and the cases that tell them apart.
 import ./given { is_possible }
-import ./pairing { Pair }
+import ./pairing { Pair, Reach }
 import ./pathway { Pathway }
 import ./provision { Provision }
 import ./rule { Facts, LabelCount, Rule, has_labels_below, is_met, other_labels_are_ignored }
@@ -46,6 +46,7 @@ pub fn Matchup.rule_failed(self, side: Side) -> read Rule {
   if side == :first { @provision.second.rule } else { @provision.first.rule }
 }
 
+// The simplest come first, which are those in which the fewest conditions hold.
 pub fn Matchup.cases_passing_only(self, side: Side) -> List<Facts> {
   claim every facts in result { passes_only(side, @provision, facts) }
   claim if result.is_empty() {
@@ -86,7 +87,7 @@ pub fn Matchup.cases_passing_only(self, side: Side) -> List<Facts> {
     }
   }
 
-  cases
+  cases.sorted_by(facts => facts.count_ones())
 }
 
 pub fn traces(pathways: Pathways, facts: Facts) -> (Trace, Trace) {
@@ -102,4 +103,15 @@ pub fn Matchup.has_new_trace(self, facts: Facts, traced: [Difference]) -> Bool {
 
   wanted = traces(@pathways, facts)
   traced.all(other => traces(@pathways, other.facts) != wanted)
+}
+
+// The first of `cases` that the pair causes, and that wouldn't repeat a trace.
+pub fn Matchup.new_case_for(
+  self,
+  pair: Pair,
+  reach: Reach,
+  cases: [Facts],
+  traced: [Difference],
+) -> Facts? {
+  cases.first_where(facts => pair.causes(facts, reach, @pairs) and @has_new_trace(facts, traced))
 }

@@ -4,7 +4,7 @@ import ./matchup {
 }
 import ./pairing { Pair, Reach, is_due_to }
 import ./rule { Facts }
-import ./selection { Selection, Undrawn, shows_pairs, shows_pairs_for }
+import ./selection { Selection, Undrawn, shows_pair, shows_pairs, shows_pairs_for }
 
 // The only change to the cases in words is that `case` is now the first of them.
 pub spec fn gave_way(case: Difference, before: Selection, after: Selection) -> Bool {
@@ -35,11 +35,13 @@ pub fn led_by(own: Difference, found: Selection, matchup: Matchup) -> Selection 
   ) else return Selection { ..found, traced: [own] + found.traced }
 
   lost = found.traced[at]
-  var traced = [own] + found.traced[..at] + found.traced[at + 1..]
-  cases = matchup.cases_passing_only(lost.passed).sorted_by(facts => facts.count_ones())
-  add_stand_ins(edit traced, lost, cases, matchup)
-  undrawn = [Undrawn { case: lost, reason: :repeats_own_case }] + found.undrawn
-  pictured = Selection { traced, undrawn }
+  var pictured = Selection {
+    traced: [own] + found.traced[..at] + found.traced[at + 1..],
+    undrawn: [Undrawn { case: lost, reason: :repeats_own_case }] + found.undrawn,
+  }
+
+  cases = matchup.cases_passing_only(lost.passed)
+  add_stand_ins(edit pictured, lost, cases, matchup)
 
   // Giving up `lost` has passed over no pair, in either direction.
   proof pairs_stay_shown(:first, found, pictured, lost, cases, matchup)
@@ -49,64 +51,54 @@ pub fn led_by(own: Difference, found: Selection, matchup: Matchup) -> Selection 
 
 // The same thick lines may be due to different pairs. So each pair that's left with no traced case,
 // now that `lost` isn't one, gets the first of `cases` that it causes and that has a new trace.
-fn add_stand_ins(
-  edit traced: List<Difference>,
-  lost: Difference,
-  cases: [Facts],
-  matchup: Matchup,
-) {
-  proved require traced.all_distinct(case => (case.passed, traces(matchup.pathways, case.facts)))
-  claim traced.all_distinct(case => (case.passed, traces(matchup.pathways, case.facts)))
-  claim traced.size >= old traced.size and traced[..old traced.size] == old traced
-  claim every case in traced {
-    (old traced).has(case) or (case.passed == lost.passed and cases.has(case.facts))
+fn add_stand_ins(edit pictured: Selection, lost: Difference, cases: [Facts], matchup: Matchup) {
+  proved require pictured.traced.all_distinct(
+    case => (case.passed, traces(matchup.pathways, case.facts))
+  )
+  proved require any undrawn in pictured.undrawn { undrawn.case == lost }
+  claim pictured.traced.all_distinct(case => (case.passed, traces(matchup.pathways, case.facts)))
+  claim (old pictured.traced).is_prefix_of(pictured.traced)
+    and pictured.undrawn == old pictured.undrawn
+  claim every case in pictured.traced {
+    (old pictured.traced).has(case) or (case.passed == lost.passed and cases.has(case.facts))
   }
 
   claim every reach: Reach {
-    every pair in matchup.pairs { is_made_up_for(lost, cases, pair, reach, traced, matchup) }
+    every pair in matchup.pairs { makes_up_for(lost, cases, pair, reach, pictured, matchup) }
   }
 
   pairs = matchup.pairs
   for round, reach in Reach.all {
     for at, pair in pairs {
       invariant every earlier in Reach.all[..round] {
-        every done in pairs { is_made_up_for(lost, cases, done, earlier, traced, matchup) }
+        every done in pairs { makes_up_for(lost, cases, done, earlier, pictured, matchup) }
       }
 
       invariant every done in pairs[..at] {
-        is_made_up_for(lost, cases, done, reach, traced, matchup)
+        makes_up_for(lost, cases, done, reach, pictured, matchup)
       }
 
-      is_served =
-        traced.any(case => case.passed == lost.passed and pair.causes(case.facts, reach, pairs))
+      is_served = pictured.traced.any(
+        case => case.passed == lost.passed and pair.causes(case.facts, reach, pairs)
+      )
       if is_served or not pair.causes(lost.facts, reach, pairs) { continue }
-      stand_in = cases.first_where(facts => {
-        pair.causes(facts, reach, pairs) and matchup.has_new_trace(facts, traced)
-      }) else continue
-
-      traced.push(Difference { passed: lost.passed, facts: stand_in })
+      facts = matchup.new_case_for(pair, reach, cases, pictured.traced) else continue
+      pictured.traced.push(Difference { passed: lost.passed, facts })
     }
   }
 }
 
-// If `lost` is due to the pair, it has a traced case, unless all of its cases would repeat one.
-spec fn is_made_up_for(
+// If `lost` is due to the pair, that pair is still shown.
+spec fn makes_up_for(
   lost: Difference,
   cases: [Facts],
   pair: Pair,
   reach: Reach,
-  traced: [Difference],
+  pictured: Selection,
   matchup: Matchup,
 ) -> Bool {
   if is_due_to(pair, lost.facts, reach, matchup.pairs) {
-    (any case in traced {
-      case.passed == lost.passed and is_due_to(pair, case.facts, reach, matchup.pairs)
-    })
-      or every facts in cases {
-        if is_due_to(pair, facts, reach, matchup.pairs) {
-          any case in traced { look_alike(matchup.pathways, case.facts, facts) }
-        }
-      }
+    shows_pair(lost.passed, cases, pair, reach, pictured, matchup)
   }
 }
 
@@ -125,9 +117,7 @@ proof fn pairs_stay_shown(
   require gave_way(lost, found, pictured)
     and (any case in pictured.traced { look_alike(matchup.pathways, case.facts, lost.facts) })
     and (every reach: Reach {
-      every pair in matchup.pairs {
-        is_made_up_for(lost, cases, pair, reach, pictured.traced, matchup)
-      }
+      every pair in matchup.pairs { makes_up_for(lost, cases, pair, reach, pictured, matchup) }
     })
     and every facts: Facts {
       if lost.passed == side

@@ -102,7 +102,7 @@ fn telling_cases(side: Side, matchup: Matchup) -> Selection {
 
   claim shows_pairs_for(side, result, matchup)
 
-  cases = matchup.cases_passing_only(side).sorted_by(facts => facts.count_ones())
+  cases = matchup.cases_passing_only(side)
   if cases.is_empty() { return Selection { traced: [], undrawn: [] } }
 
   // Leaving out the pairs that always agree saves searching every case for each of them.
@@ -186,11 +186,7 @@ fn cases_for_pairs(side: Side, cases: [Facts], matchup: Matchup) -> PairCases {
 
       if is_served(pair, reach, pairs, chosen.traced, owners) { continue }
       simplest = cases.find_where(facts => pair.causes(facts, reach, pairs)) else continue
-      with_new_trace = cases[simplest..].first_where(facts => {
-        pair.causes(facts, reach, pairs) and matchup.has_new_trace(facts, chosen.traced)
-      })
-
-      if with_new_trace is some(facts) {
+      if matchup.new_case_for(pair, reach, cases[simplest..], chosen.traced) is some(facts) {
         chosen.traced.push(Difference { passed: side, facts })
         owners.push(owner)
       } else if not chosen.traced.any(case => pair.causes(case.facts, reach, pairs))
