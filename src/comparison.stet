@@ -1,7 +1,7 @@
 // All that's found out about a provision. The report and the picture are both made from this.
 import ./arrange
 import ./given { is_possible }
-import ./matchup { Difference, Matchup, Side, is_real, look_alike, passes_only, traces }
+import ./matchup { Difference, Matchup, Pathways, Side, is_real, look_alike, passes_only, traces }
 import ./own_trace { gave_way }
 import ./pairing
 import ./pathway { Pathway, drawn, lets_through }
@@ -26,8 +26,7 @@ pub fn OwnCase.difference(self) -> Difference? {
 
 pub type Comparison {
   pub readonly provision: Provision,
-  pub readonly first: Pathway,
-  pub readonly second: Pathway,
+  pub readonly pathways: Pathways,
   pub readonly verdict: Verdict,
   pub readonly first_is_ruled_out: Bool,
   pub readonly second_is_ruled_out: Bool,
@@ -36,7 +35,8 @@ pub type Comparison {
   pub readonly pictured: Selection,  // the same, once room has been made for the drafter's case
 }
   // Rearranging changed neither version's meaning or wording.
-  claim stands_for(@first, @provision.first.rule) and stands_for(@second, @provision.second.rule)
+  claim stands_for(@pathways.0, @provision.first.rule)
+    and stands_for(@pathways.1, @provision.second.rule)
 
   // The versions are said to agree exactly when every possible combination gives the same result,
   // and just then there's no case to trace.
@@ -66,8 +66,8 @@ pub type Comparison {
 
   // A traced case gets through the pathway that it names, and not through the other.
   claim every case in @found.traced {
-    lets_through(@first, case.facts) == (case.passed == :first)
-      and lets_through(@second, case.facts) == (case.passed == :second)
+    lets_through(@pathways.0, case.facts) == (case.passed == :first)
+      and lets_through(@pathways.1, case.facts) == (case.passed == :second)
   }
 
   // A case that's only given in words is also possible, and passes just the version that it names.
@@ -99,12 +99,13 @@ pub type Comparison {
   claim every case in @found.traced {
     @pictured.traced.has(case) or gave_way(case, @found, @pictured)
   }
+
   claim @pictured.undrawn == @found.undrawn
     or any case in @found.traced { gave_way(case, @found, @pictured) }
   claim every case in @pictured.traced {
     is_possible(@provision.givens, case.facts)
-      and lets_through(@first, case.facts) == (case.passed == :first)
-      and lets_through(@second, case.facts) == (case.passed == :second)
+      and lets_through(@pathways.0, case.facts) == (case.passed == :first)
+      and lets_through(@pathways.1, case.facts) == (case.passed == :second)
   }
 
 pub fn Comparison.agrees(self) -> Bool { @verdict is not :differ }
@@ -114,6 +115,16 @@ spec fn stands_for(pathway: Pathway, rule: Rule) -> Bool {
     and every facts: Facts { lets_through(pathway, facts) == is_met(rule, facts) }
 }
 
+spec fn take_different_routes(pathways: Pathways, cases: [Difference]) -> Bool {
+  every at, case in cases {
+    every earlier in cases[..at] {
+      if traces(pathways, case.facts) returns routes {
+        if traces(pathways, earlier.facts) returns earlier_routes { routes != earlier_routes }
+      }
+    }
+  }
+}
+
 pub fn Comparison.of(provision: Provision, own_facts: Facts? = none) -> Comparison {
   proved require if own_facts is some(facts) { is_possible(provision.givens, facts) }
   claim result.provision == provision
@@ -121,41 +132,24 @@ pub fn Comparison.of(provision: Provision, own_facts: Facts? = none) -> Comparis
 
   // The drafter's case has no part in which cases are found.
   claim if pairing.pairs(provision.first.rule, provision.second.rule) returns pairs {
-    matchup = Matchup { provision, pairs, pathways: (result.first, result.second) }
+    matchup = Matchup { provision, pairs, pathways: result.pathways }
     if selection.choose(matchup) returns found { result.found == found }
   }
 
-  // No two cases take the same routes through both pathways.
-  claim every at, case in result.found.traced {
-    every earlier in result.found.traced[..at] {
-      if traces((result.first, result.second), case.facts) returns routes {
-        if traces((result.first, result.second), earlier.facts) returns earlier_routes {
-          routes != earlier_routes
-        }
-      }
-    }
-  }
+  // No two cases take the same routes through both pathways, with or without the drafter's case.
+  claim take_different_routes(result.pathways, result.found.traced)
+  claim take_different_routes(result.pathways, result.pictured.traced)
 
-  // That's still so with the drafter's case, and only one that takes its routes gives way to it.
-  claim every at, case in result.pictured.traced {
-    every earlier in result.pictured.traced[..at] {
-      if traces((result.first, result.second), case.facts) returns routes {
-        if traces((result.first, result.second), earlier.facts) returns earlier_routes {
-          routes != earlier_routes
-        }
-      }
-    }
-  }
-
+  // Only a case that takes the routes of the drafter's gives way to it.
   claim result.pictured.undrawn == result.found.undrawn or any case in result.found.traced {
     gave_way(case, result.found, result.pictured)
       and own_facts is some(facts)
-      and look_alike((result.first, result.second), case.facts, facts)
+      and look_alike(result.pathways, case.facts, facts)
   }
 
   // No pair that changes the result is passed over, with or without the drafter's case.
   claim if pairing.pairs(provision.first.rule, provision.second.rule) returns pairs {
-    matchup = Matchup { provision, pairs, pathways: (result.first, result.second) }
+    matchup = Matchup { provision, pairs, pathways: result.pathways }
     shows_pairs(result.found, matchup) and shows_pairs(result.pictured, matchup)
   }
 
@@ -175,10 +169,11 @@ pub fn Comparison.of(provision: Provision, own_facts: Facts? = none) -> Comparis
     none => found
   }
 
+  prove shows_pairs(pictured, matchup)
+
   Comparison {
     provision,
-    first: pathways.0,
-    second: pathways.1,
+    pathways,
     verdict: if found.traced.is_empty() {
       verdict.of_agreeing(first_rule, second_rule, provision.givens)
     } else {

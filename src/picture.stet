@@ -28,7 +28,7 @@ type Page { canvas: Canvas, frame: Frame, column_width: Int, y: Int }
 
 pub fn svg(comparison: Comparison) -> Text {
   provision = comparison.provision
-  frame = Frame(provision.labels, comparison.first, comparison.second)
+  frame = Frame(provision.labels, comparison.pathways.0, comparison.pathways.1)
   column_width = max(min_column_width, frame.width + 2 * card_padding)
   var page = Page { canvas: Canvas(), frame, column_width, y: margin }
 
@@ -125,7 +125,7 @@ fn Page.add_pathways(edit self, comparison: Comparison, case: Facts?) {
   var cards = [Canvas(), Canvas()]
   below_first = @write_name(edit cards[0], comparison.provision.first)
   top = max(below_first, @write_name(edit cards[1], comparison.provision.second)) + 4
-  @frame.draw(edit cards[0], comparison.first, case, @inner_width() / 2, top)
-  @frame.draw(edit cards[1], comparison.second, case, @inner_width() / 2, top)
+  @frame.draw(edit cards[0], comparison.pathways.0, case, @inner_width() / 2, top)
+  @frame.draw(edit cards[1], comparison.pathways.1, case, @inner_width() / 2, top)
   @add_cards(cards, top + @frame.height())
 }
