@@ -1,8 +1,9 @@
 // Reads the drafter's own case, which is a list of the conditions that hold.
 import unicode
 import ./given { is_possible }
-import ./provision { Provision, known_label }
+import ./provision { Provision }
 import ./rule { Facts, Label, holds, only }
+import ./syntax { known_label }
 
 pub data Refusal { message: Text }
 

@@ -11,8 +11,13 @@
 // doesn't need to know either language.
 import scan
 import unicode
-import ./given { Form, Given }
-import ./rule { Condition, Label, LabelCount, Rule, max_labels }
+import ./given { Given }
+import ./given_lines
+import ./rule { Condition, Label, Rule, max_labels }
+import ./syntax {
+  code_of, eat_name, has_name_and_colon, is_bracket, is_colon, is_opener, is_wide_bracket,
+  is_wide_closer, known_label, single_spaced,
+}
 
 pub data Provision {
   title: Text?,
@@ -28,21 +33,9 @@ pub data Version { name: Text, paragraphs: List<Text>, rule: Rule }
 // Keeps the recursion over rules well within the stack.
 const max_nesting = 100
 
-// The stated limit.
-const max_givens = 40
-
 const spaces = ascii_set(" \t\r\n")
 const indent_chars = ascii_set(" \t")
 
-// A Chinese keyboard types these wide brackets in place of braces and square brackets. They're
-// never markup, but they mustn't be taken for words where they were meant as markup.
-const wide_openers: List<Char> = ['\u{ff5b}', '［', '【']
-const wide_closers: List<Char> = ['\u{ff5d}', '］', '】']
-
-fn is_wide_bracket(char: Char) -> Bool { wide_openers.has(char) or wide_closers.has(char) }
-fn is_opener(char: Char) -> Bool { char is '[' | '{' or wide_openers.has(char) }
-fn is_bracket(char: Char) -> Bool { char is '[' | ']' | '{' | '}' or is_wide_bracket(char) }
-fn is_colon(char: Char) -> Bool { char is ':' | '：' }
 fn is_special(char: Char) -> Bool { is_bracket(char) or char is '#' | '\\' }
 
 type GroupKind = all | any | not
@@ -54,7 +47,7 @@ pub fn parse(text: Str) -> Provision {
   var reader = Reader { input: scan.new(text.trim_prefix("\u{feff}")) }
   reader.refuse_unprintable()
   title = reader.title()
-  given_lines = reader.given_lines()
+  lines = given_lines.parse(edit reader.input)
   first = reader.version()
   second_start = reader.input.offset()
   second = reader.version()
@@ -66,7 +59,7 @@ pub fn parse(text: Str) -> Provision {
     fail reader.input.error("a provision has just two versions, so nothing can follow the second")
   }
 
-  givens = reader.givens(given_lines)
+  givens = given_lines.resolve(lines, reader.labels, reader.input)
   Provision { title, givens, labels: reader.labels, first, second }
 }
 
@@ -82,8 +75,6 @@ fn Reader.refuse_unprintable(self) {
     }
   }
 }
-
-fn code_of(char: Char) -> Text { "U+{Int(char).hex(4).upper_ascii()}" }
 
 fn Reader.title(edit self) -> Text? {
   @input.skip_while(spaces)
@@ -109,129 +100,12 @@ fn Reader.refuse_markup_in_heading(self) {
     if ahead.next() is none | some('\n') { return }
 
     // Markup may run on to the next line, where a stray ] or } is refused but a wide one isn't.
-    runs_on =
-      has_name_and_colon(ahead.rest) and ahead.rest.chars.any(char => wide_closers.has(char))
+    runs_on = has_name_and_colon(ahead.rest) and ahead.rest.chars.any(is_wide_closer)
     inside = ahead.eat_chars_while(char => not is_bracket(char) and char != '\n')
     if runs_on or inside.chars.any(is_colon) {
       fail ahead.error_at(at, "a condition or a group can't be marked in a heading")
     }
   }
-}
-
-// A Given line whose labels have no numbers yet, since those come from the versions' markup.
-data GivenLine { start: Size, form: Form, names: List<Text> }
-
-// Reads nothing if there are none.
-fn Reader.given_lines(edit self) -> List<GivenLine> {
-  var lines = List<GivenLine>(), ahead = copy @input
-  while not ahead.is_at_end() {
-    start = ahead.offset()
-    line = ahead.eat_until('\n')
-    _ = ahead.eat("\n")
-    if begins_with_given(line) {
-      if lines.size == max_givens {
-        fail ahead.error_at(start, "the limit is {max_givens} Given lines, and this is one more")
-      }
-
-      lines.push(@given_line(line, start))
-    } else if not line.is_blank() {
-      break
-    }
-
-    if not lines.is_empty() { @input = copy ahead }
-  }
-
-  lines
-}
-
-// It takes any capitals, so that such a slip is explained as one in a Given line.
-fn begins_with_given(line: Str) -> Bool {
-  var input = scan.new(line)
-  eat_name(edit input).lower_ascii() == "given"
-}
-
-fn Reader.given_line(self, line: Str, start: Size) -> GivenLine {
-  words = given_words(line)
-  (form, names) = form_and_names(words) else fail @input.error_at(start, form_mistake(words))
-  var spellings = Set<Text>()
-  for name in names {
-    if not spellings.add(unicode.nfc(name)) {
-      fail @input.error_at(start, "this line names the label \"{name}\" twice")
-    }
-  }
-
-  GivenLine { start, form, names }
-}
-
-// Splits what follows "Given:" into names and commas. It's empty if the line has anything else.
-fn given_words(line: Str) -> List<Text> {
-  var input = scan.new(line), words = List<Text>()
-  if eat_name(edit input) != "Given" or not input.eat(":") { return [] }
-  loop {
-    name = eat_name(edit input)
-    if not name.is_empty() {
-      words.push(name)
-    } else if input.eat(",") {
-      words.push(",")
-    } else {
-      return if input.is_at_end() { words } else { [] }
-    }
-  }
-}
-
-// Only a word's place says whether it's a label, since a label may be any word, even "or".
-fn form_and_names(words: [Text]) -> (Form, List<Text>)? {
-  match words {
-    [_, "implies", _] => (:implies, try listed(words, "implies"))
-    [name, "means", _, "or", ..] if name != "," =>
-      (:means_any, [name] + try listed(words[2..], "or"))
-    [name, "means", _, "and", ..] if name != "," =>
-      (:means_all, [name] + try listed(words[2..], "and"))
-    ["at", "most", "one", "of", ..] => (:at_most_one, try listed(words[4..], ","))
-    ["exactly", "one", "of", ..] => (:exactly_one, try listed(words[3..], ","))
-    else => none
-  }
-}
-
-// The names in a list of two or more, with `joint` between each and the next.
-fn listed(words: [Text], joint: Str) -> List<Text>? {
-  if words.size < 3 or words.size % 2 == 0 { return none }
-  var names = List<Text>()
-  for at, word in words {
-    if at % 2 == 0 { names.push(word) } else if word != joint { return none }
-  }
-
-  if names.has(",") { none } else { names }
-}
-
-fn form_mistake(words: [Text]) -> Text {
-  joints = words.chunks(2).filter_map(pair => pair.get(1))
-  if joints is ["means", ..] and joints.has("and") and joints.has("or") {
-    return "a Given line can't mix \"and\" with \"or\""
-  }
-
-  "expected \"Given:\" and then \"a implies b\", \"a means b or c\", \"a means b and c\", "
-    + "\"at most one of a, b\" or \"exactly one of a, b\""
-}
-
-// Lines that contradict each other would make any two versions agree, so they're refused.
-fn Reader.givens(self, lines: [GivenLine]) -> List<Given> {
-  givens = lines.map(line => @given_of(line))
-  stuck = given.first_stuck(givens, LabelCount(@labels.size)) else return givens
-  verb = if stuck.always_holds { "fail" } else { "hold" }
-  fail @input.error_at(
-    lines[stuck.line].start,
-    "with those above it, this Given line leaves \"{@labels[stuck.label]}\" unable to {verb}",
-  )
-}
-
-fn Reader.given_of(self, line: GivenLine) -> Given {
-  labels = line.names.map(name => {
-    known_label(@labels, name)
-      else fail @input.error_at(line.start, "neither version marks the label \"{name}\"")
-  })
-
-  Given { form: line.form, labels }
 }
 
 fn Reader.version(edit self) -> Version {
@@ -375,38 +249,10 @@ fn Reader.label_named(edit self, name: Str, start: Size) -> Label? {
   label
 }
 
-pub fn known_label(labels: [Text], name: Str) -> Label? {
-  claim if result is some(label) {
-    label < labels.size and unicode.nfc(labels[label]) == unicode.nfc(name)
-  }
-
-  spelling = unicode.nfc(name)
-  Label(try labels.find_where(known => unicode.nfc(known) == spelling))
-}
-
 fn Reader.name_before_colon(edit self) -> Text? {
   name = eat_name(edit @input)
   if name.is_empty() or not @input.eat(":") { return none }
   name
-}
-
-// True if the text after a bracket begins as markup does, with either kind of colon.
-fn has_name_and_colon(text: Str) -> Bool {
-  var ahead = scan.new(text)
-  not eat_name(edit ahead).is_empty() and ahead.next() is some(char) and is_colon(char)
-}
-
-// French typography puts a space before a colon, so one is allowed there.
-fn eat_name(edit input: scan.Scanner) -> Text {
-  _ = input.eat_chars_while(char => char.is_space())
-  name: Text = input.eat_chars_while(is_name_char)
-  _ = input.eat_chars_while(char => char.is_space())
-  name
-}
-
-fn is_name_char(char: Char) -> Bool {
-  is_mark = unicode.category(char) is :nonspacing_mark | :spacing_mark
-  unicode.is_letter(char) or is_mark or unicode.is_digit(char) or char is '-' | '_' | '.'
 }
 
 // Reads plain words, as far as a [ ] { or }, a heading, or the end.
@@ -461,9 +307,6 @@ fn Reader.add_prose(edit self, words: Str) {
     @prose.add(if 0 < at < lines.size - 1 and line.is_blank() { "\n" } else { line })
   }
 }
-
-// Leaves no-break spaces alone, since they're part of the wording.
-fn single_spaced(text: Str) -> Text { text.words().list().join(" ") }
 
 fn paragraphs(prose: Str) -> List<Text> {
   prose.lines().map(single_spaced).filter(paragraph => not paragraph.is_blank())
