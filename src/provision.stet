@@ -13,10 +13,11 @@ import scan
 import unicode
 import ./given { Given }
 import ./given_lines
+import ./heading
 import ./rule { Condition, Label, Rule, max_labels }
 import ./syntax {
   code_of, eat_name, has_name_and_colon, is_bracket, is_colon, is_opener, is_wide_bracket,
-  is_wide_closer, known_label, single_spaced,
+  known_label, single_spaced,
 }
 
 pub data Provision {
@@ -34,7 +35,6 @@ pub data Version { name: Text, paragraphs: List<Text>, rule: Rule }
 const max_nesting = 100
 
 const spaces = ascii_set(" \t\r\n")
-const indent_chars = ascii_set(" \t")
 
 fn is_special(char: Char) -> Bool { is_bracket(char) or char is '#' | '\\' }
 
@@ -46,7 +46,8 @@ type Reader { input: scan.Scanner, labels: List<Text> = [], prose: Text = "" }
 pub fn parse(text: Str) -> Provision {
   var reader = Reader { input: scan.new(text.trim_prefix("\u{feff}")) }
   reader.refuse_unprintable()
-  title = reader.title()
+  reader.input.skip_while(spaces)
+  title = heading.title(edit reader.input)
   lines = given_lines.parse(edit reader.input)
   first = reader.version()
   second_start = reader.input.offset()
@@ -76,47 +77,10 @@ fn Reader.refuse_unprintable(self) {
   }
 }
 
-fn Reader.title(edit self) -> Text? {
-  @input.skip_while(spaces)
-  if not @input.eat("# ") { return none }
-  @heading()
-}
-
-fn Reader.heading(edit self) -> Text {
-  @refuse_markup_in_heading()
-  start = @input.offset()
-  heading = single_spaced(@input.eat_until('\n'))
-  if heading.is_blank() { fail @input.error_at(start, "this heading is empty") }
-  heading
-}
-
-// A heading is taken as it's typed, so a condition in it would be left out of the comparison.
-// Brackets with no colon in them, as in "Grants Act [repealed]", are just words.
-fn Reader.refuse_markup_in_heading(self) {
-  var ahead = copy @input
-  loop {
-    _ = ahead.eat_chars_while(char => not is_opener(char) and char != '\n')
-    at = ahead.offset()
-    if ahead.next() is none | some('\n') { return }
-
-    // Markup may run on to the next line, where a stray ] or } is refused but a wide one isn't.
-    runs_on = has_name_and_colon(ahead.rest) and ahead.rest.chars.any(is_wide_closer)
-    inside = ahead.eat_chars_while(char => not is_bracket(char) and char != '\n')
-    if runs_on or inside.chars.any(is_colon) {
-      fail ahead.error_at(at, "a condition or a group can't be marked in a heading")
-    }
-  }
-}
-
 fn Reader.version(edit self) -> Version {
   @input.skip_while(spaces)
   start = @input.offset()
-  if not @input.eat("## ") {
-    fail @input.error("expected a heading such as \"## English\" for each of two versions")
-  }
-
-  @refuse_steering_in_name()
-  name = @heading()
+  name = heading.version_name(edit @input)
   @prose.clear()
   parts = @parts(0)
   if @input.peek_byte() == '}' { fail @input.error("this } closes no group") }
@@ -128,23 +92,6 @@ fn Reader.version(edit self) -> Version {
     else fail @input.error_at(start, "put this version's conditions in one \{all: …} or \{any: …}")
 
   Version { name, paragraphs: paragraphs(@prose), rule }
-}
-
-// These embed, override or isolate a direction of writing, or end one that does.
-fn steers_direction(char: Char) -> Bool {
-  char is '\u{202a}'..='\u{202e}' | '\u{2066}'..='\u{2069}'
-}
-
-// A name is set inside the program's own sentences, as in "passes A but fails B".
-fn Reader.refuse_steering_in_name(self) {
-  var ahead = copy @input
-  _ = ahead.eat_chars_while(char => not steers_direction(char) and char != '\n')
-  if ahead.peek() is some(char) and steers_direction(char) {
-    fail ahead.error(
-      "a version's name can't have the invisible character {code_of(char)}, "
-        + "which could reverse the words around the name"
-    )
-  }
 }
 
 // Reads conditions, groups and the words between them, as far as a }, a heading or the end.
@@ -260,43 +207,39 @@ fn Reader.words(edit self) -> Text {
   var words = ""
   loop {
     words.add(@input.eat_chars_while(char => not is_special(char)))
-    start = @input.offset()
-    if @input.eat("\\") {
-      if @input.next() is some(char) and is_special(char) {
-        words.push_char(char)
-      } else {
-        fail @input.error_at(
-          start,
-          "a \\ has to be followed by one of [ ] \{ } # \\ \u{ff5b} \u{ff5d} ［ ］ 【 】",
-        )
-      }
-    } else if @input.peek() is some(char) and is_wide_bracket(char) {
-      _ = @input.next()
-      if is_opener(char) and has_name_and_colon(@input.rest) {
-        fail @input.error_at(
-          start,
-          "markup can't be typed with {char}. Type [ ] for a condition or \{ } for a group, "
-            + "with : for the colon. For the bracket itself, type \\{char}",
-        )
-      }
-
-      words.push_char(char)
-    } else if not @is_at_heading() and @input.eat("#") {
-      words.add("#")
-    } else {
-      return words
+    match @input.peek() {
+      some('\\') => words.push_char(@escaped())
+      some('#') if not heading.is_next(@input) => words.add(@input.eat_while("#"))
+      some(char) if is_wide_bracket(char) => words.push_char(@wide_bracket(char))
+      else => return words
     }
   }
 }
 
-// Any # that begins a line is taken for a heading. After an indent, only "## " is.
-fn Reader.is_at_heading(self) -> Bool {
-  before = @input.text_since(0)
-  if @input.rest.starts_with("## ") {
-    before.trim_end_chars(indent_chars).ends_with("\n")
-  } else {
-    before.ends_with("\n") and @input.rest.starts_with("#")
+// Reads a backslash and the character that it makes a word.
+fn Reader.escaped(edit self) -> Char {
+  start = @input.offset()
+  _ = @input.eat("\\")
+  if @input.next() is some(char) and is_special(char) { return char }
+  fail @input.error_at(
+    start,
+    "a \\ has to be followed by one of [ ] \{ } # \\ \u{ff5b} \u{ff5d} ［ ］ 【 】",
+  )
+}
+
+// Reads `bracket` as a word, unless it looks as if it was meant as markup.
+fn Reader.wide_bracket(edit self, bracket: Char) -> Char {
+  start = @input.offset()
+  _ = @input.next()
+  if is_opener(bracket) and has_name_and_colon(@input.rest) {
+    fail @input.error_at(
+      start,
+      "markup can't be typed with {bracket}. Type [ ] for a condition or \{ } for a group, "
+        + "with : for the colon. For the bracket itself, type \\{bracket}",
+    )
   }
+
+  bracket
 }
 
 // The first and last lines of `words` go on into markup, so only those between them can be blank.
