@@ -1,4 +1,4 @@
-// These tests read the SVG itself.
+// These tests read the SVG back, as viewer.tests shows it.
 import random
 import ./areas { connects }
 import ./drafter
@@ -9,47 +9,84 @@ import ./rule { Condition, LabelCount, Rule }
 import ./samples { Sketch, UpToLimit, any_givens, is_wrapping_of, keeps_all }
 import ./viewer { Element, Hue, View }
 
-fn picture_of(text: Str) -> Text { svg(Comparison.of(provision.parse(text))) }
-
-// The lines of text in `source` whose classes begin with `class`.
-fn texts(source: Str, class: Str) -> List<Str> {
-  source.lines().filter(line => line.starts_with("<text class=\"{class} ")).map(line => {
-    (_, content) = line.cut('>')
-    (content else panic("a tag is closed")).trim_suffix("</text>")
-  })
-}
-
-// The source of each pathway, from left to right and then down the page.
-fn pathways(source: Str) -> List<Str> {
-  source.split_text("<g class=\"pathway").list()[1..].map(rest => rest.cut_text("</g>\n</g>\n").0)
-}
+fn view_of(text: Str) -> View { viewer.view(svg(Comparison.of(provision.parse(text)))) }
 
 // Each box as "label: wording".
-fn boxes(source: Str) -> List<Text> {
-  source.split_text("<g class=\"gate").list()[1..].map(box => {
-    "{texts(box, "label").join("")}: {texts(box, "wording").join(" ")}"
-  })
+fn boxes(drawing: Element) -> List<Text> {
+  drawing.all("gate").map(gate => "{name_of(gate)}: {gate.lines("wording").join(" ")}")
+}
+
+fn name_of(gate: Element) -> Text { gate.lines("label").join("") }
+
+// Each run of lines on the page itself that have the class.
+fn passages(view: View, class: Str) -> List<List<Text>> {
+  view.page.children
+    .split_where(child => not child.classes.has(class))
+    .filter(run => not run.is_empty())
+    .map(run => run.map(line => line.text))
+}
+
+fn label_of(gate: Element, labels: [Text]) -> Int {
+  labels.find(name_of(gate)) else panic("no label is named {name_of(gate)}")
+}
+
+// The case that the boxes of both pathways give. They have to cover every label but those that are
+// `unmarked`, and agree on it.
+fn case_in_boxes(drawings: [Element], labels: [Text], unmarked: [Text] = []) -> Facts {
+  gates = drawings.flat_map(drawing => drawing.all("gate"))
+  var facts: Facts = 0
+  for label, name in labels {
+    var said =
+      gates.filter(gate => label_of(gate, labels) == label).map(gate => gate.one("fact").text)
+    said.dedup()
+    expect if unmarked.has(name) {
+      said == []
+    } else {
+      said == ["holds"] or said == ["doesn't hold"]
+    }
+
+    if said == ["holds"] { facts |= u32(1) << label }
+  }
+
+  facts
+}
+
+// The ends of each thick line in a pathway, measured from that pathway's own origin.
+type ThickLines = List<List<Int>>
+
+// The thick lines of each pair of pathways, down the page.
+fn thick_lines(view: View) -> List<List<ThickLines>> {
+  view.page.all("pathway").chunks(2).map(pair => pair.map(drawing => {
+    drawing.all("traced")
+      .map(wire => ["x1", "y1", "x2", "y2"].map(end => wire.number(end)))
+      .sorted()
+  }))
+}
+
+fn expect_no_thick_lines_repeat(view: View) {
+  cases = thick_lines(view)
+  expect cases.all(case => cases.count(other => other == case) == 1)
 }
 
 test "boxes correspond, and the text above them keeps its order" {
-  source = picture_of("""
+  page = view_of("""
     ## English
     If \{all: [a: the person is ordinarily resident in the province] and not \{not: [b: paid]}}.
     ## Français
     Sauf \{all: \{not: [b: paiement]}, si [a: elle réside]}.
-    """)
-  expect pathways(source).map(boxes) == [
+    """).page
+  expect page.all("pathway").map(boxes) == [
     ["a: the person is ordinarily resident in the province", "b: paid"],
     ["a: elle réside", "b: paiement"],
   ]
-  expect texts(source, "wording")[..2] == ["the person is ordinarily resident", "in the province"]
-  expect texts(source, "prose").last() == "Sauf paiement, si elle réside."
-  expect texts(source, "warning") == ["MUST NOT HOLD", "MUST NOT HOLD"]
+  expect page.lines("wording")[..2] == ["the person is ordinarily resident", "in the province"]
+  expect page.lines("prose").last() == "Sauf paiement, si elle réside."
+  expect page.lines("warning") == ["MUST NOT HOLD", "MUST NOT HOLD"]
 }
 
 // The labels in each pathway of the first pair, in the order that they're drawn.
 fn drawn_labels(text: Str) -> List<Text> {
-  pathways(picture_of(text))[..2].map(drawing => texts(drawing, "label").join(" "))
+  view_of(text).page.all("pathway")[..2].map(drawing => drawing.lines("label").join(" "))
 }
 
 test "paragraphs stay opposite each other if one lacks a repeated label" {
@@ -73,7 +110,7 @@ test "paragraphs stay opposite each other if one lacks a repeated label" {
   ]
 }
 
-test "so do branches if a label is mistyped" {
+test "branches stay opposite each other if a label is mistyped" {
   text = """
     ## English
     \{any: [student: a student], [senior: a senior] or [veteran: a veteran]}
@@ -91,35 +128,35 @@ test "so do branches if a label is mistyped" {
 }
 
 test "French quotation marks stay with their words" {
-  source = picture_of("""
+  page = view_of("""
     ## English
     [home: the dwelling is a “principal residence”]
     ## Français
     [home: le logement est une « résidence principale »]
-    """)
-  expect texts(pathways(source)[1], "wording")
+    """).page
+  expect page.all("pathway")[1].lines("wording")
     == ["le logement est une", "« résidence principale »"]
-  expect source.contains("The versions are equivalent")
+  expect page.lines("good")[0].starts_with("The versions are equivalent")
 }
 
 test "wording follows its script's direction, and the findings don't" {
-  source = picture_of("## النص العربي الرسمي المعتمد للقانون\n[a: مقيم]\n## הנוסח העברי\n[b: תושב]")
-  expect texts(source, "case").size == 2
-  for line in source.lines() {
-    if line.contains("class=\"wording") { expect line.contains("reversed") }
-    if line.contains("class=\"case") { expect not line.contains("reversed") }
-  }
+  page = view_of("## النص العربي الرسمي المعتمد للقانون\n[a: مقيم]\n## הנוסח העברי\n[b: תושב]").page
+  expect page.all("case").size == 2
+  expect page.all("wording").all(line => line.classes.has("reversed"))
+  expect page.all("case").all(line => not line.classes.has("reversed"))
 }
 
+// The viewer undoes escapes, so this test also looks at the source.
 test "wording can't become markup" {
-  source = picture_of("# <i>\n## <b>\n[a: <script> & co]\n## B\n[a: x]")
-  expect boxes(source)[0] == "a: &lt;script&gt; &amp; co"
+  source = svg(Comparison.of(provision.parse("# <i>\n## <b>\n[a: <script> & co]\n## B\n[a: x]")))
+  expect boxes(viewer.view(source).page)[0] == "a: <script> & co"
+  expect source.contains(">&lt;script&gt; &amp; co</text>")
   expect ["<i>", "<b>", "<script>"].all(tag => not source.contains(tag))
 }
 
 test "every marked condition has one box in each drawing" (first: Sketch, second: Sketch) {
   marked = [first.markup(), second.markup()]
-  drawings = pathways(picture_of("## A\n{marked[0]}\n## B\n{marked[1]}"))
+  drawings = view_of("## A\n{marked[0]}\n## B\n{marked[1]}").page.all("pathway")
   expect drawings.size >= 2
   for at, drawing in drawings {
     conditions = marked[at % 2].split('[').list()[1..].map(rest => Text(rest.cut(']').0))
@@ -127,43 +164,31 @@ test "every marked condition has one box in each drawing" (first: Sketch, second
   }
 }
 
-// Reads the facts from the boxes of a pair of pathways, and the labels from their names, c0 to c4.
-fn facts_shown(pair: Str) -> u32 {
-  var holding: u32 = 0, not_holding: u32 = 0
-  for box in pair.split_text("<g class=\"gate").list()[1..] {
-    label = texts(box, "label")[0].trim_prefix("c").to_int() else panic("a label has a number")
-    if texts(box, "fact") == ["holds"] {
-      holding |= u32(1) << label
-    } else {
-      not_holding |= u32(1) << label
-    }
-  }
-
-  expect holding & not_holding == 0
-  holding
-}
+const sketch_labels: List<Text> = ["c0", "c1", "c2", "c3", "c4"]
 
 test "each case in the picture passes just the version that it says" (
   first: Sketch,
   second: Sketch,
 ) {
-  source = picture_of("## A\n{first.markup()}\n## B\n{second.markup()}")
-  headings = texts(source, "case")
-  drawings = pathways(source)
+  text = "## A\n{first.markup()}\n## B\n{second.markup()}"
+  unmarked = sketch_labels.filter(name => not text.contains("[{name}:"))
+  page = view_of(text).page
+  headings = page.lines("case")
+  drawings = page.all("pathway")
   agree = List
     .filled_by(32, facts => u32(facts))
     .all(facts => first.is_true(facts) == second.is_true(facts))
-  expect source.contains("The versions are equivalent") == agree
+  expect page.lines("good").any(line => line.starts_with("The versions are equivalent")) == agree
   expect headings.is_empty() == agree
   expect drawings.size == 2 * max(1, headings.size)
 
   for at, heading in headings {
     (left, right) = (drawings[2 * at], drawings[2 * at + 1])
-    facts = facts_shown(left + "\n" + right)
-    endings = [texts(left, "on-terminal")[1], texts(right, "on-terminal")[1]]
+    facts = case_in_boxes([left, right], sketch_labels, unmarked)
+    endings = [left.lines("on-terminal")[1], right.lines("on-terminal")[1]]
     expect first.is_true(facts) != second.is_true(facts)
-    expect left.contains("\"stop\"") != first.is_true(facts)
-    expect right.contains("\"stop\"") != second.is_true(facts)
+    expect left.all("stop").is_empty() == first.is_true(facts)
+    expect right.all("stop").is_empty() == second.is_true(facts)
     if first.is_true(facts) {
       expect heading == "This case passes A but fails B" and endings == ["Passes", "Fails"]
     } else {
@@ -172,14 +197,8 @@ test "each case in the picture passes just the version that it says" (
   }
 }
 
-fn thick_lines(drawing: Str) -> List<Str> {
-  drawing.lines().filter(line => line.contains("\"wire traced\"")).sorted()
-}
-
 test "no two cases draw the same thick lines" (first: Sketch, second: Sketch) {
-  drawings = pathways(picture_of("## A\n{first.markup()}\n## B\n{second.markup()}"))
-  cases = drawings.map(thick_lines).chunks(2).list()
-  expect cases.all(case => cases.count(other => other == case) == 1)
+  expect_no_thick_lines_repeat(view_of("## A\n{first.markup()}\n## B\n{second.markup()}"))
 }
 
 // A condition as it was marked. It's an exception if it's in an odd number of {not: …} groups.
@@ -198,7 +217,7 @@ test "each box has its own version's wording, and is dashed just if it's an exce
   seed: u64,
 ) {
   typed = drafter.any_provision(labels, seed)
-  view = viewer.view(picture_of(typed.text))
+  view = view_of(typed.text)
   drawings = view.page.all("pathway")
   expect drawings.size >= 2
   for at, drawing in drawings {
@@ -207,7 +226,7 @@ test "each box has its own version's wording, and is dashed just if it's an exce
       lines = gate.lines("wording")
       found = left.find_where(mark => is_wrapping_of(lines, mark.condition.wording))
       mark = left.remove(found else panic("no other condition of this version says {lines}"))
-      expect gate.lines("label").join("") == typed.meant.labels[mark.condition.label]
+      expect name_of(gate) == typed.meant.labels[mark.condition.label]
       expect is_dashed(view, gate) == mark.is_exception
       expect gate.lines("warning").join(" ") == if mark.is_exception { "MUST NOT HOLD" } else { "" }
       expect gate.all("wording").all(line => line.number("y") < gate.one("box").number("height"))
@@ -215,34 +234,6 @@ test "each box has its own version's wording, and is dashed just if it's an exce
 
     expect left == []
   }
-}
-
-// Each run of lines on the page itself that have the class.
-fn passages(view: View, class: Str) -> List<List<Text>> {
-  view.page.children
-    .split_where(child => not child.classes.has(class))
-    .filter(run => not run.is_empty())
-    .map(run => run.map(line => line.text))
-}
-
-fn label_of(gate: Element, meant: Provision) -> Int {
-  name = gate.lines("label").join("")
-  meant.labels.find(name) else panic("no label is named {name}")
-}
-
-// The case that the boxes of both pathways give. They have to cover every label, and agree on it.
-fn case_in_boxes(drawings: [Element], meant: Provision) -> Facts {
-  gates = drawings.flat_map(drawing => drawing.all("gate"))
-  var facts: Facts = 0
-  for label in 0..meant.labels.size {
-    var said =
-      gates.filter(gate => label_of(gate, meant) == label).map(gate => gate.one("fact").text)
-    said.dedup()
-    expect said == ["holds"] or said == ["doesn't hold"]
-    if said == ["holds"] { facts |= u32(1) << label }
-  }
-
-  facts
 }
 
 fn holds_line(facts: Facts, labels: [Text]) -> Text {
@@ -273,7 +264,7 @@ test "the picture and the findings word each case as its boxes show it" (
   expect findings.size == headings.size and drawings.size == 2 * max(1, headings.size)
 
   for at, heading in headings {
-    facts = case_in_boxes(drawings[2 * at..2 * at + 2], typed.meant)
+    facts = case_in_boxes(drawings[2 * at..2 * at + 2], typed.meant.labels)
     passes_first = typed.meant.first.rule.passes(facts)
     expect typed.meant.second.rule.passes(facts) != passes_first
     outcome = "This case passes {if passes_first { "A but fails B" } else { "B but fails A" }}"
@@ -289,7 +280,7 @@ fn is_dashed(view: View, gate: Element) -> Bool {
 }
 
 fn lets_by(view: View, gate: Element, meant: Provision, facts: Facts) -> Bool {
-  ((facts >> label_of(gate, meant)) % 2 == 1) != is_dashed(view, gate)
+  ((facts >> label_of(gate, meant.labels)) % 2 == 1) != is_dashed(view, gate)
 }
 
 fn hue_of(is_good: Bool) -> Hue {
@@ -298,7 +289,7 @@ fn hue_of(is_good: Bool) -> Hue {
 
 test "what lets a case by is green, and what doesn't is red" (labels: UpToLimit, seed: u64) {
   typed = drafter.any_provision(labels, seed)
-  view = viewer.view(picture_of(typed.text))
+  view = view_of(typed.text)
   drawings = view.page.all("pathway")
   if passages(view, "case").is_empty() {
     expect view.page.all("box").all(box => view.hue(box, "fill") == :neither)
@@ -306,7 +297,7 @@ test "what lets a case by is green, and what doesn't is red" (labels: UpToLimit,
   }
 
   for pair in drawings.chunks(2) {
-    facts = case_in_boxes(pair, typed.meant)
+    facts = case_in_boxes(pair, typed.meant.labels)
     for column, version in [typed.meant.first, typed.meant.second] {
       drawing = pair[column]
       outcome = hue_of(version.rule.passes(facts))
@@ -325,7 +316,7 @@ test "what lets a case by is green, and what doesn't is red" (labels: UpToLimit,
 
 test "each card has its own version's name and whole text" (labels: UpToLimit, seed: u64) {
   typed = drafter.any_provision(labels, seed)
-  for at, card in viewer.view(picture_of(typed.text)).page.all("version") {
+  for at, card in view_of(typed.text).page.all("version") {
     version = if at % 2 == 0 { typed.meant.first } else { typed.meant.second }
     expect card.lines("name") == [version.name]
     if at < 2 {
@@ -346,7 +337,7 @@ test "the lines as drawn let through the cases that meet the version" (
   seed: u64,
 ) {
   typed = drafter.any_provision(labels, seed)
-  view = viewer.view(picture_of(typed.text))
+  view = view_of(typed.text)
   var rng = random.new(seed)
   for column, version in [typed.meant.first, typed.meant.second] {
     drawing = view.page.all("pathway")[column]
@@ -363,15 +354,14 @@ test "the thick lines as drawn get through one pathway, and are never drawn twic
   seed: u64,
 ) {
   typed = drafter.any_provision(labels, seed)
-  source = picture_of(typed.text)
-  view = viewer.view(source)
+  view = view_of(typed.text)
   if passages(view, "case").is_empty() {
     expect view.page.all("traced").is_empty()
     return
   }
 
   for pair in view.page.all("pathway").chunks(2) {
-    facts = case_in_boxes(pair, typed.meant)
+    facts = case_in_boxes(pair, typed.meant.labels)
     for column, version in [typed.meant.first, typed.meant.second] {
       drawing = pair[column]
       thick = drawing.all("wire").filter(wire => view.style(wire, "stroke-width") == "6")
@@ -386,8 +376,7 @@ test "the thick lines as drawn get through one pathway, and are never drawn twic
     }
   }
 
-  cases = pathways(source).map(thick_lines).chunks(2).list()
-  expect cases.all(case => cases.count(other => other == case) == 1)
+  expect_no_thick_lines_repeat(view)
 }
 
 test "the verdict is that of trying every combination" (labels: UpToLimit, seed: u64) {
@@ -397,14 +386,14 @@ test "the verdict is that of trying every combination" (labels: UpToLimit, seed:
     agree = agree and typed.meant.first.rule.passes(facts) == typed.meant.second.rule.passes(facts)
   }
 
-  source = picture_of(typed.text)
-  expect source.contains(">The versions differ.<") != agree
-  expect source.contains(">The versions are equivalent: all {(1 << labels).with_commas()} ")
-    == agree
+  lines = view_of(typed.text).page.children.map(child => child.text)
+  expect lines.has("The versions differ.") != agree
+  opening = "The versions are equivalent: all {(1 << labels).with_commas()} "
+  expect lines.any(line => line.starts_with(opening)) == agree
 }
 
 test "boxes stay on their own card, and clear of each other" (labels: UpToLimit, seed: u64) {
-  page = viewer.view(picture_of(drafter.any_provision(labels, seed).text)).page
+  page = view_of(drafter.any_provision(labels, seed).text).page
   cards = page.all("card")
   for at, version in page.all("version") {
     card = cards[at].area()
@@ -419,14 +408,14 @@ test "boxes stay on their own card, and clear of each other" (labels: UpToLimit,
 }
 
 test "every Given line is listed, between the findings and the versions' text" {
-  page = viewer.view(picture_of("""
+  page = view_of("""
     Given :  at most one  of a ,b
     Given:c\timplies\u{a0}a
     ## A
     \{all: [a: x] [b: x]}
     ## B
     \{all: [a: x] [b: x] [c: x]}
-    """)).page
+    """).page
   expect page.children.filter(child => child.tag == "text").map(line => line.text)[1..8] == [
     "The versions agree in all 4 possible combinations of 3 conditions, but only because of what's given.",
     "Relies on: at most one of a, b.",
@@ -461,7 +450,7 @@ test "with Given lines, the picture's verdict, warnings and cases keep to what's
   (first, second) = (typed.meant.first.rule, typed.meant.second.rule)
   givens = usable_givens(lines, labels, seed)
   listed = givens.map(line => "Given: {line.wording(typed.meant.labels)}")
-  view = viewer.view(picture_of("{listed.join("\n")}\n{typed.text}"))
+  view = view_of("{listed.join("\n")}\n{typed.text}")
   expect is_wrapping_of(view.page.lines("given"), listed.join(" "))
 
   all = List.filled_by(1 << labels, facts => u32(facts))
@@ -486,7 +475,7 @@ test "with Given lines, the picture's verdict, warnings and cases keep to what's
   expect view.page.all("traced").is_empty() == agree
   if agree { return }
   for pair in view.page.all("pathway").chunks(2) {
-    facts = case_in_boxes(pair, typed.meant)
+    facts = case_in_boxes(pair, typed.meant.labels)
     expect possible.has(facts) and differing.has(facts)
   }
 }
@@ -594,22 +583,20 @@ test "the drafter's case is said and drawn as it is, hides nothing and repeats n
   )
   expect report.summary(comparison) == findings.join("\n")
 
-  (source, plain_source) = (svg(comparison), svg(plain))
-  (view, plain_view) = (viewer.view(source), viewer.view(plain_source))
+  (view, plain_view) = (viewer.view(svg(comparison)), viewer.view(svg(plain)))
   expect passages(plain_view, "facts").all(list => passages(view, "facts").has(list))
   if passes[0] == passes[1] {
     expect is_wrapping_of(view.page.lines("alike"), line)
-    expect pathways(source).map(thick_lines) == pathways(plain_source).map(thick_lines)
+    expect thick_lines(view) == thick_lines(plain_view)
     return
   }
 
   expect view.page.all("alike").is_empty()
   expect view.page.lines("case").filter(heading => heading.starts_with("Your")) == [outcome]
   expect view.page.lines("case")[0] == outcome
-  expect case_in_boxes(view.page.all("pathway")[..2], typed.meant) == facts
-  cases = pathways(source).map(thick_lines).chunks(2).list()
-  expect cases.all(case => cases.count(other => other == case) == 1)
-  expect pathways(plain_source).map(thick_lines).chunks(2).all(case => cases.has(case))
+  expect case_in_boxes(view.page.all("pathway")[..2], typed.meant.labels) == facts
+  expect_no_thick_lines_repeat(view)
+  expect thick_lines(plain_view).all(case => thick_lines(view).has(case))
 }
 
 // Each case in the picture: whose it is and whether it's traced, and what holds in it.
@@ -633,7 +620,7 @@ test "a pair whose case gives way to the drafter's gets its next simplest" {
     == ["Your: a, c", "This: a, b, c", "This: b, c, d", "Undrawn: a, c, d"]
 }
 
-test "it gets none if the drafter's case is due to it too, or if it has no other possible one" {
+test "a pair gets no stand-in if the drafter's case is due to it, or it has no other possible case" {
   expect cases_with("a,c,d", two_slips) == ["Your: a, c, d", "This: a, b, c", "Undrawn: a, c, d"]
   expect cases_with("a,c", "Given: b implies a\n{two_slips}")
     == ["Your: a, c", "This: a, b, c", "Undrawn: a, c, d"]

@@ -1,5 +1,6 @@
 import sim
 import ./drafter
+import ./given { Form }
 import ./pathway
 import ./samples { Sketch, UpToLimit }
 
@@ -385,13 +386,13 @@ fn with_givens(lines: Str, labels: Str = "a b c d") -> Text {
   "{lines}\n## A\n\{all: {marked}}\n## B\n\{any: {marked}}"
 }
 
-table Sample  | line: Str                | form: given.Form | labels: List<Label> {
-  implies     | "c implies a"            | :implies         | [2, 0]
-  means_any   | "b means d or a"         | :means_any       | [1, 3, 0]
-  means_three | "a means b or c or d"    | :means_any       | [0, 1, 2, 3]
-  means_all   | "d means c and b and a"  | :means_all       | [3, 2, 1, 0]
-  at_most_one | "at most one of d, a"    | :at_most_one     | [3, 0]
-  exactly_one | "exactly one of b, c, a" | :exactly_one     | [1, 2, 0]
+table Sample  | line: Str                | form: Form   | labels: List<Label> {
+  implies     | "c implies a"            | :implies     | [2, 0]
+  means_any   | "b means d or a"         | :means_any   | [1, 3, 0]
+  means_three | "a means b or c or d"    | :means_any   | [0, 1, 2, 3]
+  means_all   | "d means c and b and a"  | :means_all   | [3, 2, 1, 0]
+  at_most_one | "at most one of d, a"    | :at_most_one | [3, 0]
+  exactly_one | "exactly one of b, c, a" | :exactly_one | [1, 2, 0]
 }
 
 test "a Given line is read however it's spaced, and worded as it's usually typed" {
