@@ -20,6 +20,44 @@ fn with_tool(scene: fn()) {
   scenarios.run(main, autostart: false, files: [("grant", grant), ("appeal", appeal)], scene)
 }
 
+fn bilingual(english: Str, french: Str, givens: Str = "") -> Text {
+  "{givens}\n## English\n{english}\n## Français\n{french}\n"
+}
+
+data Answer { exit_code: Int, findings: List<Text> }
+
+// Runs the tool on a provision that it accepts, and has it save the picture as p.svg.
+fn answer_to(text: Str, options: Str = "") -> Answer {
+  result = run_command("{options} -o p.svg", input: text)
+  findings = result.stderr.lines().map(line => Text(line))
+  expect result.stdout == ""
+  expect result.exit_code
+    == if findings.any(line => line.starts_with("This case ")) { 1 } else { 0 }
+  Answer { exit_code: result.exit_code, findings }
+}
+
+// The findings after the verdict and any unmatched labels.
+fn Answer.cases(self) -> List<Text> {
+  @findings[1..].filter(line => not line.starts_with("Marked only"))
+}
+
+fn saved_page() -> viewer.Element {
+  viewer.view(read_file("p.svg") else panic("a picture was saved")).page
+}
+
+fn refused(message: Str) -> CommandResult {
+  CommandResult { exit_code: 2, stderr: "provision: {message}\n" }
+}
+
+// A provision that's refused prints nothing and saves no picture. Returns what's said of it.
+fn refusal_of(text: Str) -> Text {
+  write_file("p.txt", text)
+  result = run_command("p.txt -o p.svg")
+  expect result.exit_code == 2 and result.stdout == ""
+  expect read_file("p.svg") is none
+  result.stderr.trim_prefix("provision: ").trim_end()
+}
+
 test "versions that differ exit with 1, and equivalent ones with 0" with scenarios {
   with_tool(() => {
     expect run_command("appeal -o a.svg") == CommandResult {
@@ -153,10 +191,6 @@ test "-o only saves over a picture or an empty file, however the provision arriv
   })
 }
 
-fn refused(message: Str) -> CommandResult {
-  CommandResult { exit_code: 2, stderr: "provision: {message}\n" }
-}
-
 test "input that can't be used exits with 2" with scenarios {
   with_tool(() => {
     write_file("latin1", [u8(0xe9)])
@@ -167,25 +201,16 @@ test "input that can't be used exits with 2" with scenarios {
   })
 }
 
-// The lines of the findings that give a case.
-fn cases_of(english: Str, french: Str) -> List<Text> {
-  result = run_command("-o p.svg", input: "## English\n{english}\n## Français\n{french}\n")
-  expect result.stdout == ""
-  cases = result.stderr.lines().filter(line => line.starts_with("This case "))
-  expect result.exit_code == if cases.is_empty() { 0 } else { 1 }
-  cases.map(line => Text(line.trim_prefix("This case ")))
-}
-
 test "a condition that the thick lines never reach gives no second case" with scenarios {
   with_tool(() => {
     damage = `{all: [damage: there is damage] not {not: [repaired: repaired]}}`
-    expect cases_of(
+    text = bilingual(
       "\{any: \{all: [landlord: moves in] [goodfaith: in good faith]}, or {damage}}",
       "\{any: [landlord: emménage], ou {damage}}",
     )
-      == [
-        "passes Français but fails English. Holds: landlord. Doesn't hold: goodfaith, damage, repaired.",
-      ]
+    expect answer_to(text).cases() == [
+      "This case passes Français but fails English. Holds: landlord. Doesn't hold: goodfaith, damage, repaired.",
+    ]
   })
 }
 
@@ -196,18 +221,20 @@ const fr_b: Str = `{any: [student: étudie] ou [parent: a un enfant]}`
 
 test "each paragraph that disagrees gets one case" with scenarios {
   with_tool(() => {
-    expect cases_of("\{any: (a) {en_a}; or (b) {en_b}}", "\{any: a) {fr_a}; b) {fr_b}}") == [
-      "passes Français but fails English. Holds: senior. Doesn't hold: resident, student, parent.",
-      "passes Français but fails English. Holds: student. Doesn't hold: senior, resident, parent.",
+    text = bilingual("\{any: (a) {en_a}; or (b) {en_b}}", "\{any: a) {fr_a}; b) {fr_b}}")
+    expect answer_to(text).cases() == [
+      "This case passes Français but fails English. Holds: senior. Doesn't hold: resident, student, parent.",
+      "This case passes Français but fails English. Holds: student. Doesn't hold: senior, resident, parent.",
     ]
   })
 }
 
 test "in a paragraph's case, the other required paragraphs are met" with scenarios {
   with_tool(() => {
-    expect cases_of("\{all: {en_a} and {en_b}}", "\{all: {fr_a} et {fr_b}}") == [
-      "passes Français but fails English. Holds: senior, resident, student. Doesn't hold: parent.",
-      "passes Français but fails English. Holds: senior, student, parent. Doesn't hold: resident.",
+    text = bilingual("\{all: {en_a} and {en_b}}", "\{all: {fr_a} et {fr_b}}")
+    expect answer_to(text).cases() == [
+      "This case passes Français but fails English. Holds: senior, resident, student. Doesn't hold: parent.",
+      "This case passes Français but fails English. Holds: senior, student, parent. Doesn't hold: resident.",
     ]
   })
 }
@@ -216,100 +243,85 @@ test "paragraphs pair off in any order, and inside another list" with scenarios 
   with_tool(() => {
     en_c = `{all: [veteran: is a veteran] and [wounded: was wounded]}`
     french = `{any: [veteran: est ancien combattant] ou [senior: a 65 ans] ou [student: étudie]}`
-    expect cases_of(
+    text = bilingual(
       "\{all: [applied: has applied] and \{any: {en_a} or {en_b} or {en_c}}}",
       "\{all: {french} et [applied: a fait une demande]}",
-    ).map(case => Text(case.cut_text(" Doesn't").0))
-      == [
-        "passes Français but fails English. Holds: applied, senior.",
-        "passes Français but fails English. Holds: applied, student.",
-        "passes Français but fails English. Holds: applied, veteran.",
-      ]
+    )
+    expect answer_to(text).cases().map(case => Text(case.cut_text(" Doesn't").0)) == [
+      "This case passes Français but fails English. Holds: applied, senior.",
+      "This case passes Français but fails English. Holds: applied, student.",
+      "This case passes Français but fails English. Holds: applied, veteran.",
+    ]
   })
 }
 
 test "paragraphs pair off inside an exception" with scenarios {
   with_tool(() => {
-    expect cases_of(
+    text = bilingual(
       "\{all: [applied: has applied] and unless \{not: \{all: {en_a} and {en_b}}}}",
       "\{all: [applied: a fait une demande] et sauf \{not: \{all: {fr_b} et {fr_a}}}}",
     )
-      == [
-        "passes English but fails Français. Holds: applied, senior, resident, student. Doesn't hold: parent.",
-        "passes English but fails Français. Holds: applied, senior, student, parent. Doesn't hold: resident.",
-      ]
+    expect answer_to(text).cases() == [
+      "This case passes English but fails Français. Holds: applied, senior, resident, student. Doesn't hold: parent.",
+      "This case passes English but fails Français. Holds: applied, senior, student, parent. Doesn't hold: resident.",
+    ]
   })
 }
 
 test "a paragraph whose slip can't change the result gets no case" with scenarios {
   with_tool(() => {
     anyone = `{any: [applied: has applied] or unless {not: [applied: has applied]}}`
-    expect cases_of("\{any: {en_a} or {anyone}}", "\{any: {fr_a} ou {anyone}}").is_empty()
+    text = bilingual("\{any: {en_a} or {anyone}}", "\{any: {fr_a} ou {anyone}}")
+    expect answer_to(text).cases().is_empty()
   })
-}
-
-// The findings after the verdict and any unmatched labels.
-fn findings_of(first: Str, second: Str) -> List<Text> {
-  lines = run_command("-o p.svg", input: "## A\n{first}\n## B\n{second}\n").stderr
-    .lines()
-    .map(line => Text(line))
-  lines[1..].filter(line => not line.starts_with("Marked only"))
 }
 
 const not_drawn: Str = "which isn't drawn because its thick lines would repeat another's"
 
 test "a slip that the thick lines never reach is given in words" with scenarios {
   with_tool(() => {
-    expect findings_of(
+    text = bilingual(
       `{all: {not: [x: x]} {all: [a: a] [c: c]}}`,
       `{all: [x: x] {all: {all: [a: a] [b: b]} {all: [c: c] [d: d]}} [y: y]}`,
     )
-      == [
-        "This case passes A but fails B. Holds: a, c, d. Doesn't hold: x, b, y.",
-        "This case passes B but fails A. Holds: x, a, c, b, d, y.",
-        "A slip in c, d also gives a case that passes A but fails B, {not_drawn}. Holds: a, c, b. Doesn't hold: x, d, y.",
-      ]
+    expect answer_to(text).cases() == [
+      "This case passes English but fails Français. Holds: a, c, d. Doesn't hold: x, b, y.",
+      "This case passes Français but fails English. Holds: x, a, c, b, d, y.",
+      "A slip in c, d also gives a case that passes English but fails Français, {not_drawn}. Holds: a, c, b. Doesn't hold: x, d, y.",
+    ]
 
-    picture = read_file("p.svg") else ""
-    expect picture.contains(">A slip in c, d also gives a case that passes A but fails B")
-    expect picture.contains(">Holds: a, c, b. ")
+    page = saved_page()
+    expect page.lines("undrawn")[0]
+      .starts_with("A slip in c, d also gives a case that passes English but fails Français")
+    expect page.lines("facts").last() == "Holds: a, c, b. Doesn't hold: x, d, y."
   })
 }
 
 test "so is a slip that settles both versions, on another list's thick lines" with scenarios {
   with_tool(() => {
-    expect findings_of(
+    text = bilingual(
       `{all: {all: [a: a] [b: b]} {all: [c: c] [d: d]}}`,
       `{any: {all: [a: a] {not: [b: b]}} {all: {all: [c: c] {not: [d: d]}} [y: y] [y: y]}}`,
-    ).filter(line => line.contains("passes A"))
-      == [
-        "This case passes A but fails B. Holds: a, b, c, d. Doesn't hold: y.",
-        "A slip in d also gives a case that passes A but fails B, {not_drawn}. Holds: a, b, c, d, y.",
-      ]
+    )
+    expect answer_to(text).cases().filter(line => line.contains("passes English")) == [
+      "This case passes English but fails Français. Holds: a, b, c, d. Doesn't hold: y.",
+      "A slip in d also gives a case that passes English but fails Français, {not_drawn}. Holds: a, b, c, d, y.",
+    ]
   })
 }
 
 test "slips in two lists share a case that's the only one for both" with scenarios {
   with_tool(() => {
-    expect findings_of(
+    text = bilingual(
       `{all: {all: [a: a] [b: b]} {all: [c: c] [d: d]}}`,
       `{any: {all: [a: a] {not: [b: b]}} {all: [c: c] {not: [d: d]}}}`,
     )
-      == [
-        "This case passes A but fails B. Holds: a, b, c, d.",
-        "This case passes B but fails A. Holds: a, b, c. Doesn't hold: d.",
-        "This case passes B but fails A. Holds: a, c, d. Doesn't hold: b.",
-      ]
+    expect answer_to(text).cases() == [
+      "This case passes English but fails Français. Holds: a, b, c, d.",
+      "This case passes Français but fails English. Holds: a, b, c. Doesn't hold: d.",
+      "This case passes Français but fails English. Holds: a, c, d. Doesn't hold: b.",
+    ]
   })
-}
-
-// A provision that's refused prints nothing and saves no picture. Returns what's said of it.
-fn refusal_of(text: Str) -> Text {
-  write_file("p.txt", text)
-  result = run_command("p.txt -o p.svg")
-  expect result.exit_code == 2 and result.stdout == ""
-  expect read_file("p.svg") is none
-  result.stderr.trim_prefix("provision: ").trim_end()
 }
 
 test "labels that differ only in case are refused" with scenarios {
@@ -353,10 +365,11 @@ test "a label with a colon is refused" with scenarios {
 
 test "wording may have colons, and may touch its label's colon if it has none" with scenarios {
   with_tool(() => {
-    expect cases_of(
+    text = bilingual(
       `{all:[3.1:is filed] [late: 17:00 or later: see the schedule]}`,
       "\{all: [late\u{a0}:\u{a0}à 17:00 ou après] [3.1:est déposé]}",
-    ).is_empty()
+    )
+    expect answer_to(text).cases().is_empty()
     expect (read_file("p.svg") else "").contains("all 4 combinations of 2 conditions")
   })
 }
@@ -382,10 +395,11 @@ test "both headings may be indented" with scenarios {
 
 test "a label is the same however its accents were typed" with scenarios {
   with_tool(() => {
-    expect cases_of(
+    text = bilingual(
       "\{all: [\u{e2}g\u{e9}: is 65] and [resident: lives here]}",
       "\{all: [resident: réside ici] et [a\u{302}ge\u{301}: a 65 ans]}",
-    ).is_empty()
+    )
+    expect answer_to(text).cases().is_empty()
     expect (read_file("p.svg") else "").contains("all 4 combinations of 2 conditions")
   })
 }
@@ -431,14 +445,6 @@ test "those brackets are words if they're escaped, or don't look like markup" wi
   })
 }
 
-// The exit code, and the lines of the findings.
-fn run_with(givens: Str, english: Str, french: Str) -> (Int, List<Text>) {
-  result =
-    run_command("-o p.svg", input: "{givens}\n## English\n{english}\n## Français\n{french}\n")
-  expect result.stdout == ""
-  (Int(result.exit_code), result.stderr.lines().map(line => Text(line)))
-}
-
 const en_bands: Str = `{any: [over70: is 70], or {all: [over65: is 65] and [lowincome: is poor]}}`
 
 const fr_bands: Str =
@@ -446,16 +452,17 @@ const fr_bands: Str =
 
 test "versions that only differ in cases that aren't possible agree" with scenarios {
   with_tool(() => {
-    expect run_with("", en_bands, fr_bands).0 == 1
-    expect run_with("# Allowance\nGiven: over70 implies over65\n", en_bands, fr_bands)
-      == (
-        0,
-        [
-          "The versions agree in all 6 possible combinations of 3 conditions, but only because of what's given.",
-          "Relies on: over70 implies over65.",
-        ],
-      )
-    expect viewer.view(read_file("p.svg") else "").page.all("traced").is_empty()
+    expect answer_to(bilingual(en_bands, fr_bands)).exit_code == 1
+    text = bilingual(en_bands, fr_bands, "# Allowance\nGiven: over70 implies over65\n")
+    expect answer_to(text) == Answer {
+      exit_code: 0,
+      findings: [
+        "The versions agree in all 6 possible combinations of 3 conditions, but only because of what's given.",
+        "Relies on: over70 implies over65.",
+      ],
+    }
+
+    expect saved_page().all("traced").is_empty()
   })
 }
 
@@ -476,13 +483,14 @@ test "only the Given lines that are needed are relied on" with scenarios {
 
       Given :  exactly one of adult,   minor
       """
-    (code, findings) = run_with(
-      givens,
+    text = bilingual(
       `{all: [spouse: is the member’s spouse] and [adult: is an adult]}`,
       `{all: {any: [married: est l’époux] ou [partner: le conjoint]}, sauf {not: [minor: mineur]}}`,
+      givens,
     )
+    Answer { exit_code, findings } = answer_to(text)
 
-    expect code == 0
+    expect exit_code == 0
     expect findings == [
       "The versions agree in all 6 possible combinations of 5 conditions, but only because of what's given.",
       "Relies on: spouse means married or partner.",
@@ -491,7 +499,7 @@ test "only the Given lines that are needed are relied on" with scenarios {
       "Marked only in Français: married, partner, minor.",
     ]
 
-    page = viewer.view(read_file("p.svg") else "").page
+    page = saved_page()
     expect page.lines("good") == findings[..1] and page.lines("reliance") == findings[1..3]
   })
 }
@@ -499,60 +507,63 @@ test "only the Given lines that are needed are relied on" with scenarios {
 test "versions that agree without what's given are equivalent, in every combination"
     with scenarios {
   with_tool(() => {
-    expect run_with(
-      "Given: qualified means licensed and insured",
+    text = bilingual(
       `{any: [qualified: is qualified], or {all: [licensed: is licensed] and [insured: is insured]}}`,
       `{any: {all: [insured: est assuré] et [licensed: a un permis]}, ou [qualified: est qualifié]}`,
+      "Given: qualified means licensed and insured",
     )
-      == (
-        0,
-        ["The versions are equivalent: all 8 combinations of 3 conditions give the same result."],
-      )
+    expect answer_to(text) == Answer {
+      exit_code: 0,
+      findings: [
+        "The versions are equivalent: all 8 combinations of 3 conditions give the same result.",
+      ],
+    }
   })
 }
 
 test "an implied condition is among those that hold" with scenarios {
   with_tool(() => {
-    expect run_with(
-      "Given: over70 implies over65",
+    text = bilingual(
       `{all: [resident: lives here] {any: {all: [over65: is 65] [lowincome: is poor]} [over70: is 70]}}`,
       `{any: [over70: a 70 ans] {all: [over65: a 65 ans] [lowincome: est pauvre] [resident: réside ici]}}`,
+      "Given: over70 implies over65",
     )
-      == (
-        1,
-        [
-          "The versions differ.",
-          "This case passes Français but fails English. Holds: over65, over70. Doesn't hold: resident, lowincome.",
-        ],
-      )
+    expect answer_to(text) == Answer {
+      exit_code: 1,
+      findings: [
+        "The versions differ.",
+        "This case passes Français but fails English. Holds: over65, over70. Doesn't hold: resident, lowincome.",
+      ],
+    }
   })
 }
 
 test "each paragraph gets its simplest possible case" with scenarios {
   with_tool(() => {
-    expect run_with(
-      "Given: over70 implies over65",
+    text = bilingual(
       `{any: {all: [over70: is 70] [resident: lives here]} {all: [over65: is 65] [lowincome: is poor]}}`,
       `{any: {any: [over70: a 70 ans] [resident: réside ici]} {any: [over65: a 65 ans] [lowincome: est pauvre]}}`,
+      "Given: over70 implies over65",
     )
-      == (
-        1,
-        [
-          "The versions differ.",
-          "This case passes Français but fails English. Holds: resident. Doesn't hold: over70, over65, lowincome.",
-          "This case passes Français but fails English. Holds: over65. Doesn't hold: over70, resident, lowincome.",
-        ],
-      )
+    expect answer_to(text) == Answer {
+      exit_code: 1,
+      findings: [
+        "The versions differ.",
+        "This case passes Français but fails English. Holds: resident. Doesn't hold: over70, over65, lowincome.",
+        "This case passes Français but fails English. Holds: over65. Doesn't hold: over70, resident, lowincome.",
+      ],
+    }
   })
 }
 
 test "a case that's given in words is possible too" with scenarios {
   with_tool(() => {
-    (_, findings) = run_with(
-      "Given: b implies y",
+    text = bilingual(
       `{all: {not: [x: x]} {all: [a: a] [c: c]}}`,
       `{all: [x: x] {all: {all: [a: a] [b: b]} {all: [c: c] [d: d]}} [y: y]}`,
+      "Given: b implies y",
     )
+    findings = answer_to(text).findings
 
     expect findings.filter(line => line.starts_with("A slip in")) == [
       "A slip in c, d also gives a case that passes English but fails Français, {not_drawn}. Holds: a, c, b, y. Doesn't hold: x, d.",
@@ -566,9 +577,9 @@ const one_status: Str = "Given: at most one of citizen, permanent"
 
 test "a version that no possible case passes is named, after any unmatched labels" with scenarios {
   with_tool(() => {
-    (code, findings) =
-      run_with(one_status, both_statuses, "\{all: {either_status} [adult: majeur]}")
-    expect code == 1
+    text = bilingual(both_statuses, "\{all: {either_status} [adult: majeur]}", one_status)
+    Answer { exit_code, findings } = answer_to(text)
+    expect exit_code == 1
     expect findings[..3] == [
       "The versions differ.",
       "Marked only in Français: adult.",
@@ -576,10 +587,10 @@ test "a version that no possible case passes is named, after any unmatched label
     ]
 
     expect findings[3..].all(line => line.starts_with("This case passes Français"))
-    expect viewer.view(read_file("p.svg") else "").page.lines("warning") == findings[1..3]
-    expect run_with(one_status, both_statuses, either_status).1[1]
+    expect saved_page().lines("warning") == findings[1..3]
+    expect answer_to(bilingual(both_statuses, either_status, one_status)).findings[1]
       == "No possible case passes English."
-    expect run_with(one_status, either_status, both_statuses).1[1]
+    expect answer_to(bilingual(either_status, both_statuses, one_status)).findings[1]
       == "No possible case passes Français."
   })
 }
@@ -588,11 +599,12 @@ test "that warning comes with any verdict, but only if there are Given lines" wi
   with_tool(() => {
     nobody = "\{all: {both_statuses} \{not: [citizen: x]}}"
     warnings: List<Text> = ["No possible case passes English.", "No possible case passes Français."]
-    (code, findings) = run_with(one_status, nobody, both_statuses)
-    expect code == 0 and findings[1] == "Relies on: at most one of citizen, permanent."
+    Answer { exit_code, findings } = answer_to(bilingual(nobody, both_statuses, one_status))
+    expect exit_code == 0 and findings[1] == "Relies on: at most one of citizen, permanent."
     expect findings[2..] == warnings
-    expect run_with("Given: citizen implies permanent", nobody, nobody).1[1..] == warnings
-    expect run_with("", nobody, nobody).1[1..] == []
+    text = bilingual(nobody, nobody, "Given: citizen implies permanent")
+    expect answer_to(text).findings[1..] == warnings
+    expect answer_to(bilingual(nobody, nobody)).findings[1..] == []
   })
 }
 
@@ -612,34 +624,26 @@ test "Given lines that can't be used are refused" with scenarios {
   })
 }
 
-// The exit code, and the lines of the findings.
-fn run_case(list: Str, text: Str) -> (Int, List<Text>) {
-  result = run_command("--case '{list}' -o p.svg", input: text)
-  expect result.stdout == ""
-  (Int(result.exit_code), result.stderr.lines().map(line => Text(line)))
-}
-
 test "the drafter's case comes before those that are found" with scenarios {
   with_tool(() => {
     found = "This case passes Français but fails English. Holds: arrears, winter. Doesn't hold: damage, sublet."
-    expect run_case("damage,winter", tenancy)
-      == (
-        1,
-        [
-          "The versions differ.",
-          "Your case passes Français but fails English. Holds: damage, winter. Doesn't hold: arrears, sublet.",
-          found,
-        ],
-      )
-    expect run_case("sublet", tenancy)
-      == (
-        1,
-        [
-          "The versions differ.",
-          "Your case passes both versions. Holds: sublet. Doesn't hold: arrears, damage, winter.",
-          found,
-        ],
-      )
+    expect answer_to(tenancy, "--case 'damage,winter'") == Answer {
+      exit_code: 1,
+      findings: [
+        "The versions differ.",
+        "Your case passes Français but fails English. Holds: damage, winter. Doesn't hold: arrears, sublet.",
+        found,
+      ],
+    }
+
+    expect answer_to(tenancy, "--case 'sublet'") == Answer {
+      exit_code: 1,
+      findings: [
+        "The versions differ.",
+        "Your case passes both versions. Holds: sublet. Doesn't hold: arrears, damage, winter.",
+        found,
+      ],
+    }
   })
 }
 
@@ -654,17 +658,16 @@ test "the drafter's case comes after the warnings, with its labels as they were 
       Le tarif est réduit pour \{all: [card: le titulaire d’une carte] qui est \{any: [étudiant: étudiant]
       ou [aîné: aîné]}}.
       """
-    expect run_case(" ai\u{302}ne\u{301} , card", fare)
-      == (
-        1,
-        [
-          "The versions differ.",
-          "Marked only in English: resident, veteran.",
-          "Your case passes Français but fails English. Holds: card, aîné. Doesn't hold: étudiant, resident, veteran.",
-          "This case passes English but fails Français. Holds: card, veteran. Doesn't hold: étudiant, aîné, resident.",
-          "This case passes Français but fails English. Holds: card, étudiant. Doesn't hold: aîné, resident, veteran.",
-        ],
-      )
+    expect answer_to(fare, "--case ' ai\u{302}ne\u{301} , card'") == Answer {
+      exit_code: 1,
+      findings: [
+        "The versions differ.",
+        "Marked only in English: resident, veteran.",
+        "Your case passes Français but fails English. Holds: card, aîné. Doesn't hold: étudiant, resident, veteran.",
+        "This case passes English but fails Français. Holds: card, veteran. Doesn't hold: étudiant, aîné, resident.",
+        "This case passes Français but fails English. Holds: card, étudiant. Doesn't hold: aîné, resident, veteran.",
+      ],
+    }
   })
 }
 
@@ -676,29 +679,28 @@ test "versions that agree still exit with 0, whatever they give the drafter's ca
       ## Français
       \{all: [resident: réside ici] et [adult: est majeur]}
       """
-    expect run_case("", reordered)
-      == (
-        0,
-        [
-          "The versions are equivalent: all 4 combinations of 2 conditions give the same result.",
-          "Your case fails both versions. Doesn't hold: adult, resident.",
-        ],
-      )
-    expect run_case("over65,over70", allowance)
-      == (
-        0,
-        [
-          "The versions agree in all 6 possible combinations of 3 conditions, but only because of what's given.",
-          "Relies on: over70 implies over65.",
-          "Your case passes both versions. Holds: over70, over65. Doesn't hold: lowincome.",
-        ],
-      )
+    expect answer_to(reordered, "--case ''") == Answer {
+      exit_code: 0,
+      findings: [
+        "The versions are equivalent: all 4 combinations of 2 conditions give the same result.",
+        "Your case fails both versions. Doesn't hold: adult, resident.",
+      ],
+    }
+
+    expect answer_to(allowance, "--case 'over65,over70'") == Answer {
+      exit_code: 0,
+      findings: [
+        "The versions agree in all 6 possible combinations of 3 conditions, but only because of what's given.",
+        "Relies on: over70 implies over65.",
+        "Your case passes both versions. Holds: over70, over65. Doesn't hold: lowincome.",
+      ],
+    }
   })
 }
 
 test "the drafter's case may begin with a dash, as a label may" with scenarios {
   with_tool(() => {
-    expect run_case("-o", "## A\n[-o: x]\n## B\n[-o: y]").1[1]
+    expect answer_to("## A\n[-o: x]\n## B\n[-o: y]", "--case '-o'").findings[1]
       == "Your case passes both versions. Holds: -o."
   })
 }
@@ -739,17 +741,17 @@ test "the help explains --case, and only -o may be repeated" with scenarios {
 
 test "a case in words is the same in the picture as in the findings" with scenarios {
   with_tool(() => {
-    (code, findings) = run_with(
-      "",
+    text = bilingual(
       `{all: unless {not: [exempt: is exempt]}, {all: [resident: lives here] and [student: studies]}}`,
       `{all: [exempt: est exempté], {all: {all: [resident: réside ici] et [adult: est majeur]} et `
         + `{all: [student: étudie] et [fulltime: à temps plein]}} et [applied: a fait une demande]}`,
     )
+    Answer { exit_code, findings } = answer_to(text)
 
     slip = "A slip in student, fulltime also gives a case that passes English but fails Français, {not_drawn}"
     facts = "Holds: resident, student, adult. Doesn't hold: exempt, fulltime, applied."
-    expect code == 1 and findings.last() == "{slip}. {facts}"
-    page = viewer.view(read_file("p.svg") else "").page
+    expect exit_code == 1 and findings.last() == "{slip}. {facts}"
+    page = saved_page()
     expect page.lines("undrawn").join(" ") == slip and page.lines("facts").last() == facts
   })
 }
@@ -757,16 +759,16 @@ test "a case in words is the same in the picture as in the findings" with scenar
 test "a case that gives way to the drafter's in the picture is still in the findings"
     with scenarios {
   with_tool(() => {
-    expect run_case("arrears,damage,winter", tenancy)
-      == (
-        1,
-        [
-          "The versions differ.",
-          "Your case passes Français but fails English. Holds: arrears, damage, winter. Doesn't hold: sublet.",
-          "This case passes Français but fails English. Holds: arrears, winter. Doesn't hold: damage, sublet.",
-        ],
-      )
-    page = viewer.view(read_file("p.svg") else "").page
+    expect answer_to(tenancy, "--case 'arrears,damage,winter'") == Answer {
+      exit_code: 1,
+      findings: [
+        "The versions differ.",
+        "Your case passes Français but fails English. Holds: arrears, damage, winter. Doesn't hold: sublet.",
+        "This case passes Français but fails English. Holds: arrears, winter. Doesn't hold: damage, sublet.",
+      ],
+    }
+
+    page = saved_page()
     expect page.lines("case") == ["Your case passes Français but fails English"]
     expect page.lines("undrawn")[0].starts_with("This case passes Français but fails English, and")
   })
@@ -775,21 +777,21 @@ test "a case that gives way to the drafter's in the picture is still in the find
 test "of two matches of lists that exclude each other, the one that begins first pairs off"
     with scenarios {
   with_tool(() => {
-    expect cases_of(
+    text = bilingual(
       `{all: {any: [citizen: a citizen] or [resident: a resident]} who is `
         + `{any: [student: a student], [senior: a senior] or [veteran: a veteran]}}`,
       `{any: [pupil: un élève], [senior: un aîné] ou {all: [veteran: un ancien combattant] `
         + `{any: [wounded: blessé] ou [retired: retraité]}}}`,
     )
-      == [
-        "passes English but fails Français. Holds: citizen, veteran. Doesn't hold: resident, student, senior, pupil, wounded, retired.",
-        "passes English but fails Français. Holds: resident, veteran. Doesn't hold: citizen, student, senior, pupil, wounded, retired.",
-        "passes English but fails Français. Holds: citizen, student, wounded. Doesn't hold: resident, senior, veteran, pupil, retired.",
-        "passes Français but fails English. Holds: senior. Doesn't hold: citizen, resident, student, veteran, pupil, wounded, retired.",
-        "passes Français but fails English. Holds: pupil. Doesn't hold: citizen, resident, student, senior, veteran, wounded, retired.",
-        "passes Français but fails English. Holds: veteran, wounded. Doesn't hold: citizen, resident, student, senior, pupil, retired.",
-        "passes Français but fails English. Holds: veteran, retired. Doesn't hold: citizen, resident, student, senior, pupil, wounded.",
-      ]
+    expect answer_to(text).cases() == [
+      "This case passes English but fails Français. Holds: citizen, veteran. Doesn't hold: resident, student, senior, pupil, wounded, retired.",
+      "This case passes English but fails Français. Holds: resident, veteran. Doesn't hold: citizen, student, senior, pupil, wounded, retired.",
+      "This case passes English but fails Français. Holds: citizen, student, wounded. Doesn't hold: resident, senior, veteran, pupil, retired.",
+      "This case passes Français but fails English. Holds: senior. Doesn't hold: citizen, resident, student, veteran, pupil, wounded, retired.",
+      "This case passes Français but fails English. Holds: pupil. Doesn't hold: citizen, resident, student, senior, veteran, wounded, retired.",
+      "This case passes Français but fails English. Holds: veteran, wounded. Doesn't hold: citizen, resident, student, senior, pupil, retired.",
+      "This case passes Français but fails English. Holds: veteran, retired. Doesn't hold: citizen, resident, student, senior, pupil, wounded.",
+    ]
   })
 }
 
