@@ -58,6 +58,8 @@ fn refusal_of(text: Str) -> Text {
   result.stderr.trim_prefix("provision: ").trim_end()
 }
 
+// --- The verdict and the command line ---
+
 test "versions that differ exit with 1, and equivalent ones with 0" with scenarios {
   with_tool(() => {
     expect run_command("appeal -o a.svg") == CommandResult {
@@ -91,115 +93,87 @@ test "the picture is printed, or saved with -o" with scenarios {
   })
 }
 
-test "a run that's refused replaces no file" with scenarios {
+test "the help explains --case, and only -o may be repeated" with scenarios {
   with_tool(() => {
-    expect run_command("grant -o ./grant") == refused("the picture would replace the provision")
-    expect run_command("-o grant", input: "no markup").exit_code == 2
-    expect read_file("grant") == grant
+    help = run_command("--help")
+    expect help.exit_code == 0 and help.stderr == ""
+    expect help.stdout.lines().has(
+      `  --case LABELS  try a case of your own, in which just these hold, as in damage,winter ("" for none)`
+    )
+
+    expect run_command("appeal -o a.svg -o b.svg --case ''").exit_code == 0
+    expect read_file("a.svg") is none and read_file("b.svg") is not none
   })
 }
 
-test "a provision on standard input isn't replaced by its picture" with scenarios {
+// --- Markup that's accepted ---
+
+test "a provision may have a byte order mark and CR LF" with scenarios {
   with_tool(() => {
-    result = run_command("-o grant", input: grant)
-    expect read_file("grant") == grant
-    expect result == refused("the picture would replace the provision")
-  })
-}
+    lines = [
+      "\u{feff}## English",
+      `{all: [late: A late appeal] is heard unless {not: {all: [notified: notice was given] and [able: the appellant could act]}}}.`,
+      "## Français",
+      `{all: [late: L’appel tardif] est entendu si {any: l’appelant ne {not: [able: pouvait agir]} ou n’a pas {not: [notified: été avisé]}}}.`,
+    ]
 
-fn not_replaced(name: Str) -> CommandResult {
-  refused(
-    "\"{name}\" wasn't replaced, since -o only replaces a file that's empty or begins with <svg"
-  )
-}
-
-test "nor is one that's piped through a filter, or another provision" with scenarios {
-  with_tool(() => {
-    filtered = run_command("-o grant", input: grant.replace("\n", "\r\n"))
-    expect read_file("grant") == grant and filtered == not_replaced("grant")
-    other = run_command("appeal -o grant")
-    expect read_file("grant") == grant and other == not_replaced("grant")
-    expect run_command("grant -o g.svg") == CommandResult { exit_code: 1, stderr: grant_summary }
-  })
-}
-
-type Source = named | standard_input | filtered
-
-// What -o may name. `lookalike` is as long as the provision, and `longer` begins with it.
-table Target        | is_replaced: Bool {
-  the_provision     | false
-  missing           | true
-  empty             | true
-  old_picture       | true
-  start_of_picture  | true
-  lookalike         | false
-  longer            | false
-  another_provision | false
-  almost_a_picture  | false
-  not_text          | false
-}
-
-test "-o only saves over a picture or an empty file, however the provision arrived" (
-  seed: u64,
-  source: Source,
-  target: Target,
-) with scenarios {
-  text = drafter.any_provision(5, seed).text
-  with_tool(() => {
-    printed = run_command("", input: text)
-    write_file("p", text)
-    match target {
-      :the_provision | :missing => {}
-      :empty => write_file("out", "")
-      :old_picture => write_file("out", printed.stdout + "\n")
-      :start_of_picture => write_file("out", "<svg")
-      :lookalike => write_file("out", text[..text.size - 1] + ".")
-      :longer => write_file("out", text + ".")
-      :another_provision => write_file("out", "# <svg\n{drafter.any_provision(3, seed).text}")
-      :almost_a_picture => write_file("out", sim.one_of([
-        "<sv",
-        "\n",
-        " <svg>",
-        "<SVG>",
-        "\u{feff}<svg>",
-        "<?xml?><svg>",
-      ]))
-      :not_text => write_file("out", [u8(0xff), 0, 0xe9, 0, 0])
-    }
-
-    out = if target == :the_provision { "p" } else { "out" }
-    before = read_file_bytes(out)
-    result = match source {
-      :named => run_command("p -o {out}")
-      :standard_input => run_command("-o {out}", input: text)
-      :filtered => run_command("-o {out}", input: "\u{feff}{text}")
-    }
-
-    expect read_file("p") == text
-    if target.is_replaced {
-      expect result == CommandResult { ..printed, stdout: "" }
-      expect read_file("out") == printed.stdout
-    } else {
-      expect read_file_bytes(out) == before
-      expect result
-        == if target == :the_provision and source != :filtered {
-          refused("the picture would replace the provision")
-        } else {
-          not_replaced(out)
-        }
+    expect run_command("-o p.svg", input: lines.join("\r\n") + "\r\n") == CommandResult {
+      stderr: "The versions are equivalent: all 8 combinations of 3 conditions give the same result.\n",
     }
   })
 }
 
-test "input that can't be used exits with 2" with scenarios {
+test "both headings may be indented" with scenarios {
   with_tool(() => {
-    write_file("latin1", [u8(0xe9)])
-    expect run_command("latin1") == refused("the provision isn't UTF-8 text")
-    expect run_command("x") == refused("\"x\": no such file or folder")
-    expect run_command("", input: "## A\né [a: x")
-      == refused("line 2, column 3: this condition has no closing ]")
+    text = "  ## English\n  [resident: lives in building\n  #3]\n"
+      + " \t## Français\n  [resident: habite l’immeuble 3]\n"
+    expect run_command("-o p.svg", input: text) == CommandResult {
+      stderr: "The versions are equivalent: all 2 combinations of 1 condition give the same result.\n",
+    }
   })
 }
+
+test "a label is the same however its accents were typed" with scenarios {
+  with_tool(() => {
+    text = bilingual(
+      "\{all: [\u{e2}g\u{e9}: is 65] and [resident: lives here]}",
+      "\{all: [resident: réside ici] et [a\u{302}ge\u{301}: a 65 ans]}",
+    )
+    expect answer_to(text).cases().is_empty()
+    expect (read_file("p.svg") else "").contains("all 4 combinations of 2 conditions")
+  })
+}
+
+test "wording may have colons, and may touch its label's colon if it has none" with scenarios {
+  with_tool(() => {
+    text = bilingual(
+      `{all:[3.1:is filed] [late: 17:00 or later: see the schedule]}`,
+      "\{all: [late\u{a0}:\u{a0}à 17:00 ou après] [3.1:est déposé]}",
+    )
+    expect answer_to(text).cases().is_empty()
+    expect (read_file("p.svg") else "").contains("all 4 combinations of 2 conditions")
+  })
+}
+
+test "those brackets are words if they're escaped, or don't look like markup" with scenarios {
+  with_tool(() => {
+    text = """
+      # 津貼條例［1990］
+      ## English
+      \{all: [resident: lives here] and [senior: is 65]}
+      ## 中文
+      \{all: (a) [resident: 居於本地]；(b)【已廢除】；(c) \\【注：已廢除】；及 (d) [senior: 年滿65歲\\［注：按周歲計\\］]}
+      """
+    result = run_command("", input: text)
+    expect result.exit_code == 0 and result.stderr.contains("all 4 combinations of 2 conditions")
+    page = viewer.view(result.stdout).page
+    expect page.lines("title") == ["津貼條例［1990］"]
+    expect page.lines("prose").join("").contains("(b)【已廢除】；(c) 【注：已廢除】；")
+    expect page.lines("wording").join("").contains("年滿65歲［注：按周歲計］")
+  })
+}
+
+// --- Which cases are given ---
 
 test "a condition that the thick lines never reach gives no second case" with scenarios {
   with_tool(() => {
@@ -276,6 +250,27 @@ test "a paragraph whose slip can't change the result gets no case" with scenario
   })
 }
 
+test "of two matches of lists that exclude each other, the one that begins first pairs off"
+    with scenarios {
+  with_tool(() => {
+    text = bilingual(
+      `{all: {any: [citizen: a citizen] or [resident: a resident]} who is `
+        + `{any: [student: a student], [senior: a senior] or [veteran: a veteran]}}`,
+      `{any: [pupil: un élève], [senior: un aîné] ou {all: [veteran: un ancien combattant] `
+        + `{any: [wounded: blessé] ou [retired: retraité]}}}`,
+    )
+    expect answer_to(text).cases() == [
+      "This case passes English but fails Français. Holds: citizen, veteran. Doesn't hold: resident, student, senior, pupil, wounded, retired.",
+      "This case passes English but fails Français. Holds: resident, veteran. Doesn't hold: citizen, student, senior, pupil, wounded, retired.",
+      "This case passes English but fails Français. Holds: citizen, student, wounded. Doesn't hold: resident, senior, veteran, pupil, retired.",
+      "This case passes Français but fails English. Holds: senior. Doesn't hold: citizen, resident, student, veteran, pupil, wounded, retired.",
+      "This case passes Français but fails English. Holds: pupil. Doesn't hold: citizen, resident, student, senior, veteran, wounded, retired.",
+      "This case passes Français but fails English. Holds: veteran, wounded. Doesn't hold: citizen, resident, student, senior, pupil, retired.",
+      "This case passes Français but fails English. Holds: veteran, retired. Doesn't hold: citizen, resident, student, senior, pupil, wounded.",
+    ]
+  })
+}
+
 const not_drawn: Str = "which isn't drawn because its thick lines would repeat another's"
 
 test "a slip that the thick lines never reach is given in words" with scenarios {
@@ -310,6 +305,23 @@ test "so is a slip that settles both versions, on another list's thick lines" wi
   })
 }
 
+test "a case in words is the same in the picture as in the findings" with scenarios {
+  with_tool(() => {
+    text = bilingual(
+      `{all: unless {not: [exempt: is exempt]}, {all: [resident: lives here] and [student: studies]}}`,
+      `{all: [exempt: est exempté], {all: {all: [resident: réside ici] et [adult: est majeur]} et `
+        + `{all: [student: étudie] et [fulltime: à temps plein]}} et [applied: a fait une demande]}`,
+    )
+    Answer { exit_code, findings } = answer_to(text)
+
+    slip = "A slip in student, fulltime also gives a case that passes English but fails Français, {not_drawn}"
+    facts = "Holds: resident, student, adult. Doesn't hold: exempt, fulltime, applied."
+    expect exit_code == 1 and findings.last() == "{slip}. {facts}"
+    page = saved_page()
+    expect page.lines("undrawn").join(" ") == slip and page.lines("facts").last() == facts
+  })
+}
+
 test "slips in two lists share a case that's the only one for both" with scenarios {
   with_tool(() => {
     text = bilingual(
@@ -324,126 +336,7 @@ test "slips in two lists share a case that's the only one for both" with scenari
   })
 }
 
-test "labels that differ only in case are refused" with scenarios {
-  with_tool(() => {
-    in_one_version = """
-      ## English
-      \{all: (a) [a: lives here] and (A) [A: is 65]}
-      ## Français
-      \{any: a) [a: réside ici] ou (A) [A: a 65 ans]}
-      """
-    expect refusal_of(in_one_version)
-      == `line 2, column 36: the labels "a" and "A" differ only in case. `
-        + "Spell them alike if they're one condition, or rename one"
-
-    one_in_each = """
-      ## English
-      \{all: [Senior: is 65] and [resident: lives here]}
-      ## Français
-      \{all: [resident: réside ici] et
-      [senior: a 65 ans]}
-      """
-    expect refusal_of(one_in_each).starts_with(`line 5, column 2: the labels "Senior" and "senior"`)
-    expect refusal_of("## A\n[Maße: x]\n## B\n[\n  Masse: x]")
-      .starts_with(`line 5, column 3: the labels "Maße" and "Masse"`)
-  })
-}
-
-test "a label with a colon is refused" with scenarios {
-  with_tool(() => {
-    finnish = """
-      ## Suomi
-      \{all: [3:1: asuu Suomessa] ja [3:2: on täyttänyt 65 vuotta]}
-      ## Svenska
-      \{any: [3:1: bor i Finland] eller [3:2: har fyllt 65 år]}
-      """
-    expect refusal_of(finnish)
-      == "line 2, column 7: a label can't have a colon. "
-        + "If the second colon is part of the wording, put a space after the first"
-  })
-}
-
-test "wording may have colons, and may touch its label's colon if it has none" with scenarios {
-  with_tool(() => {
-    text = bilingual(
-      `{all:[3.1:is filed] [late: 17:00 or later: see the schedule]}`,
-      "\{all: [late\u{a0}:\u{a0}à 17:00 ou après] [3.1:est déposé]}",
-    )
-    expect answer_to(text).cases().is_empty()
-    expect (read_file("p.svg") else "").contains("all 4 combinations of 2 conditions")
-  })
-}
-
-test "a name that could turn a case's heading around is refused" with scenarios {
-  with_tool(() => {
-    text = "## עברית\n\{all: [adult: בגיר] [resident: תושב]}\n## \u{202b}العربية\n[adult: بالغ]\n"
-    expect refusal_of(text)
-      == "line 3, column 4: a version's name can't have the invisible character U+202B, "
-        + "which could reverse the words around the name"
-  })
-}
-
-test "both headings may be indented" with scenarios {
-  with_tool(() => {
-    text = "  ## English\n  [resident: lives in building\n  #3]\n"
-      + " \t## Français\n  [resident: habite l’immeuble 3]\n"
-    expect run_command("-o p.svg", input: text) == CommandResult {
-      stderr: "The versions are equivalent: all 2 combinations of 1 condition give the same result.\n",
-    }
-  })
-}
-
-test "a label is the same however its accents were typed" with scenarios {
-  with_tool(() => {
-    text = bilingual(
-      "\{all: [\u{e2}g\u{e9}: is 65] and [resident: lives here]}",
-      "\{all: [resident: réside ici] et [a\u{302}ge\u{301}: a 65 ans]}",
-    )
-    expect answer_to(text).cases().is_empty()
-    expect (read_file("p.svg") else "").contains("all 4 combinations of 2 conditions")
-  })
-}
-
-test "markup that's typed with a Chinese keyboard's brackets is refused" with scenarios {
-  with_tool(() => {
-    exception = """
-      ## English
-      \{all: [resident: lives here] and [jailed: is in prison]}
-      ## 中文
-      \{all: [resident: 居於本地]，\u{ff5b}not: [jailed: 正在服刑]\u{ff5d}者除外}
-      """
-    expect refusal_of(exception)
-      == "line 4, column 24: markup can't be typed with \u{ff5b}. "
-        + `Type [ ] for a condition or { } for a group, with : for the colon. `
-        + "For the bracket itself, type \\\u{ff5b}"
-
-    english = "## English\n[resident: lives here]\n"
-    expect refusal_of(english + "## 中文\n\{all: [resident: 居於本地]\n及【 senior ：年滿65歲】}\n")
-      .starts_with("line 5, column 2: markup can't be typed with 【.")
-    expect refusal_of(english + "## 中文\n[resident: 居於本地［senior：年滿65歲］]\n")
-      .starts_with("line 4, column 16: markup can't be typed with ［.")
-    expect refusal_of(english + "## 中文 [senior：年滿65歲]\n[resident: 居於本地]\n")
-      == "line 3, column 7: a condition or a group can't be marked in a heading"
-  })
-}
-
-test "those brackets are words if they're escaped, or don't look like markup" with scenarios {
-  with_tool(() => {
-    text = """
-      # 津貼條例［1990］
-      ## English
-      \{all: [resident: lives here] and [senior: is 65]}
-      ## 中文
-      \{all: (a) [resident: 居於本地]；(b)【已廢除】；(c) \\【注：已廢除】；及 (d) [senior: 年滿65歲\\［注：按周歲計\\］]}
-      """
-    result = run_command("", input: text)
-    expect result.exit_code == 0 and result.stderr.contains("all 4 combinations of 2 conditions")
-    page = viewer.view(result.stdout).page
-    expect page.lines("title") == ["津貼條例［1990］"]
-    expect page.lines("prose").join("").contains("(b)【已廢除】；(c) 【注：已廢除】；")
-    expect page.lines("wording").join("").contains("年滿65歲［注：按周歲計］")
-  })
-}
+// --- Given lines ---
 
 const en_bands: Str = `{any: [over70: is 70], or {all: [over65: is 65] and [lowincome: is poor]}}`
 
@@ -608,21 +501,7 @@ test "that warning comes with any verdict, but only if there are Given lines" wi
   })
 }
 
-test "Given lines that can't be used are refused" with scenarios {
-  with_tool(() => {
-    contradiction = """
-      # Allowance
-      Given: over70 implies over65
-      Given: at most one of over65, over70
-      Given: over65 implies over70
-      """
-    versions = "\n## English\n{en_bands}\n## Français\n{fr_bands}\n"
-    expect refusal_of(contradiction + versions)
-      == `line 3, column 1: with those above it, this Given line leaves "over70" unable to hold`
-    expect refusal_of("Given: over70 implies over60" + versions)
-      == `line 1, column 1: neither version marks the label "over60"`
-  })
-}
+// --- The drafter's own case ---
 
 test "the drafter's case comes before those that are found" with scenarios {
   with_tool(() => {
@@ -671,6 +550,24 @@ test "the drafter's case comes after the warnings, with its labels as they were 
   })
 }
 
+test "a case that gives way to the drafter's in the picture is still in the findings"
+    with scenarios {
+  with_tool(() => {
+    expect answer_to(tenancy, "--case 'arrears,damage,winter'") == Answer {
+      exit_code: 1,
+      findings: [
+        "The versions differ.",
+        "Your case passes Français but fails English. Holds: arrears, damage, winter. Doesn't hold: sublet.",
+        "This case passes Français but fails English. Holds: arrears, winter. Doesn't hold: damage, sublet.",
+      ],
+    }
+
+    page = saved_page()
+    expect page.lines("case") == ["Your case passes Français but fails English"]
+    expect page.lines("undrawn")[0].starts_with("This case passes Français but fails English, and")
+  })
+}
+
 test "versions that agree still exit with 0, whatever they give the drafter's case" with scenarios {
   with_tool(() => {
     reordered = """
@@ -705,6 +602,114 @@ test "the drafter's case may begin with a dash, as a label may" with scenarios {
   })
 }
 
+// --- Refusing a provision or a case ---
+
+test "input that can't be used exits with 2" with scenarios {
+  with_tool(() => {
+    write_file("latin1", [u8(0xe9)])
+    expect run_command("latin1") == refused("the provision isn't UTF-8 text")
+    expect run_command("x") == refused("\"x\": no such file or folder")
+    expect run_command("", input: "## A\né [a: x")
+      == refused("line 2, column 3: this condition has no closing ]")
+  })
+}
+
+test "labels that differ only in case are refused" with scenarios {
+  with_tool(() => {
+    in_one_version = """
+      ## English
+      \{all: (a) [a: lives here] and (A) [A: is 65]}
+      ## Français
+      \{any: a) [a: réside ici] ou (A) [A: a 65 ans]}
+      """
+    expect refusal_of(in_one_version)
+      == `line 2, column 36: the labels "a" and "A" differ only in case. `
+        + "Spell them alike if they're one condition, or rename one"
+
+    one_in_each = """
+      ## English
+      \{all: [Senior: is 65] and [resident: lives here]}
+      ## Français
+      \{all: [resident: réside ici] et
+      [senior: a 65 ans]}
+      """
+    expect refusal_of(one_in_each).starts_with(`line 5, column 2: the labels "Senior" and "senior"`)
+    expect refusal_of("## A\n[Maße: x]\n## B\n[\n  Masse: x]")
+      .starts_with(`line 5, column 3: the labels "Maße" and "Masse"`)
+  })
+}
+
+test "a label with a colon is refused" with scenarios {
+  with_tool(() => {
+    finnish = """
+      ## Suomi
+      \{all: [3:1: asuu Suomessa] ja [3:2: on täyttänyt 65 vuotta]}
+      ## Svenska
+      \{any: [3:1: bor i Finland] eller [3:2: har fyllt 65 år]}
+      """
+    expect refusal_of(finnish)
+      == "line 2, column 7: a label can't have a colon. "
+        + "If the second colon is part of the wording, put a space after the first"
+  })
+}
+
+test "a 21st label is refused, though it's the second version's" with scenarios {
+  with_tool(() => {
+    twenty = List.filled_by(20, at => "[c{at + 1}: item {at + 1}]").join(" ")
+    french = "\{any: [c1: article 1] ou\n[c21: article 21]}"
+    expect refusal_of("## English\n\{any: {twenty}}\n## Français\n{french}\n")
+      == "line 5, column 1: the limit is 20 different labels, and this is one more"
+  })
+}
+
+test "a name that could turn a case's heading around is refused" with scenarios {
+  with_tool(() => {
+    text = "## עברית\n\{all: [adult: בגיר] [resident: תושב]}\n## \u{202b}العربية\n[adult: بالغ]\n"
+    expect refusal_of(text)
+      == "line 3, column 4: a version's name can't have the invisible character U+202B, "
+        + "which could reverse the words around the name"
+  })
+}
+
+test "markup that's typed with a Chinese keyboard's brackets is refused" with scenarios {
+  with_tool(() => {
+    exception = """
+      ## English
+      \{all: [resident: lives here] and [jailed: is in prison]}
+      ## 中文
+      \{all: [resident: 居於本地]，\u{ff5b}not: [jailed: 正在服刑]\u{ff5d}者除外}
+      """
+    expect refusal_of(exception)
+      == "line 4, column 24: markup can't be typed with \u{ff5b}. "
+        + `Type [ ] for a condition or { } for a group, with : for the colon. `
+        + "For the bracket itself, type \\\u{ff5b}"
+
+    english = "## English\n[resident: lives here]\n"
+    expect refusal_of(english + "## 中文\n\{all: [resident: 居於本地]\n及【 senior ：年滿65歲】}\n")
+      .starts_with("line 5, column 2: markup can't be typed with 【.")
+    expect refusal_of(english + "## 中文\n[resident: 居於本地［senior：年滿65歲］]\n")
+      .starts_with("line 4, column 16: markup can't be typed with ［.")
+    expect refusal_of(english + "## 中文 [senior：年滿65歲]\n[resident: 居於本地]\n")
+      == "line 3, column 7: a condition or a group can't be marked in a heading"
+  })
+}
+
+test "Given lines that can't be used are refused" with scenarios {
+  with_tool(() => {
+    contradiction = """
+      # Allowance
+      Given: over70 implies over65
+      Given: at most one of over65, over70
+      Given: over65 implies over70
+      """
+    versions = "\n## English\n{en_bands}\n## Français\n{fr_bands}\n"
+    expect refusal_of(contradiction + versions)
+      == `line 3, column 1: with those above it, this Given line leaves "over70" unable to hold`
+    expect refusal_of("Given: over70 implies over60" + versions)
+      == `line 1, column 1: neither version marks the label "over60"`
+  })
+}
+
 test "a case that can't be used exits with 2, and gives no picture" with scenarios {
   with_tool(() => {
     out = each("", "-o p.svg")
@@ -726,96 +731,33 @@ test "a case that can't be used exits with 2, and gives no picture" with scenari
   })
 }
 
-test "the help explains --case, and only -o may be repeated" with scenarios {
+test "a mistake in the provision is reported before one in --case or -o" with scenarios {
   with_tool(() => {
-    help = run_command("--help")
-    expect help.exit_code == 0 and help.stderr == ""
-    expect help.stdout.lines().has(
-      `  --case LABELS  try a case of your own, in which just these hold, as in damage,winter ("" for none)`
-    )
-
-    expect run_command("appeal -o a.svg -o b.svg --case ''").exit_code == 0
-    expect read_file("a.svg") is none and read_file("b.svg") is not none
+    text = "Given: adult implies over16\n## English\n[adult: is an adult]\n"
+      + "## Français\n[adult: est majeur\n"
+    write_file("p.txt", text)
+    write_file("notes.txt", "Check section 4.\n")
+    expect run_command("p.txt --case minor -o notes.txt")
+      == refused("line 5, column 1: this condition has no closing ]")
+    expect read_file("p.txt") == text and read_file("notes.txt") == "Check section 4.\n"
   })
 }
 
-test "a case in words is the same in the picture as in the findings" with scenarios {
-  with_tool(() => {
-    text = bilingual(
-      `{all: unless {not: [exempt: is exempt]}, {all: [resident: lives here] and [student: studies]}}`,
-      `{all: [exempt: est exempté], {all: {all: [resident: réside ici] et [adult: est majeur]} et `
-        + `{all: [student: étudie] et [fulltime: à temps plein]}} et [applied: a fait une demande]}`,
-    )
-    Answer { exit_code, findings } = answer_to(text)
+// --- Refusing to replace a file ---
 
-    slip = "A slip in student, fulltime also gives a case that passes English but fails Français, {not_drawn}"
-    facts = "Holds: resident, student, adult. Doesn't hold: exempt, fulltime, applied."
-    expect exit_code == 1 and findings.last() == "{slip}. {facts}"
-    page = saved_page()
-    expect page.lines("undrawn").join(" ") == slip and page.lines("facts").last() == facts
+test "a run that's refused replaces no file" with scenarios {
+  with_tool(() => {
+    expect run_command("grant -o ./grant") == refused("the picture would replace the provision")
+    expect run_command("-o grant", input: "no markup").exit_code == 2
+    expect read_file("grant") == grant
   })
 }
 
-test "a case that gives way to the drafter's in the picture is still in the findings"
-    with scenarios {
+test "a provision on standard input isn't replaced by its picture" with scenarios {
   with_tool(() => {
-    expect answer_to(tenancy, "--case 'arrears,damage,winter'") == Answer {
-      exit_code: 1,
-      findings: [
-        "The versions differ.",
-        "Your case passes Français but fails English. Holds: arrears, damage, winter. Doesn't hold: sublet.",
-        "This case passes Français but fails English. Holds: arrears, winter. Doesn't hold: damage, sublet.",
-      ],
-    }
-
-    page = saved_page()
-    expect page.lines("case") == ["Your case passes Français but fails English"]
-    expect page.lines("undrawn")[0].starts_with("This case passes Français but fails English, and")
-  })
-}
-
-test "of two matches of lists that exclude each other, the one that begins first pairs off"
-    with scenarios {
-  with_tool(() => {
-    text = bilingual(
-      `{all: {any: [citizen: a citizen] or [resident: a resident]} who is `
-        + `{any: [student: a student], [senior: a senior] or [veteran: a veteran]}}`,
-      `{any: [pupil: un élève], [senior: un aîné] ou {all: [veteran: un ancien combattant] `
-        + `{any: [wounded: blessé] ou [retired: retraité]}}}`,
-    )
-    expect answer_to(text).cases() == [
-      "This case passes English but fails Français. Holds: citizen, veteran. Doesn't hold: resident, student, senior, pupil, wounded, retired.",
-      "This case passes English but fails Français. Holds: resident, veteran. Doesn't hold: citizen, student, senior, pupil, wounded, retired.",
-      "This case passes English but fails Français. Holds: citizen, student, wounded. Doesn't hold: resident, senior, veteran, pupil, retired.",
-      "This case passes Français but fails English. Holds: senior. Doesn't hold: citizen, resident, student, veteran, pupil, wounded, retired.",
-      "This case passes Français but fails English. Holds: pupil. Doesn't hold: citizen, resident, student, senior, veteran, wounded, retired.",
-      "This case passes Français but fails English. Holds: veteran, wounded. Doesn't hold: citizen, resident, student, senior, pupil, retired.",
-      "This case passes Français but fails English. Holds: veteran, retired. Doesn't hold: citizen, resident, student, senior, pupil, wounded.",
-    ]
-  })
-}
-
-test "a provision may have a byte order mark and CR LF" with scenarios {
-  with_tool(() => {
-    lines = [
-      "\u{feff}## English",
-      `{all: [late: A late appeal] is heard unless {not: {all: [notified: notice was given] and [able: the appellant could act]}}}.`,
-      "## Français",
-      `{all: [late: L’appel tardif] est entendu si {any: l’appelant ne {not: [able: pouvait agir]} ou n’a pas {not: [notified: été avisé]}}}.`,
-    ]
-
-    expect run_command("-o p.svg", input: lines.join("\r\n") + "\r\n") == CommandResult {
-      stderr: "The versions are equivalent: all 8 combinations of 3 conditions give the same result.\n",
-    }
-  })
-}
-
-test "a 21st label is refused, though it's the second version's" with scenarios {
-  with_tool(() => {
-    twenty = List.filled_by(20, at => "[c{at + 1}: item {at + 1}]").join(" ")
-    french = "\{any: [c1: article 1] ou\n[c21: article 21]}"
-    expect refusal_of("## English\n\{any: {twenty}}\n## Français\n{french}\n")
-      == "line 5, column 1: the limit is 20 different labels, and this is one more"
+    result = run_command("-o grant", input: grant)
+    expect read_file("grant") == grant
+    expect result == refused("the picture would replace the provision")
   })
 }
 
@@ -828,14 +770,86 @@ test "-o that names the provision is refused before any mistake in it" with scen
   })
 }
 
-test "a mistake in the provision is reported before one in --case or -o" with scenarios {
+fn not_replaced(name: Str) -> CommandResult {
+  refused(
+    "\"{name}\" wasn't replaced, since -o only replaces a file that's empty or begins with <svg"
+  )
+}
+
+test "nor is one that's piped through a filter, or another provision" with scenarios {
   with_tool(() => {
-    text = "Given: adult implies over16\n## English\n[adult: is an adult]\n"
-      + "## Français\n[adult: est majeur\n"
-    write_file("p.txt", text)
-    write_file("notes.txt", "Check section 4.\n")
-    expect run_command("p.txt --case minor -o notes.txt")
-      == refused("line 5, column 1: this condition has no closing ]")
-    expect read_file("p.txt") == text and read_file("notes.txt") == "Check section 4.\n"
+    filtered = run_command("-o grant", input: grant.replace("\n", "\r\n"))
+    expect read_file("grant") == grant and filtered == not_replaced("grant")
+    other = run_command("appeal -o grant")
+    expect read_file("grant") == grant and other == not_replaced("grant")
+    expect run_command("grant -o g.svg") == CommandResult { exit_code: 1, stderr: grant_summary }
+  })
+}
+
+type Source = named | standard_input | filtered
+
+// What -o may name. `lookalike` is as long as the provision, and `longer` begins with it.
+table Target        | is_replaced: Bool {
+  the_provision     | false
+  missing           | true
+  empty             | true
+  old_picture       | true
+  start_of_picture  | true
+  lookalike         | false
+  longer            | false
+  another_provision | false
+  almost_a_picture  | false
+  not_text          | false
+}
+
+test "-o only saves over a picture or an empty file, however the provision arrived" (
+  seed: u64,
+  source: Source,
+  target: Target,
+) with scenarios {
+  text = drafter.any_provision(5, seed).text
+  with_tool(() => {
+    printed = run_command("", input: text)
+    write_file("p", text)
+    match target {
+      :the_provision | :missing => {}
+      :empty => write_file("out", "")
+      :old_picture => write_file("out", printed.stdout + "\n")
+      :start_of_picture => write_file("out", "<svg")
+      :lookalike => write_file("out", text[..text.size - 1] + ".")
+      :longer => write_file("out", text + ".")
+      :another_provision => write_file("out", "# <svg\n{drafter.any_provision(3, seed).text}")
+      :almost_a_picture => write_file("out", sim.one_of([
+        "<sv",
+        "\n",
+        " <svg>",
+        "<SVG>",
+        "\u{feff}<svg>",
+        "<?xml?><svg>",
+      ]))
+      :not_text => write_file("out", [u8(0xff), 0, 0xe9, 0, 0])
+    }
+
+    out = if target == :the_provision { "p" } else { "out" }
+    before = read_file_bytes(out)
+    result = match source {
+      :named => run_command("p -o {out}")
+      :standard_input => run_command("-o {out}", input: text)
+      :filtered => run_command("-o {out}", input: "\u{feff}{text}")
+    }
+
+    expect read_file("p") == text
+    if target.is_replaced {
+      expect result == CommandResult { ..printed, stdout: "" }
+      expect read_file("out") == printed.stdout
+    } else {
+      expect read_file_bytes(out) == before
+      expect result
+        == if target == :the_provision and source != :filtered {
+          refused("the picture would replace the provision")
+        } else {
+          not_replaced(out)
+        }
+    }
   })
 }

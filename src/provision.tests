@@ -13,6 +13,8 @@ fn refusal(text: Str) -> Text {
   "accepted"
 }
 
+// --- Markup ---
+
 test "a provision with every part of the format" {
   text = """
     \u{feff}# Grant  #4
@@ -52,6 +54,17 @@ test "a line with only markup on it doesn't start a paragraph" {
   expect parse(text).first.paragraphs == ["Paid if old or ill this year.", "So it is."]
 }
 
+test "a rule reads back as it was written" (sketch: Sketch) {
+  // The first version numbers the labels in order.
+  text = "## A\n\{all: [c0: x] [c1: x] [c2: x] [c3: x] [c4: x]}\n## B\n{sketch.markup()}"
+  expect parse(text).second.rule == sketch.rule()
+}
+
+test "a provision reads back through escapes and odd spacing" (labels: UpToLimit, seed: u64) {
+  typed = drafter.any_provision(labels, seed)
+  expect parse(typed.text) == typed.meant
+}
+
 test "unclear markup is refused, with its place" {
   for (body, message) in [
     ("just words", "1:1 this version has no marked conditions"),
@@ -76,31 +89,44 @@ test "unclear markup is refused, with its place" {
   }
 }
 
-test "an exception that's marked on the heading's line is refused" {
-  text = """
-    ## English Unless \{not: [paid: already paid]},
-    [resident: residents] qualify.
-    ## Français
-    Les [resident: résidents] sont admissibles.
-    """
-  expect refusal(text) == "1:19 a condition or a group can't be marked in a heading"
+table Mistake   | text: Str {
+  stray_bracket | "]"
+  bad_escape    | `\x`
+  control       | "\u{7}"
+  no_label      | "[is old]"
+  no_wording    | "[Ou: ]"
+  unknown_group | `{and: [Ou: x]}`
+  empty_group   | `{any: or}`
 }
 
-test "a heading may have brackets that aren't markup" {
-  provision = parse("# Act [1990]: grants\n## A \{draft} [\nNote: [a: x]\n## B\n[a: x]")
-  expect provision.title == "Act [1990]: grants" and provision.first.name == "A \{draft} ["
+test "a mistake is refused with its line" (labels: UpToLimit, seed: u64, mistake: Mistake) {
+  typed = drafter.any_provision(labels, seed)
+  openings = typed.marks.filter(at => typed.text[at] is '[' | '{')
+  at = openings[Sim.below(openings.size)]
+  line = 1 + typed.text[..at].count("\n")
+  expect refusal(typed.text[..at] + mistake.text + typed.text[at..]).starts_with("{line}:")
 }
 
-test "so may wide ones, and a heading has no escapes" {
-  provision = parse("# 條例【1990】：「注：」\n## A ［draft］ 【\nNote: [a: x]\n## B\n[a: x]")
-  expect provision.title == "條例【1990】：「注：」" and provision.first.name == "A ［draft］ 【"
-  expect refusal("# \\【注：已廢除】\n" + with_first("[a: x]"))
-    == "1:4 a condition or a group can't be marked in a heading"
+test "if any one bracket or brace is left out, it's refused" (labels: UpToLimit, seed: u64) {
+  typed = drafter.any_provision(labels, seed)
+  at = typed.marks[Sim.below(typed.marks.size)]
+  expect refusal(typed.text[..at] + typed.text[at + 1..]) != "accepted"
 }
 
-test "a backslash only escapes the bracket that's right after it" {
-  expect refusal(with_first(`[a: \\【b：x】]`)).starts_with("2:7 markup can't be typed with 【.")
-  expect refusal(with_first(`[a: \【【b：x】】]`)).starts_with("2:7 markup can't be typed with 【.")
+fn count_conditions(provision: Provision) -> Int {
+  [provision.first, provision.second].sum(version => pathway.of_rule(version.rule).gates().size)
+}
+
+test "wherever a condition is marked, it's either counted or refused" (seed: u64, is_not: Bool) {
+  typed = drafter.any_provision(2, seed)
+  text = "\n# Act [1990]: grants\n\n{typed.text}"
+  added = if is_not { `{not: [new: x]}` } else { "[new: x]" }
+  for (at, _) in unicode.char_indices(text + " ") {
+    marked = text[..at] + added + text[at..]
+    if refusal(marked) == "accepted" {
+      expect count_conditions(parse(marked)) == count_conditions(typed.meant) + 1
+    }
+  }
 }
 
 test "wording or a heading that's only spaces is refused, whatever kind they are" {
@@ -109,52 +135,12 @@ test "wording or a heading that's only spaces is refused, whatever kind they are
   expect refusal("## {space}\n[a: x]\n## B\n[a: x]") == "1:4 this heading is empty"
 }
 
-test "there have to be two versions, with different names" {
-  no_heading = "expected a heading such as \"## English\" for each of two versions"
-  expect refusal("") == "1:1 {no_heading}"
-  expect refusal("## A\n[a: x]\n") == "3:1 {no_heading}"
-  expect refusal("## \n[a: x]\n") == "1:4 this heading is empty"
-  expect refusal("## A\n[a: x]\n## a\n[a: x]") == "3:1 the two versions need different names"
-  expect refusal(with_first("[a: x]") + "\n## C\n[a: x]")
-    == "5:1 a provision has just two versions, so nothing can follow the second"
+test "the limit on nesting" {
+  expect refusal(with_first("\{not:".repeat(100) + "[a: x]" + "}".repeat(100))) == "accepted"
+  expect refusal(with_first("\{not:".repeat(101))) == "2:501 groups can only be nested 100 deep"
 }
 
-// Unicode's explicit embeddings, overrides and isolates, and the two characters that close them.
-const steering: List<Text> = [
-  "202A", "202B", "202C", "202D", "202E", "2066", "2067", "2068", "2069",
-]
-
-// Every invisible formatting character, and the spaces and punctuation that lie among them.
-fn invisible_chars() -> List<Char> {
-  List
-    .filled_by(0x10000, code => Char.of(u32(code)))
-    .filter_map(char => char)
-    .filter(char => unicode.category(char) is :format or char is '\u{2000}'..='\u{206f}')
-}
-
-test "no character in a name can steer the words around it, and any other is kept" {
-  (before, after) = each(("", "عربي"), ("ع", "ربي"), ("عربي", ""), ("", "عربي\u{202c}\u{2069}"))
-  for char in invisible_chars() {
-    name = "{before}{char}{after}"
-    codes = name.chars.map(one => Int(one).hex(4).upper_ascii())
-    in_first = "# T\n## {name}\n[a: x]\n## B\n[a: x]"
-    in_second = "# T\n## A\n[a: x]\n## {name}\n[a: x]"
-    if codes.find_where(code => steering.has(code)) is some(at) {
-      said = "{4 + at} a version's name can't have the invisible character U+{codes[at]},"
-      expect refusal(in_first).starts_with("2:{said}")
-      expect refusal(in_second).starts_with("4:{said}")
-    } else {
-      expect parse(in_first).first.name == name and parse(in_second).second.name == name
-    }
-  }
-}
-
-test "a title or wording may have any of them" {
-  for char in invisible_chars() {
-    provision = parse("# x{char}y\n" + with_first("{char}[a: x{char}y]"))
-    expect provision.title == "x{char}y" and provision.first.rule == condition(0, "x{char}y")
-  }
-}
+// --- Labels ---
 
 // Labels with the same `letters` differ at most in case, and those with the same `spelling` only in
 // how an accent was typed.
@@ -243,75 +229,11 @@ test "the limit on labels counts both versions" {
     == "4:1 the limit is 20 different labels, and this is one more"
 }
 
-test "the limit on nesting" {
-  expect refusal(with_first("\{not:".repeat(100) + "[a: x]" + "}".repeat(100))) == "accepted"
-  expect refusal(with_first("\{not:".repeat(101))) == "2:501 groups can only be nested 100 deep"
-}
+// --- Wide brackets ---
 
-test "a rule reads back as it was written" (sketch: Sketch) {
-  // The first version numbers the labels in order.
-  text = "## A\n\{all: [c0: x] [c1: x] [c2: x] [c3: x] [c4: x]}\n## B\n{sketch.markup()}"
-  expect parse(text).second.rule == sketch.rule()
-}
-
-test "a provision reads back through escapes and odd spacing" (labels: UpToLimit, seed: u64) {
-  typed = drafter.any_provision(labels, seed)
-  expect parse(typed.text) == typed.meant
-}
-
-type Blank = space | tab
-type Indent = List<Blank> where 1 <= it.size <= 4
-
-fn indentation(indent: Indent) -> Text {
-  indent.map(blank => if blank == :space { " " } else { "\t" }).join("")
-}
-
-// Leaves out a mistake's column, which an indent moves.
-fn reading(text: Str) -> Text {
-  provision = parse(text) catch e { return "{e.line} {e.message}" }
-  "{provision.first} {provision.second}"
-}
-
-test "wherever a heading is, it's read the same if it's indented" (seed: u64, indent: Indent) {
-  typed = drafter.any_provision(2, seed)
-  heading = "\n{indentation(indent)}## "
-  expect parse("\n{typed.text}".replace("\n## ", heading)) == typed.meant
-
-  // A third heading is a mistake, in a group or a condition as well as between them.
-  for (at, _) in unicode.char_indices(typed.text + " ") {
-    text = typed.text[..at] + "\n## C\n" + typed.text[at..]
-    expect reading(text.replace("\n## ", heading)) == reading(text)
-  }
-}
-
-test "any other indented # is a word" {
-  line = each("  # B", "\t#3", " ##B", " ##\tB", " ##", " ### B", ` \## B`, " - ## B", "\u{a0}## B")
-  words = single_spaced(line.replace(`\`, ""))
-  provision = parse(with_first("If\n{line}\n[a: x\n{line}\n] ## B"))
-  expect provision.first.rule == condition(0, "x {words}")
-  expect provision.first.paragraphs == ["If {words} x {words} ## B"]
-}
-
-test "if any one bracket or brace is left out, it's refused" (labels: UpToLimit, seed: u64) {
-  typed = drafter.any_provision(labels, seed)
-  at = typed.marks[Sim.below(typed.marks.size)]
-  expect refusal(typed.text[..at] + typed.text[at + 1..]) != "accepted"
-}
-
-fn count_conditions(provision: Provision) -> Int {
-  [provision.first, provision.second].sum(version => pathway.of_rule(version.rule).gates().size)
-}
-
-test "wherever a condition is marked, it's either counted or refused" (seed: u64, is_not: Bool) {
-  typed = drafter.any_provision(2, seed)
-  text = "\n# Act [1990]: grants\n\n{typed.text}"
-  added = if is_not { `{not: [new: x]}` } else { "[new: x]" }
-  for (at, _) in unicode.char_indices(text + " ") {
-    marked = text[..at] + added + text[at..]
-    if refusal(marked) == "accepted" {
-      expect count_conditions(parse(marked)) == count_conditions(typed.meant) + 1
-    }
-  }
+test "a backslash only escapes the bracket that's right after it" {
+  expect refusal(with_first(`[a: \\【b：x】]`)).starts_with("2:7 markup can't be typed with 【.")
+  expect refusal(with_first(`[a: \【【b：x】】]`)).starts_with("2:7 markup can't be typed with 【.")
 }
 
 table Brackets | opener: Str | closer: Str | is_wide: Bool {
@@ -362,23 +284,111 @@ test "wherever it's marked in wide brackets, it's refused with the bracket's lin
   for (line, said) in refusals_with(added, text) { expect said.starts_with("{line}:") }
 }
 
-table Mistake   | text: Str {
-  stray_bracket | "]"
-  bad_escape    | `\x`
-  control       | "\u{7}"
-  no_label      | "[is old]"
-  no_wording    | "[Ou: ]"
-  unknown_group | `{and: [Ou: x]}`
-  empty_group   | `{any: or}`
+// --- Titles and headings ---
+
+test "there have to be two versions, with different names" {
+  no_heading = "expected a heading such as \"## English\" for each of two versions"
+  expect refusal("") == "1:1 {no_heading}"
+  expect refusal("## A\n[a: x]\n") == "3:1 {no_heading}"
+  expect refusal("## \n[a: x]\n") == "1:4 this heading is empty"
+  expect refusal("## A\n[a: x]\n## a\n[a: x]") == "3:1 the two versions need different names"
+  expect refusal(with_first("[a: x]") + "\n## C\n[a: x]")
+    == "5:1 a provision has just two versions, so nothing can follow the second"
 }
 
-test "a mistake is refused with its line" (labels: UpToLimit, seed: u64, mistake: Mistake) {
-  typed = drafter.any_provision(labels, seed)
-  openings = typed.marks.filter(at => typed.text[at] is '[' | '{')
-  at = openings[Sim.below(openings.size)]
-  line = 1 + typed.text[..at].count("\n")
-  expect refusal(typed.text[..at] + mistake.text + typed.text[at..]).starts_with("{line}:")
+test "an exception that's marked on the heading's line is refused" {
+  text = """
+    ## English Unless \{not: [paid: already paid]},
+    [resident: residents] qualify.
+    ## Français
+    Les [resident: résidents] sont admissibles.
+    """
+  expect refusal(text) == "1:19 a condition or a group can't be marked in a heading"
 }
+
+test "a heading may have brackets that aren't markup" {
+  provision = parse("# Act [1990]: grants\n## A \{draft} [\nNote: [a: x]\n## B\n[a: x]")
+  expect provision.title == "Act [1990]: grants" and provision.first.name == "A \{draft} ["
+}
+
+test "so may wide ones, and a heading has no escapes" {
+  provision = parse("# 條例【1990】：「注：」\n## A ［draft］ 【\nNote: [a: x]\n## B\n[a: x]")
+  expect provision.title == "條例【1990】：「注：」" and provision.first.name == "A ［draft］ 【"
+  expect refusal("# \\【注：已廢除】\n" + with_first("[a: x]"))
+    == "1:4 a condition or a group can't be marked in a heading"
+}
+
+// Unicode's explicit embeddings, overrides and isolates, and the two characters that close them.
+const steering: List<Text> = [
+  "202A", "202B", "202C", "202D", "202E", "2066", "2067", "2068", "2069",
+]
+
+// Every invisible formatting character, and the spaces and punctuation that lie among them.
+fn invisible_chars() -> List<Char> {
+  List
+    .filled_by(0x10000, code => Char.of(u32(code)))
+    .filter_map(char => char)
+    .filter(char => unicode.category(char) is :format or char is '\u{2000}'..='\u{206f}')
+}
+
+test "no character in a name can steer the words around it, and any other is kept" {
+  (before, after) = each(("", "عربي"), ("ع", "ربي"), ("عربي", ""), ("", "عربي\u{202c}\u{2069}"))
+  for char in invisible_chars() {
+    name = "{before}{char}{after}"
+    codes = name.chars.map(one => Int(one).hex(4).upper_ascii())
+    in_first = "# T\n## {name}\n[a: x]\n## B\n[a: x]"
+    in_second = "# T\n## A\n[a: x]\n## {name}\n[a: x]"
+    if codes.find_where(code => steering.has(code)) is some(at) {
+      said = "{4 + at} a version's name can't have the invisible character U+{codes[at]},"
+      expect refusal(in_first).starts_with("2:{said}")
+      expect refusal(in_second).starts_with("4:{said}")
+    } else {
+      expect parse(in_first).first.name == name and parse(in_second).second.name == name
+    }
+  }
+}
+
+test "a title or wording may have any of them" {
+  for char in invisible_chars() {
+    provision = parse("# x{char}y\n" + with_first("{char}[a: x{char}y]"))
+    expect provision.title == "x{char}y" and provision.first.rule == condition(0, "x{char}y")
+  }
+}
+
+type Blank = space | tab
+type Indent = List<Blank> where 1 <= it.size <= 4
+
+fn indentation(indent: Indent) -> Text {
+  indent.map(blank => if blank == :space { " " } else { "\t" }).join("")
+}
+
+// Leaves out a mistake's column, which an indent moves.
+fn reading(text: Str) -> Text {
+  provision = parse(text) catch e { return "{e.line} {e.message}" }
+  "{provision.first} {provision.second}"
+}
+
+test "wherever a heading is, it's read the same if it's indented" (seed: u64, indent: Indent) {
+  typed = drafter.any_provision(2, seed)
+  heading = "\n{indentation(indent)}## "
+  expect parse("\n{typed.text}".replace("\n## ", heading)) == typed.meant
+
+  // A third heading is a mistake, in a group or a condition as well as between them.
+  for (at, _) in unicode.char_indices(typed.text + " ") {
+    text = typed.text[..at] + "\n## C\n" + typed.text[at..]
+    expect reading(text.replace("\n## ", heading)) == reading(text)
+  }
+}
+
+test "any other indented # is a word" {
+  line = each("  # B", "\t#3", " ##B", " ##\tB", " ##", " ### B", ` \## B`, " - ## B", "\u{a0}## B")
+  words = single_spaced(line.replace(`\`, ""))
+  provision = parse(with_first("If\n{line}\n[a: x\n{line}\n] ## B"))
+  expect provision.first.rule == condition(0, "x {words}")
+  expect provision.first.paragraphs == ["If {words} x {words} ## B"]
+}
+
+// --- Given lines ---
 
 // The Given lines begin on line 1. The labels a to d are numbered 0 to 3.
 fn with_givens(lines: Str, labels: Str = "a b c d") -> Text {
