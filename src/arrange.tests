@@ -66,7 +66,10 @@ test "versions that differ only in order are drawn alike" (sketch: Sketch, seed:
   expect first == second
 }
 
-test "so are those with many labels" (labels: UpToLimit, seed: u64) {
+test "versions with many labels that differ only in order are drawn alike" (
+  labels: UpToLimit,
+  seed: u64,
+) {
   var rng = random.new(seed)
   rule = drafter.any_rule(labels, edit rng)
   (first, second) = outlines(rule, shuffled(rule, edit rng))
@@ -188,7 +191,7 @@ test "if any arrangement has the labels that each marks once in one order, this 
   }
 }
 
-test "so it does with many labels, whatever others are repeated or missing" (
+test "many labels that each marks once are lined up, whatever others are repeated or missing" (
   count: UpToLimit,
   seed: u64,
 ) {

@@ -117,7 +117,7 @@ test "where everything pairs off, each pair gets its case, and there are no othe
 }
 
 // Near the limit a run takes seconds, so these sizes get only a few seeds.
-test "everything pairs off, with up to 20 labels" {
+test "where up to 20 labels all pair off, each pair gets its case and there are no others" {
   set_time_limit(120s)
   expect_just_the_pairs_cases(each(5..=max_labels / 2), u64(each(0..6)))
 }
@@ -161,7 +161,7 @@ test "each pair gets its case though what's around its list doesn't pair off" (s
   expect_cases_in_any_setting(8, seed)
 }
 
-test "what's around a list doesn't pair off, with up to 20 labels" {
+test "with up to 20 labels, each pair gets its case whatever is around its list" {
   set_time_limit(120s)
   expect_cases_in_any_setting(each(12, 16, max_labels), u64(each(0..6)))
 }

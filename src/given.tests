@@ -6,7 +6,7 @@ fn allowed(form: Form, labels: List<Label>) -> List<Facts> {
   combinations(3).filter(facts => Given { form, labels }.allows(facts))
 }
 
-test "what each form means" {
+test "each form of Given line allows just the combinations that it should" {
   expect allowed(:implies, [1, 0]) == [0b000, 0b001, 0b011, 0b100, 0b101, 0b111]
   expect allowed(:means_any, [0, 1, 2]) == [0b000, 0b011, 0b101, 0b111]
   expect allowed(:means_all, [0, 1, 2]) == [0b000, 0b010, 0b100, 0b111]

@@ -155,7 +155,7 @@ test "wording may have colons, and may touch its label's colon if it has none" w
   })
 }
 
-test "those brackets are words if they're escaped, or don't look like markup" with scenarios {
+test "wide brackets are words if they're escaped, or don't look like markup" with scenarios {
   with_tool(() => {
     text = """
       # 津貼條例［1990］
@@ -292,7 +292,7 @@ test "a slip that the thick lines never reach is given in words" with scenarios 
   })
 }
 
-test "so is a slip that settles both versions, on another list's thick lines" with scenarios {
+test "a slip that would repeat another list's thick lines is given in words" with scenarios {
   with_tool(() => {
     text = bilingual(
       `{all: {all: [a: a] [b: b]} {all: [c: c] [d: d]}}`,
@@ -359,7 +359,7 @@ test "versions that only differ in cases that aren't possible agree" with scenar
   })
 }
 
-test "the example in README.md" with scenarios {
+test "the old age allowance in README.md relies on its Given line" with scenarios {
   with_tool(() => {
     expect run_command("-o p.svg", input: allowance) == CommandResult {
       stderr: "The versions agree in all 6 possible combinations of 3 conditions, "
@@ -449,7 +449,7 @@ test "each paragraph gets its simplest possible case" with scenarios {
   })
 }
 
-test "a case that's given in words is possible too" with scenarios {
+test "a case that's given in words keeps the Given lines" with scenarios {
   with_tool(() => {
     text = bilingual(
       `{all: {not: [x: x]} {all: [a: a] [c: c]}}`,
@@ -488,7 +488,8 @@ test "a version that no possible case passes is named, after any unmatched label
   })
 }
 
-test "that warning comes with any verdict, but only if there are Given lines" with scenarios {
+test "the warning that no case passes comes with any verdict, but only with Given lines"
+    with scenarios {
   with_tool(() => {
     nobody = "\{all: {both_statuses} \{not: [citizen: x]}}"
     warnings: List<Text> = ["No possible case passes English.", "No possible case passes Français."]
@@ -776,7 +777,8 @@ fn not_replaced(name: Str) -> CommandResult {
   )
 }
 
-test "nor is one that's piped through a filter, or another provision" with scenarios {
+test "-o replaces neither a provision that's piped through a filter nor another one"
+    with scenarios {
   with_tool(() => {
     filtered = run_command("-o grant", input: grant.replace("\n", "\r\n"))
     expect read_file("grant") == grant and filtered == not_replaced("grant")

@@ -107,7 +107,10 @@ test "a mistake is refused with its line" (labels: UpToLimit, seed: u64, mistake
   expect refusal(typed.text[..at] + mistake.text + typed.text[at..]).starts_with("{line}:")
 }
 
-test "if any one bracket or brace is left out, it's refused" (labels: UpToLimit, seed: u64) {
+test "a provision is refused if any one bracket or brace is left out" (
+  labels: UpToLimit,
+  seed: u64,
+) {
   typed = drafter.any_provision(labels, seed)
   at = typed.marks[Sim.below(typed.marks.size)]
   expect refusal(typed.text[..at] + typed.text[at + 1..]) != "accepted"
@@ -271,7 +274,7 @@ test "no mix of brackets and colons lets a condition or a group be passed over" 
   }
 }
 
-test "wherever it's marked in wide brackets, it's refused with the bracket's line" (
+test "markup in wide brackets is refused wherever it is, with the bracket's line" (
   seed: u64,
   spacing: Spacing,
   is_not: Bool,
@@ -311,7 +314,7 @@ test "a heading may have brackets that aren't markup" {
   expect provision.title == "Act [1990]: grants" and provision.first.name == "A \{draft} ["
 }
 
-test "so may wide ones, and a heading has no escapes" {
+test "a heading may have wide brackets that aren't markup, and has no escapes" {
   provision = parse("# 條例【1990】：「注：」\n## A ［draft］ 【\nNote: [a: x]\n## B\n[a: x]")
   expect provision.title == "條例【1990】：「注：」" and provision.first.name == "A ［draft］ 【"
   expect refusal("# \\【注：已廢除】\n" + with_first("[a: x]"))
@@ -348,7 +351,7 @@ test "no character in a name can steer the words around it, and any other is kep
   }
 }
 
-test "a title or wording may have any of them" {
+test "a title or wording may have any invisible formatting character" {
   for char in invisible_chars() {
     provision = parse("# x{char}y\n" + with_first("{char}[a: x{char}y]"))
     expect provision.title == "x{char}y" and provision.first.rule == condition(0, "x{char}y")
@@ -380,7 +383,7 @@ test "wherever a heading is, it's read the same if it's indented" (seed: u64, in
   }
 }
 
-test "any other indented # is a word" {
+test "an indented # that begins no heading is a word" {
   line = each("  # B", "\t#3", " ##B", " ##\tB", " ##", " ### B", ` \## B`, " - ## B", "\u{a0}## B")
   words = single_spaced(line.replace(`\`, ""))
   provision = parse(with_first("If\n{line}\n[a: x\n{line}\n] ## B"))
@@ -427,7 +430,7 @@ test "inside a version, a Given line is only words" {
   expect provision.first.paragraphs == ["Given: a implies b x Given: nothing"]
 }
 
-test "any label can be named" {
+test "a Given line can name any label, even one of its own words" {
   words = [
     "or", "and", "means", "implies", "at", "most", "one", "of", "exactly", "Given", "s.4", "居住",
   ]
@@ -441,7 +444,7 @@ test "any label can be named" {
     == [Given { form: sample.form, labels: sample.labels }]
 }
 
-test "a line in none of the forms is refused" {
+test "a Given line in none of the forms is refused" {
   line = each(
     "Given:",
     "Given",
@@ -480,7 +483,7 @@ test "a line in none of the forms is refused" {
   expect said.starts_with(`3:1 expected "Given:" and then "a implies b", `)
 }
 
-test "a line that mixes and with or is refused" {
+test "a Given line that mixes and with or is refused" {
   line = each("a means b and c or d", "a means b or c and d", "a means or or and and")
   expect refusal(with_givens("Given: {line}")) == `1:1 a Given line can't mix "and" with "or"`
 }

@@ -20,7 +20,7 @@ fn differences_of(first: Rule, second: Rule, givens: [Given] = []) -> List<Diffe
   selection_of(first, second, givens).traced
 }
 
-test "an and that reaches further in one version" {
+test "an and that reaches further in one version gets its simplest case" {
   first: Rule = :all_of([leaf(0), :any_of([leaf(1), leaf(2)])])
   second: Rule = :any_of([:all_of([leaf(0), leaf(1)]), leaf(2)])
   expect differences_of(first, second) == [Difference { passed: :second, facts: 0b100 }]
@@ -198,7 +198,7 @@ fn joined(is_all: Bool, one: Sketch, other: Sketch) -> Sketch {
   if is_all { :all_of([one, other]) } else { :any_of([one, other]) }
 }
 
-test "the model agrees where some slips pair off and some don't" (seed: u64) {
+test "the cases are the model's where some slips pair off and some don't" (seed: u64) {
   var rng = random.new(seed), labels: List<FewLabels> = [0, 1, 2, 3, 4]
   rng.shuffle(edit labels)
   (first, second) = with_slips(labels, edit rng)

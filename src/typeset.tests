@@ -105,7 +105,7 @@ test "a spaced quotation mark stays with its word, and one that touches it ties 
   expect_breaks_only_at_bars("le |logement |est |{first.pieces} |{second.pieces} |ordinaire")
 }
 
-test "so does a mark whose quotation begins or ends in another paragraph" {
+test "a mark stays with its word though its quotation begins or ends in another paragraph" {
   end = each(
     "fin »",
     "fin ».",
