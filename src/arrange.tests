@@ -3,7 +3,7 @@ import ./drafter
 import ./pairing
 import ./provision
 import ./rule { Rule, holds, max_labels }
-import ./samples { Sketch, UpToLimit, leaf, outline }
+import ./samples { Sketch, UpToLimit, leaf, markup, outline }
 
 fn matched(first: Rule, second: Rule) -> (Pathway, Pathway) {
   to_match(pathway.of_rule(first), pathway.of_rule(second), pairing.pairs(first, second))
@@ -48,17 +48,7 @@ test "a repeated label stays last if the other version has it after the list" {
   expect outlines(first, second) == ("((0 & 1) | (2 & 1))", "((0 | 2) & 1)")
 }
 
-fn shuffled(rule: Rule, edit rng: random.Rng) -> Rule {
-  match rule {
-    :condition(_) => rule
-    :exception(part) => :exception(shuffled(part, edit rng))
-    :all_of(parts) | :any_of(parts) => {
-      var mixed = parts.map(part => shuffled(part, edit rng))
-      rng.shuffle(edit mixed)
-      if rule is :all_of(_) { :all_of(mixed) } else { :any_of(mixed) }
-    }
-  }
-}
+fn shuffled(rule: Rule, edit rng: random.Rng) -> Rule { drafter.translated(rule, 0.0, edit rng) }
 
 test "versions that differ only in order are drawn alike" (sketch: Sketch, seed: u64) {
   var rng = random.new(seed)
@@ -77,18 +67,21 @@ test "versions with many labels that differ only in order are drawn alike" (
 }
 
 // Groups the labels at random, without changing their order.
-fn grouped(labels: [Label], edit rng: random.Rng) -> Rule {
+fn nested_in_twos(labels: [Label], edit rng: random.Rng) -> Rule {
   if labels is [label] { return leaf(label) }
   cut = 1 + rng.below(labels.size - 1)
-  parts: List<Rule> = [grouped(labels[..cut], edit rng), grouped(labels[cut..], edit rng)]
+  parts: List<Rule> = [
+    nested_in_twos(labels[..cut], edit rng),
+    nested_in_twos(labels[cut..], edit rng),
+  ]
   if rng.below(2) == 0 { :all_of(parts) } else { :any_of(parts) }
 }
 
 test "if both versions can list their labels in one order, they do" (count: UpToLimit, seed: u64) {
   var rng = random.new(seed), labels = List.filled_by(count, label => Label(label))
   rng.shuffle(edit labels)
-  first = shuffled(grouped(labels, edit rng), edit rng)
-  second = shuffled(grouped(labels, edit rng), edit rng)
+  first = shuffled(nested_in_twos(labels, edit rng), edit rng)
+  second = shuffled(nested_in_twos(labels, edit rng), edit rng)
   (left, right) = matched(first, second)
   expect left.gates() == right.gates()
 }
@@ -110,15 +103,6 @@ fn with_label_slips(rule: Rule, limit: Int, edit rng: random.Rng) -> Rule {
     :exception(part) => :exception(with_label_slips(part, limit, edit rng))
     :all_of(parts) => :all_of(parts.map(part => with_label_slips(part, limit, edit rng)))
     :any_of(parts) => :any_of(parts.map(part => with_label_slips(part, limit, edit rng)))
-  }
-}
-
-fn markup(rule: Rule) -> Text {
-  match rule {
-    :condition(condition) => "[c{condition.label}: x]"
-    :exception(part) => "\{not: {markup(part)}}"
-    :all_of(parts) => "\{all: {parts.map(markup).join(" ")}}"
-    :any_of(parts) => "\{any: {parts.map(markup).join(" ")}}"
   }
 }
 
@@ -208,8 +192,8 @@ test "many labels that each marks once are lined up, whatever others are repeate
     }
   }
 
-  [one, other] =
-    lists.map(list => shuffled(grouped(list, edit rng), edit rng)) else panic("there are two")
+  [one, other] = lists.map(list => shuffled(nested_in_twos(list, edit rng), edit rng))
+    else panic("there are two")
   (first, second) = as_read(one, other)
   (left, right) = matched(first, second)
   once = marked_once_in_each(left, right)

@@ -49,14 +49,16 @@ pub fn Sketch.is_true(self, facts: u32) -> Bool {
   }
 }
 
-pub fn Sketch.markup(self) -> Text {
-  match self {
-    :leaf(label) => "[c{label}: condition {label}]"
-    :all_of(parts) => "\{all: {parts.map(part => part.markup()).join(" and ")}}"
-    :any_of(parts) => "\{any: {parts.map(part => part.markup()).join(" or ")}}"
-    :exception(part) => "unless \{not: {part.markup()}}"
+pub fn markup(rule: Rule) -> Text {
+  match rule {
+    :condition(condition) => "[c{condition.label}: {condition.wording}]"
+    :all_of(parts) => "\{all: {parts.map(markup).join(" and ")}}"
+    :any_of(parts) => "\{any: {parts.map(markup).join(" or ")}}"
+    :exception(part) => "unless \{not: {markup(part)}}"
   }
 }
+
+pub fn Sketch.markup(self) -> Text { markup(@rule()) }
 
 // Lines about the first `count` labels, of which there are at least three. They may contradict.
 pub fn any_givens(lines: Int, count: Int, edit rng: random.Rng) -> List<Given> {
