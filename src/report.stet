@@ -2,7 +2,7 @@
 import ./comparison { Comparison, OwnCase }
 import ./matchup { Difference }
 import ./provision { Provision }
-import ./rule { Facts, Label, holds }
+import ./rule { Facts, Label, LabelSet, holds }
 import ./selection { Undrawn }
 
 pub fn verdict(comparison: Comparison) -> Text {
@@ -42,16 +42,19 @@ pub fn undrawn_outcome(provision: Provision, undrawn: Undrawn) -> Text {
   why = "isn't drawn because its thick lines would repeat"
   match undrawn.reason {
     :repeats_own_case => "{outcome(provision, undrawn.case)}, and {why} your case's"
-    :slip(labels) => {
-      var names = List<Str>()
-      for label, name in provision.labels {
-        if holds(labels, Label(label)) { names.push(name) }
-      }
-
-      "A slip in {names.join(", ")} also gives a case that "
-        + "{passes_and_fails(provision, undrawn.case)}, which {why} another's"
-    }
+    :slip(labels) => "A slip in {names_of(provision, labels).join(", ")} also gives a case that "
+      + "{passes_and_fails(provision, undrawn.case)}, which {why} another's"
   }
+}
+
+// They're in the order that they were first marked.
+fn names_of(provision: Provision, labels: LabelSet) -> List<Str> {
+  var names = List<Str>()
+  for label, name in provision.labels {
+    if holds(labels, Label(label)) { names.push(name) }
+  }
+
+  names
 }
 
 fn passes_and_fails(provision: Provision, difference: Difference) -> Text {
@@ -65,11 +68,7 @@ fn passes_and_fails(provision: Provision, difference: Difference) -> Text {
 
 // Says of every label whether it holds, as in "Holds: a, c. Doesn't hold: b."
 pub fn facts(provision: Provision, case: Facts) -> Text {
-  var holding = List<Str>(), others = List<Str>()
-  for label, name in provision.labels {
-    if holds(case, Label(label)) { holding.push(name) } else { others.push(name) }
-  }
-
+  (holding, others) = (names_of(provision, case), names_of(provision, ~case))
   var sentences = List<Text>()
   if not holding.is_empty() { sentences.push("Holds: {holding.join(", ")}.") }
   if not others.is_empty() { sentences.push("Doesn't hold: {others.join(", ")}.") }
@@ -97,11 +96,7 @@ fn unmatched_labels(provision: Provision) -> List<Text> {
     (provision.first, provision.second),
     (provision.second, provision.first),
   ] {
-    var names = List<Str>()
-    for label, name in provision.labels {
-      if not other.rule.mentions(Label(label)) { names.push(name) }
-    }
-
+    names = names_of(provision, ~other.rule.labels())
     if not names.is_empty() {
       lines.push("Marked only in {version.name}: {names.join(", ")}.")
     }

@@ -47,14 +47,6 @@ pub fn Rule.passes(self, facts: Facts) -> Bool {
   }
 }
 
-pub fn Rule.mentions(self, label: Label) -> Bool {
-  match self {
-    :condition(condition) => condition.label == label
-    :all_of(parts) | :any_of(parts) => parts.any(part => part.mentions(label))
-    :exception(part) => part.mentions(label)
-  }
-}
-
 pub spec fn has_labels_in(rule: Rule, labels: LabelSet) -> Bool {
   match rule {
     :condition(condition) => holds(labels, condition.label)
