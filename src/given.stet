@@ -1,5 +1,5 @@
 // What the drafter says of how conditions are related.
-import ./rule { Facts, Label, LabelCount, Rule, first_facts, has_labels_below, holds, label_count }
+import ./rule { Facts, Label, LabelCount, LabelSet, Rule, has_labels_in, holds, labels_below, only }
 
 pub type Form = implies | means_any | means_all | at_most_one | exactly_one
 
@@ -55,33 +55,43 @@ pub fn all_allow(givens: [Given], facts: Facts) -> Bool {
   givens.all(line => line.allows(facts))
 }
 
-pub spec fn names_labels_below(givens: [Given], count: Int) -> Bool {
+pub spec fn names_labels_in(givens: [Given], labels: LabelSet) -> Bool {
   every line in givens {
-    every label in line.labels { label < count }
+    every label in line.labels { holds(labels, label) }
   }
 }
 
-pub proof fn unnamed_labels_are_ignored(givens: [Given], count: LabelCount, facts: Facts) {
-  require names_labels_below(givens, count)
-  claim is_possible(givens, facts) == is_possible(givens, first_facts(facts, count))
+pub proof fn unnamed_labels_are_ignored(givens: [Given], labels: LabelSet, facts: Facts) {
+  require names_labels_in(givens, labels)
+  claim is_possible(givens, facts) == is_possible(givens, facts & labels)
 
-  spec cut = first_facts(facts, count)
   prove every label: Label {
-    if label < count { holds(facts, label) == holds(cut, label) }
+    if holds(labels, label) { holds(facts, label) == holds(facts & labels, label) }
   }
 }
 
 // One more than the highest label that the rules or the lines mention.
 pub fn labels_to_try(first: Rule, second: Rule, givens: [Given]) -> LabelCount {
-  claim has_labels_below(first, result) and has_labels_below(second, result)
-  claim names_labels_below(givens, result)
+  claim has_labels_in(first, labels_below(result)) and has_labels_in(second, labels_below(result))
+  claim names_labels_in(givens, labels_below(result))
 
-  var count: LabelCount = max(label_count(first), label_count(second))
-  for line in givens {
-    for label in line.labels { count = max(count, label + 1) }
+  labels = first.labels() | second.labels() | named_by(givens)
+  count = LabelCount(labels.bit_width())
+  prove labels & ~labels_below(count) == 0
+  count
+}
+
+fn named_by(givens: [Given]) -> LabelSet {
+  claim every wider: LabelSet {
+    if result & ~wider == 0 { names_labels_in(givens, wider) }
   }
 
-  count
+  var labels: LabelSet = 0
+  for line in givens {
+    for label in line.labels { labels |= only(label) }
+  }
+
+  labels
 }
 
 // Every combination of the first `count` labels.

@@ -3,7 +3,9 @@ import ./given { is_possible }
 import ./pairing { Pair, Reach }
 import ./pathway { Pathway }
 import ./provision { Provision }
-import ./rule { Facts, LabelCount, Rule, has_labels_below, is_met, other_labels_are_ignored }
+import ./rule {
+  Facts, LabelCount, Rule, has_labels_in, is_met, labels_below, only_its_labels_matter,
+}
 import ./trace { Trace }
 
 // The first version's and the second's, as they're drawn.
@@ -31,8 +33,8 @@ pub spec fn is_real(case: Difference, provision: Provision) -> Bool {
 // No label holds that's numbered higher than all of those in the two versions.
 pub spec fn is_within_labels(facts: Facts, provision: Provision) -> Bool {
   every count: LabelCount {
-    if has_labels_below(provision.first.rule, count)
-        and has_labels_below(provision.second.rule, count) {
+    if has_labels_in(provision.first.rule, labels_below(count))
+        and has_labels_in(provision.second.rule, labels_below(count)) {
       facts < 1 << count
     }
   }
@@ -81,9 +83,9 @@ pub fn Matchup.cases_passing_only(self, side: Side) -> List<Facts> {
   } by {
     prove every facts: Facts { not passes_only(side, @provision, facts) } by {
       // The rules and the lines treat it like the case without those conditions, which was tried.
-      given.unnamed_labels_are_ignored(givens, count, facts)
-      other_labels_are_ignored(passed, count, facts)
-      other_labels_are_ignored(failed, count, facts)
+      given.unnamed_labels_are_ignored(givens, labels_below(count), facts)
+      only_its_labels_matter(passed, labels_below(count), facts)
+      only_its_labels_matter(failed, labels_below(count), facts)
     }
   }
 

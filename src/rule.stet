@@ -16,6 +16,8 @@ pub type LabelSet = u32
 
 pub fn only(label: Label) -> LabelSet { u32(1) << label }
 
+pub spec fn labels_below(count: LabelCount) -> LabelSet { (u32(1) << count) - 1 }
+
 // A case is the set of conditions that hold.
 pub type Facts = LabelSet
 
@@ -93,52 +95,5 @@ pub spec fn written(rule: Rule) -> [Condition] {
     :condition(condition) => [condition]
     :all_of(parts) | :any_of(parts) => parts.flat_map(part => written(part))
     :exception(part) => written(part)
-  }
-}
-
-// One more than the highest label that the rule mentions.
-pub fn label_count(rule: Rule) -> LabelCount {
-  claim every count: LabelCount {
-    if count >= result { has_labels_below(rule, count) }
-  }
-
-  match rule {
-    :condition(condition) => condition.label + 1
-    :exception(part) => label_count(part)
-    :all_of(parts) | :any_of(parts) => {
-      var count: LabelCount = 0
-      for part in parts { count = max(count, label_count(part)) }
-
-      count
-    }
-  }
-}
-
-pub spec fn has_labels_below(rule: Rule, count: Int) -> Bool {
-  match rule {
-    :condition(condition) => condition.label < count
-    :all_of(parts) | :any_of(parts) => every part in parts { has_labels_below(part, count) }
-    :exception(part) => has_labels_below(part, count)
-  }
-}
-
-pub spec fn first_facts(facts: Facts, count: LabelCount) -> Facts {
-  facts & ((u32(1) << count) - 1)
-}
-
-pub proof fn other_labels_are_ignored(rule: Rule, count: LabelCount, facts: Facts) {
-  require has_labels_below(rule, count)
-  claim is_met(rule, facts) == is_met(rule, first_facts(facts, count))
-
-  match rule {
-    :condition(_) => {}
-    :all_of(parts) | :any_of(parts) => {
-      prove every part in parts {
-        is_met(part, facts) == is_met(part, first_facts(facts, count))
-      } by {
-        other_labels_are_ignored(part, count, facts)
-      }
-    }
-    :exception(part) => other_labels_are_ignored(part, count, facts)
   }
 }

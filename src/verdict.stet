@@ -1,6 +1,6 @@
 // Whether the versions agree, and whether that's only because of what's given.
 import ./given { Given, combinations, is_possible }
-import ./rule { Facts, Rule, first_facts, is_met, other_labels_are_ignored }
+import ./rule { Facts, Rule, is_met, labels_below, only_its_labels_matter }
 
 pub type Verdict = equivalent | agree_as_given(Agreement) | differ
 
@@ -36,11 +36,12 @@ pub fn of_agreeing(first: Rule, second: Rule, givens: [Given]) -> Verdict {
   cases = combinations(count)
   differing = cases.filter(facts => first.passes(facts) != second.passes(facts))
   prove every facts: Facts {
-    differing.has(first_facts(facts, count)) == (is_met(first, facts) != is_met(second, facts))
+    differing.has(facts & labels_below(count)) == (is_met(first, facts) != is_met(second, facts))
   } by {
     // Both rules treat a case like the one without its other labels, which was tried.
-    other_labels_are_ignored(first, count, facts)
-    other_labels_are_ignored(second, count, facts)
+    prove cases.has(facts & labels_below(count))
+    only_its_labels_matter(first, labels_below(count), facts)
+    only_its_labels_matter(second, labels_below(count), facts)
   }
 
   if differing.is_empty() { return :equivalent }
@@ -48,7 +49,7 @@ pub fn of_agreeing(first: Rule, second: Rule, givens: [Given]) -> Verdict {
   prove every facts: Facts {
     if is_possible(relies_on, facts) { is_met(first, facts) == is_met(second, facts) }
   } by {
-    given.unnamed_labels_are_ignored(relies_on, count, facts)
+    given.unnamed_labels_are_ignored(relies_on, labels_below(count), facts)
   }
 
   :agree_as_given(Agreement {
@@ -103,12 +104,12 @@ pub fn is_ruled_out(rule: Rule, givens: [Given]) -> Bool {
   if givens.is_empty() { return false }
   count = given.labels_to_try(rule, rule, givens)
   prove every facts: Facts {
-    is_met(rule, facts) == is_met(rule, first_facts(facts, count))
-      and is_possible(givens, facts) == is_possible(givens, first_facts(facts, count))
+    is_met(rule, facts) == is_met(rule, facts & labels_below(count))
+      and is_possible(givens, facts) == is_possible(givens, facts & labels_below(count))
   } by {
     // The rule and the lines treat a case like the one without its other labels, which is tried.
-    other_labels_are_ignored(rule, count, facts)
-    given.unnamed_labels_are_ignored(givens, count, facts)
+    only_its_labels_matter(rule, labels_below(count), facts)
+    given.unnamed_labels_are_ignored(givens, labels_below(count), facts)
   }
 
   cases = combinations(count)
