@@ -1,8 +1,8 @@
 // Reorders the steps and branches of two pathways, so that they correspond.
-import ./order
+import ./order { Order }
 import ./pairing { Pair }
 import ./pathway { Pathway, drawn, lets_through }
-import ./rule { Condition, Facts, Label, LabelSet, holds }
+import ./rule { Condition, Facts, holds }
 
 // The same cases get through, and the same wordings are there under the same labels.
 pub spec fn is_rearrangement(after: Pathway, before: Pathway) -> Bool {
@@ -13,13 +13,11 @@ pub spec fn is_rearrangement(after: Pathway, before: Pathway) -> Bool {
 pub fn to_match(first: Pathway, second: Pathway, pairs: [Pair]) -> (Pathway, Pathway) {
   claim is_rearrangement(result.0, first) and is_rearrangement(result.1, second)
 
-  labels = order.shared(first, second, pairs)
-  anchors = order.used_once(first) & order.used_once(second)
-  (in_order(first, labels, anchors), in_order(second, labels, anchors))
+  shared = order.shared(first, second, pairs)
+  (in_order(first, shared), in_order(second, shared))
 }
 
-// `anchors` are the labels that each version marks exactly once.
-fn in_order(pathway: Pathway, labels: [Label], anchors: LabelSet) -> Pathway {
+fn in_order(pathway: Pathway, order: Order) -> Pathway {
   claim is_rearrangement(result, pathway)
 
   :sequence(parts) | :choice(parts) = pathway else return pathway
@@ -28,11 +26,11 @@ fn in_order(pathway: Pathway, labels: [Label], anchors: LabelSet) -> Pathway {
     invariant arranged.size == at
     invariant every i in 0..at { is_rearrangement(arranged[i], parts[i]) }
 
-    arranged.push(in_order(part, labels, anchors))
+    arranged.push(in_order(part, order))
   }
 
   spec unsorted = arranged
-  sort_parts(edit arranged, labels, anchors)
+  sort_parts(edit arranged, order)
   proof permutation_flat_map(unsorted, parts, part => drawn(part))
   proof reordering_keeps_wording(arranged, unsorted)
   proof permutation_has_same_items(arranged, unsorted)
@@ -62,30 +60,51 @@ proof fn counts_add_up(parts: [Pathway], condition: Condition) {
     == parts.sum(part => drawn(part).count_of(condition))
 }
 
-// Each part is placed somewhere among its own labels, so a pair's parts go where that pair does.
-fn sort_parts(edit parts: List<Pathway>, labels: [Label], anchors: LabelSet) {
+// Puts one group's parts in the shared order, which gives README.md's three rules for lining up.
+//
+// - The anchors come in that order, since they decide wherever other labels would cross them.
+// - So do a list's pairs, since their labels are together, and a part goes among its own labels.
+// - Versions that differ only in order are drawn alike, since ties are broken by shape.
+fn sort_parts(edit parts: List<Pathway>, order: Order) {
   claim is_permutation(parts, old parts)
 
-  parts.sort_by(part => (mean(positions(part, labels)), shape(part)))
-
-  // Other labels may have pulled the anchors out of order. If so, only the anchors count. A part
-  // that has none goes by its last label, since those before it may be repeated from other parts.
-  if parts.filter_map(part => anchor_position(part, labels, anchors)).is_sorted() { return }
+  do_anchors_decide = would_cross_anchors(parts.map(part => Place.of(part, order)))
   parts.sort_by(part => {
-    anchor_position(part, labels, anchors)
-      else F64(positions(part, labels).max() else panic("a part has a gate"))
+    place = Place.of(part, order)
+    (if do_anchors_decide { place.by_anchors() } else { place.middle }, place.middle, shape(part))
   })
 }
 
-fn anchor_position(pathway: Pathway, labels: [Label], anchors: LabelSet) -> F64? {
-  anchored = positions(pathway, labels).filter(at => holds(anchors, labels[at]))
-  if anchored.is_empty() { none } else { mean(anchored) }
+// Where a part's gates are in the shared order. `middle` is the mean position of them all, and
+// `anchor` is that of its anchors, if it has any.
+data Place { part: read Pathway, middle: F64, anchor: F64?, last: Int }
+
+fn Place.of(part: Pathway, order: Order) -> Place {
+  positions = part.gates()
+    .map(gate => order.labels.find(gate.condition.label) else panic("every label has a place"))
+  anchored = positions.filter(at => holds(order.anchors, order.labels[at]))
+  Place {
+    part,
+    middle: mean(positions),
+    anchor: if anchored.is_empty() { none } else { mean(anchored) },
+    last: positions.max() else panic("a part has a gate"),
+  }
 }
 
-// Where each gate's label is in `labels`.
-fn positions(pathway: Pathway, labels: [Label]) -> List<Int> {
-  pathway.gates()
-    .map(gate => labels.find(gate.condition.label) else panic("every label has a place"))
+// A part with no anchors goes by its last label, since those before it may be repeated from other
+// parts.
+fn Place.by_anchors(self) -> F64 { @anchor else F64(@last) }
+
+// True if going by their middles would put two parts' anchors out of order.
+fn would_cross_anchors(places: [Place]) -> Bool {
+  anchored = places.filter(place => place.anchor is not none)
+  anchored.any(one => {
+    anchored.any(other => one.by_anchors() < other.by_anchors() and one.has_later_middle(other))
+  })
+}
+
+fn Place.has_later_middle(self, other: Place) -> Bool {
+  if @middle == other.middle { shape(@part) > shape(other.part) } else { @middle > other.middle }
 }
 
 fn mean(numbers: [Int]) -> F64 { F64(numbers.sum()) / F64(numbers.size) }

@@ -2,7 +2,7 @@ import random
 import ./drafter
 import ./pairing
 import ./provision
-import ./rule { Rule, holds, max_labels }
+import ./rule { Label, Rule, holds, max_labels }
 import ./samples { Sketch, UpToLimit, leaf, markup, outline }
 
 fn matched(first: Rule, second: Rule) -> (Pathway, Pathway) {
