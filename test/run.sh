@@ -74,6 +74,11 @@ for name in /dev/stdout /dev/stderr /dev/fd/1 /dev/fd/2 /proc/self/fd/1 /proc/se
   expect_text log '</svg>'
 done
 
+# But it isn't added to if that file is the provision.
+expect_exit 2 sh -c '"$PROGRAM" provision -o /dev/stdout >> provision'
+expect_text err 'the picture would replace the provision'
+cmp provision "$examples/heating-grant.txt"
+
 expect_exit 2 "$PROGRAM" missing
 expect_text err 'no such file or folder'
 
