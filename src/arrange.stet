@@ -68,42 +68,46 @@ proof fn counts_add_up(parts: [Pathway], condition: Condition) {
 fn sort_parts(edit parts: List<Pathway>, order: Order) {
   claim is_permutation(parts, old parts)
 
-  do_anchors_decide = would_cross_anchors(parts.map(part => Place.of(part, order)))
+  do_anchors_decide = would_cross_anchors(parts, order)
   parts.sort_by(part => {
-    place = Place.of(part, order)
-    (if do_anchors_decide { place.by_anchors() } else { place.middle }, place.middle, shape(part))
+    places = positions(part, order)
+    (if do_anchors_decide { by_anchors(places, order) } else { 0.0 }, mean(places), shape(part))
   })
 }
 
-// Where a part's gates are in the shared order. `middle` is the mean position of them all, and
-// `anchor` is that of its anchors, if it has any.
-data Place { part: read Pathway, middle: F64, anchor: F64?, last: Int }
-
-fn Place.of(part: Pathway, order: Order) -> Place {
-  positions = part.gates()
+// Where each gate's label is in the shared order.
+fn positions(part: Pathway, order: Order) -> List<Int> {
+  part.gates()
     .map(gate => order.labels.find(gate.condition.label) else panic("every label has a place"))
-  anchored = positions.filter(at => holds(order.anchors, order.labels[at]))
-  Place {
-    part,
-    middle: mean(positions),
-    anchor: if anchored.is_empty() { none } else { mean(anchored) },
-    last: positions.max() else panic("a part has a gate"),
-  }
+}
+
+fn mean_of_anchors(places: [Int], order: Order) -> F64? {
+  anchored = places.filter(at => holds(order.anchors, order.labels[at]))
+  if anchored.is_empty() { none } else { mean(anchored) }
 }
 
 // A part with no anchors goes by its last label, since those before it may be repeated from other
 // parts.
-fn Place.by_anchors(self) -> F64 { @anchor else F64(@last) }
-
-// True if going by their middles would put two parts' anchors out of order.
-fn would_cross_anchors(places: [Place]) -> Bool {
-  anchored = places.filter(place => place.anchor is not none)
-  anchored.any(one => {
-    anchored.any(other => one.by_anchors() < other.by_anchors() and one.has_later_middle(other))
-  })
+fn by_anchors(places: [Int], order: Order) -> F64 {
+  mean_of_anchors(places, order) else F64(places.max() else panic("a part has a gate"))
 }
 
-fn Place.has_later_middle(self, other: Place) -> Bool {
+// A part that has anchors, with their mean position and that of all its labels.
+data Anchored { part: read Pathway, anchor: F64, middle: F64 }
+
+// True if going by all of their labels would put two parts' anchors out of order.
+fn would_cross_anchors(parts: [Pathway], order: Order) -> Bool {
+  var anchored = List<Anchored>()
+  for part in parts {
+    places = positions(part, order)
+    anchor = mean_of_anchors(places, order) else continue
+    anchored.push(Anchored { part, anchor, middle: mean(places) })
+  }
+
+  anchored.any(one => anchored.any(other => one.anchor < other.anchor and one.is_later(other)))
+}
+
+fn Anchored.is_later(self, other: Anchored) -> Bool {
   if @middle == other.middle { shape(@part) > shape(other.part) } else { @middle > other.middle }
 }
 
