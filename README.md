@@ -1,26 +1,74 @@
 # Two Languages, One Provision
 
-Draws both language versions of a legal provision as matching pathways, in SVG. Required conditions
-come in sequence and alternatives side by side. Where the versions disagree, it traces a case that
-passes one and fails the other.
+This command is for people who draft or check legislation in two languages. It finds out whether an
+"and", an "or" or an exception reaches further in one version of a provision than in the other.
+
+You mark the conditions in both versions, and give equivalent ones the same label. The command tries
+every combination of them, and draws the versions as matching pathways in an SVG picture. If they
+disagree, it traces a case that passes one and fails the other.
+
+## An example
+
+This is examples/tenancy.txt. Each `[label: wording]` is a condition. `{all: …}` holds requirements,
+`{any: …}` holds alternatives, and `{not: …}` is an exception.
+
+    # Residential Tenancies Act, s. 27
+
+    ## English
+    A landlord may end a tenancy if {all: {any: (a) [arrears: the rent is overdue], (b) [damage: the
+    tenant has caused damage] or (c) [sublet: the tenant has sublet]}, unless {not: [winter: it would
+    end in winter]}}.
+
+    ## Français
+    Le locateur peut résilier le bail si {any: a) [arrears: le loyer est en souffrance], b) [damage: le
+    locataire a causé des dommages] ou c) {all: [sublet: il a sous-loué], sauf {not: [winter: en
+    hiver]}}}.
+
+Build the program and run it, from the top of this project:
 
     stet build
+    tmp/main examples/tenancy.txt -o tmp/tenancy.svg
+
+It prints these findings:
+
+    The versions differ.
+    This case passes Français but fails English. Holds: arrears, winter. Doesn't hold: damage, sublet.
+
+In English the exception for winter limits all three grounds, but in French it limits only the last.
+So a tenant whose rent is overdue can be put out in winter under the French version alone. A mistake
+of this kind is called a *slip*, and a *case* is a choice of which conditions hold.
+
+Open tmp/tenancy.svg in a browser to see it. Required conditions come in sequence, alternatives are
+side by side, and a thick line follows the case through each version. One slip can hide another, so
+mend what's shown, and run the command again until the versions agree.
+
+## Running it
+
+    tmp/main [FILE] [-o SVG] [--case LABELS]
+
+Without a FILE it reads standard input, and without `-o` it prints the picture. The findings always
+go to standard error too. The exit code is 0 if the versions agree, 1 if they differ, and 2 if
+there's a problem, such as a mistake in the markup. A provision may have up to 20 different labels.
+
+There are more provisions to try in examples/:
+
     tmp/main examples/heating-grant.txt -o tmp/grant.svg    # the versions differ in two places
     tmp/main < examples/late-appeal.txt > tmp/appeal.svg    # they're worded differently, and agree
 
-The findings also go to standard error. The exit code is 0 if the versions agree, 1 if they
-differ, and 2 if there's a problem, such as a mistake in the markup.
+## How far you can trust it
 
-`-o` only replaces an ordinary file if it's empty or begins with `<svg`, so it can't destroy a
-provision. Any other is refused and left as it is. `-o` may also name a new file, a device or a pipe.
+The comparison is proved. Once your markup has been read, the versions are found to agree exactly
+when every possible combination gives the same result. Each case that's found really passes just one
+version, and rearranging a pathway changes neither its meaning nor its wording.
+
+Reading the markup, wording the findings and drawing the picture are, for the most part, only
+tested. Nothing checks that your markup says what the words do. [What's proved](#whats-proved) and
+[What's only tested](#whats-only-tested) give the details, after the rules that follow.
 
 ## Marking up a provision
 
 Put the original text of each version under a `##` heading, and mark it in place. The title is
-optional, and a blank line starts a new paragraph. Nothing can be marked in a title or a heading.
-A heading may be indented with spaces or tabs, and any other indented `#` in a version is a word.
-A version's name can't have the invisible characters U+202A to U+202E or U+2066 to U+2069, which
-could make a case read the wrong way round. The marks U+200E and U+200F are allowed.
+optional, and a blank line starts a new paragraph.
 
     # Reduced fare
 
@@ -43,13 +91,6 @@ Here a student from out of town passes the French version and fails the English 
 | `\[ \] \{ \} \# \\` | Those characters themselves |
 | `\｛ \｝ \［ \］ \【 \】` | Those characters themselves |
 
-Markup's brackets and colons are the ASCII ones. In a version's text, a Chinese keyboard's `｛`, `［`
-or `【` is refused if one word that could be a label follows it, and then `:` or `：`, with or without
-spaces, as in `【senior：年滿65歲】`. Otherwise it's just a word, as in `【已廢除】`. To draw
-`【注：已廢除】`, type `\【注：已廢除】`. A title or a heading has no escapes, and is refused if it has a
-colon inside any of these brackets. **Other brackets, such as `「 」`, are always words,** so a
-condition that's marked with them is left out of the comparison.
-
 Only the markup has meaning, so the "and" between students and seniors above is just a word. Keep a
 label's sense the same everywhere: `unless {not: [jailed: in prison]}` matches
 `n'est pas {not: [jailed: en prison]}`. Spell a label the same way each time, though it doesn't
@@ -63,6 +104,23 @@ follows its first colon and it has another `:` or `：`, as in `[3:1: …]`. `[a
 **The limit is 20 different labels** across both versions, which is 1,048,576 combinations. A label
 may be used any number of times, and groups may be nested 100 deep. Conditions are taken to be
 independent, unless you say how they're related.
+
+### Headings
+
+Nothing can be marked in a title or a heading. A heading may be indented with spaces or tabs, and
+any other indented `#` in a version is a word.
+
+A version's name can't have the invisible characters U+202A to U+202E or U+2066 to U+2069, which
+could make a case read the wrong way round. The marks U+200E and U+200F are allowed.
+
+### Brackets from a Chinese keyboard
+
+Markup's brackets and colons are the ASCII ones. In a version's text, a Chinese keyboard's `｛`, `［`
+or `【` is refused if one word that could be a label follows it, and then `:` or `：`, with or without
+spaces, as in `【senior：年滿65歲】`. Otherwise it's just a word, as in `【已廢除】`. To draw
+`【注：已廢除】`, type `\【注：已廢除】`. A title or a heading has no escapes, and is refused if it has a
+colon inside any of these brackets. **Other brackets, such as `「 」`, are always words,** so a
+condition that's marked with them is left out of the comparison.
 
 ## How the pathways are lined up
 
@@ -156,6 +214,11 @@ These are refused, with exit code 2 and no picture:
 - A second `--case`.
 - A case that breaks a Given line. **List implied conditions too:** with `Given: over70 implies
   over65`, write `--case over70,over65`.
+
+## Saving the picture
+
+`-o` only replaces an ordinary file if it's empty or begins with `<svg`, so it can't destroy a
+provision. Any other is refused and left as it is. `-o` may also name a new file, a device or a pipe.
 
 ## Which cases are traced
 
@@ -269,3 +332,18 @@ exit code, the refusals and which other case a pair gets are tested on fixed one
 
 No test renders the picture. Text widths are estimated for Arial or Liberation Sans, so another font
 may fit less well.
+
+## Finding your way in the code
+
+A run goes through the modules in src/ in this order. NOTES.md has the rules that a change has to
+keep, and `stet prove --thorough` and `stet test --thorough --scripts` check it.
+
+| Job | Modules |
+|-|-|
+| Reading the command line, and guarding `-o` | main, out_file |
+| Reading the provision and `--case` | provision, heading, given_lines, syntax, own_case |
+| Saying what versions and Given lines mean | rule, given |
+| Finding the pairs, and lining up the pathways | pairing, pathway, order, arrange |
+| Choosing the cases | matchup, trace, selection, own_trace |
+| Reaching the verdict, and gathering all that was found | verdict, comparison |
+| Wording the findings, and drawing the picture | report, picture, panel, layout, typeset, canvas |

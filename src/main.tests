@@ -60,6 +60,15 @@ fn refusal_of(text: Str) -> Text {
 
 // --- The verdict and the command line ---
 
+test "the tenancy in README.md gives the findings that it shows" with scenarios {
+  with_tool(() => {
+    expect answer_to(tenancy).findings == [
+      "The versions differ.",
+      "This case passes Français but fails English. Holds: arrears, winter. Doesn't hold: damage, sublet.",
+    ]
+  })
+}
+
 test "versions that differ exit with 1, and equivalent ones with 0" with scenarios {
   with_tool(() => {
     expect run_command("appeal -o a.svg") == CommandResult {
