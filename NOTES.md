@@ -4,8 +4,8 @@
 A combination of conditions, or a case, is *possible* if it keeps every Given line.
 
 1. The versions are said to agree exactly when every possible combination gives the same result.
-   They're called equivalent only if every combination does, possible or not. Otherwise the "Relies
-   on" lines are enough to make them agree, and none can be spared.
+   They're called equivalent only if every combination does, possible or not. If they agree without
+   being equivalent, the "Relies on" lines are enough to make them agree, and none can be spared.
 2. A case that's traced or given in words is possible. It passes exactly one version, and that's the
    one that the picture names. Only the drafter's own case may pass both or neither, and then it
    isn't traced.
@@ -94,7 +94,8 @@ A combination of conditions, or a case, is *possible* if it keeps every Given li
 - A run that's refused writes no picture. Of several problems, the first in this list is reported:
   1. The file after `-o` has just the text that was read. The refusal says that it's the provision.
   2. A Given line is in none of the forms, or names a label twice.
-  3. A version has a mistake.
+  3. A version has a mistake. But a control character is reported before any other mistake in
+     the text.
   4. A Given line names a label that isn't marked.
   5. A Given line leaves a condition unable to hold or to fail. The condition that's named is one of
      the line's own, if any of them is.

@@ -58,8 +58,9 @@ There are more provisions to try in examples/:
 ## How far you can trust it
 
 The comparison is proved. Once your markup has been read, the versions are found to agree exactly
-when every possible combination gives the same result. Each case that's found really passes just one
-version, and rearranging a pathway changes neither its meaning nor its wording.
+when every possible combination gives the same result. All are possible unless you say how the
+conditions are related. Each case that's found really passes just one version, and rearranging a
+pathway changes neither its meaning nor its wording.
 
 Reading the markup, wording the findings and drawing the picture are, for the most part, only
 tested. Nothing checks that your markup says what the words do. [What's proved](#whats-proved) and
