@@ -64,10 +64,6 @@ pub spec fn names_labels_in(givens: [Given], labels: LabelSet) -> Bool {
 pub proof fn unnamed_labels_are_ignored(givens: [Given], labels: LabelSet, facts: Facts) {
   require names_labels_in(givens, labels)
   claim is_possible(givens, facts) == is_possible(givens, facts & labels)
-
-  prove every label: Label {
-    if holds(labels, label) { holds(facts, label) == holds(facts & labels, label) }
-  }
 }
 
 // One more than the highest label that the rules or the lines mention.

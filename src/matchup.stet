@@ -82,10 +82,10 @@ pub fn Matchup.cases_passing_only(self, side: Side) -> List<Facts> {
     every facts: Facts { not passes_only(side, @provision, facts) }
   } by {
     prove every facts: Facts { not passes_only(side, @provision, facts) } by {
-      // The rules and the lines treat it like the case without those conditions, which was tried.
+      // The lines and a rule treat it like the case without those conditions, which was tried.
       given.unnamed_labels_are_ignored(givens, labels_below(count), facts)
       only_its_labels_matter(passed, labels_below(count), facts)
-      only_its_labels_matter(failed, labels_below(count), facts)
+      only_its_labels_matter(failed, labels_below(count), facts)  // So does the other rule.
     }
   }
 

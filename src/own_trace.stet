@@ -68,12 +68,8 @@ fn add_stand_ins(edit pictured: Selection, lost: Difference, cases: [Facts], mat
   }
 
   pairs = matchup.pairs
-  for round, reach in Reach.all {
+  for reach in Reach.all {
     for at, pair in pairs {
-      invariant every earlier in Reach.all[..round] {
-        every done in pairs { makes_up_for(lost, cases, done, earlier, pictured, matchup) }
-      }
-
       invariant every done in pairs[..at] {
         makes_up_for(lost, cases, done, reach, pictured, matchup)
       }

@@ -38,10 +38,10 @@ pub fn of_agreeing(first: Rule, second: Rule, givens: [Given]) -> Verdict {
   prove every facts: Facts {
     differing.has(facts & labels_below(count)) == (is_met(first, facts) != is_met(second, facts))
   } by {
-    // Both rules treat a case like the one without its other labels, which was tried.
+    // A rule treats a case like the one without its other labels, which was tried.
     prove cases.has(facts & labels_below(count))
     only_its_labels_matter(first, labels_below(count), facts)
-    only_its_labels_matter(second, labels_below(count), facts)
+    only_its_labels_matter(second, labels_below(count), facts)  // So does the other rule.
   }
 
   if differing.is_empty() { return :equivalent }
