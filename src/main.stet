@@ -34,14 +34,14 @@ fn run(options: Options) -> u8 {
   text = input.read_all().into_text() else return complain("the provision isn't UTF-8 text")
 
   // This is a mistake in the command itself, so it's reported before any in the provision.
-  if options.out is some(out) { out_file.refuse_the_input(out, text) }
+  if options.out is some(out) { out_file.refuse_the_input(out.path(), text) }
   parsed = provision.parse(text)
   own_facts = options.cases.first().map(list => own_case.parse(list.text(), parsed))
   comparison = Comparison.of(parsed, own_facts)
 
   // This comes last, so that mistakes in the provision and in --case are reported first, and so
   // that the file is looked at just before it's replaced.
-  if options.out is some(out) { out_file.refuse_other_contents(out) }
+  if options.out is some(out) { out_file.refuse_other_contents(out.path(), out.text()) }
   io.save_or_print(options.out?.path(), add => add(picture.svg(comparison)))
   io.print_error(report.summary(comparison))
   if comparison.agrees() { 0 } else { 1 }

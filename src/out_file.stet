@@ -4,22 +4,22 @@
 //   filter. But it can't say that the file is the provision, and it lets a standard stream by.
 // - `refuse_the_input` knows only the text that was read. It gives the plainer message, and also
 //   stops `-o /dev/stdout >> FILE` from adding a picture to the provision.
-import cli
 import file_details
 import io
 
 pub data Refusal { message: Text }
 
-pub fn refuse_the_input(out: cli.File, input: Str) {
-  if has_contents(out.path(), input) {
+pub fn refuse_the_input(path: Path, input: Str) {
+  if has_contents(path, input) {
     fail Refusal { message: "the picture would replace the provision" }
   }
 }
 
-pub fn refuse_other_contents(out: cli.File) {
-  if may_write_to(out.path()) { return }
+// `name` is the path as it was typed.
+pub fn refuse_other_contents(path: Path, name: Str) {
+  if may_write_to(path) { return }
   fail Refusal {
-    message: "\"{out.text()}\" wasn't replaced, since -o only replaces a file that's empty or begins with <svg",
+    message: "\"{name}\" wasn't replaced, since -o only replaces a file that's empty or begins with <svg",
   }
 }
 
