@@ -13,6 +13,7 @@ pub data Undrawn { case: Difference, reason: Reason }
 // Either it was a pair's case, and `slip` has that pair's labels, or it gave way to the drafter's.
 pub type Reason = slip(LabelSet) | repeats_own_case
 
+// The cases to show, each of which is either traced or given in words.
 pub data Selection { traced: List<Difference>, undrawn: List<Undrawn> }
 
 // No pair that changes the result is passed over, in either direction.
@@ -213,6 +214,7 @@ fn is_served(pair: Pair, reach: Reach, pairs: [Pair], traced: [Difference], owne
   false
 }
 
+// Covers one pair, and just `cases`. It's what each step of a search through the pairs keeps true.
 pub spec fn shows_pair(
   side: Side,
   cases: [Facts],
